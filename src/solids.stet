@@ -93,7 +93,7 @@ proof fn reach_covers(solid: Solid, level: Int, radius: Int, limit: Int) {
   claim radius <= solid.reach(limit)
 }
 
-proof fn square_grows(small: Int, large: Int) {
+pub proof fn square_grows(small: Int, large: Int) {
   require 0 <= small <= large
   claim small * small <= large * large
 }

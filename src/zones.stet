@@ -1,0 +1,130 @@
+// Where the kiln runs hot or cool. Heat belongs to the kiln and not to a shelf, so its space is cut
+// into three tiers, each a grid of cells, and a shelf that's raised moves through them.
+import ./solids { Solid, squared_length }
+import ./workshop { Workshop }
+
+pub const grid_size = 8
+
+pub type Heat = cool | even | hot
+pub type Tier = bottom | middle | top
+
+// The heats at which a glaze comes out well.
+pub table HeatRange | coolest: Heat | hottest: Heat | title: Str {
+  any_heat          | :cool         | :hot          | "any heat"
+  cool_only         | :cool         | :cool         | "cool only"
+  cool_to_even      | :cool         | :even         | "cool to even"
+  even_only         | :even         | :even         | "even only"
+  even_to_hot       | :even         | :hot          | "even to hot"
+  hot_only          | :hot          | :hot          | "hot only"
+}
+
+pub fn HeatRange.has(self, heat: Heat) -> Bool { Int(@coolest) <= Int(heat) <= Int(@hottest) }
+
+pub type GridIndex = Int where 0 <= it < grid_size
+pub type GridLine = Int where 0 <= it <= grid_size
+pub data Cell { tier: Tier, row: GridIndex, column: GridIndex }
+
+pub data Zones { tiers: [[[Heat; grid_size]; grid_size]; 3] }
+
+pub fn Zones.all_even() -> Zones { Zones { tiers: [[[Heat.even; grid_size]; grid_size]; 3] } }
+
+pub fn Zones.heat(self, cell: Cell) -> Heat { @tiers[Int(cell.tier)][cell.row][cell.column] }
+
+pub fn Zones.paint(edit self, cell: Cell, heat: Heat) {
+  @tiers[Int(cell.tier)][cell.row][cell.column] = heat
+}
+
+pub fn Zones.paint_tier(edit self, tier: Tier, heat: Heat) {
+  @tiers[Int(tier)] = [[heat; grid_size]; grid_size]
+}
+
+// Where the line before a row or a column is, as an x or a y.
+pub fn grid_line(shop: Workshop, line: GridLine) -> Int {
+  line * 2 * shop.radius() / grid_size - shop.radius()
+}
+
+pub fn Tier.start(self, shop: Workshop) -> Int { Int(self) * shop.kiln_height / 3 }
+
+pub fn Tier.end(self, shop: Workshop) -> Int { (Int(self) + 1) * shop.kiln_height / 3 }
+
+// How far an x or a y is from a column or a row. It's 0 inside.
+fn distance_to_strip(shop: Workshop, offset: Int, strip: GridIndex) -> Int {
+  max(max(grid_line(shop, strip) - offset, offset - grid_line(shop, strip + 1)), 0)
+}
+
+fn reaches_tier(shop: Workshop, pot: Solid, tier: Tier) -> Bool {
+  pot.base < tier.end(shop) and tier.start(shop) < pot.top()
+}
+
+fn reaches_square(shop: Workshop, pot: Solid, row: GridIndex, column: GridIndex) -> Bool {
+  across = distance_to_strip(shop, pot.x, column)
+  along = distance_to_strip(shop, pot.y, row)
+  squared_length(across, along) < pot.radius() * pot.radius()
+}
+
+fn Zones.suit_in_tier(self, shop: Workshop, pot: Solid, range: HeatRange, tier: Tier) -> Bool {
+  not reaches_tier(shop, pot, tier) or every row in 0..grid_size {
+    every column in 0..grid_size {
+      range.has(@heat(Cell { tier, row, column })) or not reaches_square(shop, pot, row, column)
+    }
+  }
+}
+
+// Whether every cell that the pot reaches into is in `range`. The pot counts as its widest all the
+// way from its foot to its rim.
+pub fn Zones.suit(self, shop: Workshop, pot: Solid, range: HeatRange) -> Bool {
+  @suit_in_tier(shop, pot, range, :bottom)
+    and @suit_in_tier(shop, pot, range, :middle)
+    and @suit_in_tier(shop, pot, range, :top)
+}
+
+spec fn cell_holds(shop: Workshop, cell: Cell, x: Int, y: Int, level: Int) -> Bool {
+  grid_line(shop, cell.column) <= x <= grid_line(shop, cell.column + 1)
+    and grid_line(shop, cell.row) <= y <= grid_line(shop, cell.row + 1)
+    and cell.tier.start(shop) <= level < cell.tier.end(shop)
+}
+
+spec fn pot_holds(pot: Solid, x: Int, y: Int, level: Int) -> Bool {
+  (x - pot.x) * (x - pot.x) + (y - pot.y) * (y - pot.y) < pot.radius() * pot.radius()
+    and pot.base <= level < pot.top()
+}
+
+// No point of the pot is in a cell that's too hot or too cool for it.
+pub spec fn is_all_in_range(zones: Zones, shop: Workshop, pot: Solid, range: HeatRange) -> Bool {
+  every cell: Cell, x: Int, y: Int, level: Int {
+    if pot_holds(pot, x, y, level) and cell_holds(shop, cell, x, y, level) {
+      Int(range.coolest) <= Int(zones.heat(cell)) <= Int(range.hottest)
+    }
+  }
+}
+
+pub proof fn suited_pots_are_in_range(zones: Zones, shop: Workshop, pot: Solid, range: HeatRange) {
+  claim if zones.suit(shop, pot, range) { is_all_in_range(zones, shop, pot, range) }
+
+  prove every cell: Cell, x: Int, y: Int, level: Int {
+    if zones.suit(shop, pot, range)
+        and pot_holds(pot, x, y, level)
+        and cell_holds(shop, cell, x, y, level) {
+      range.has(zones.heat(cell))
+    }
+  } by {
+    if pot_holds(pot, x, y, level) and cell_holds(shop, cell, x, y, level) {
+      shared_point_is_reached(shop, pot, cell, x, y, level)
+    }
+  }
+}
+
+proof fn shared_point_is_reached(
+  shop: Workshop,
+  pot: Solid,
+  cell: Cell,
+  x: Int,
+  y: Int,
+  level: Int,
+) {
+  require pot_holds(pot, x, y, level), cell_holds(shop, cell, x, y, level)
+  claim reaches_square(shop, pot, cell.row, cell.column)
+
+  solids.square_grows(distance_to_strip(shop, pot.x, cell.column), (x - pot.x).abs())
+  solids.square_grows(distance_to_strip(shop, pot.y, cell.row), (y - pot.y).abs())
+}
