@@ -1,0 +1,123 @@
+// Shelves, and the posts under them. A list of shelves is in the order that they go into the kiln,
+// so each stands on the latest one before it that covers the same side.
+import ./solids { Level, Offset, Solid }
+import ./workshop { Length, Workshop, max_length }
+
+pub type Side = left | right
+
+// A full shelf stands on two legs at each side, and a half shelf on three at its own.
+pub table Span | left_legs: Int | right_legs: Int | title: Str {
+  full         | 2              | 2               | "full shelf"
+  left_half    | 3              | 0               | "left half shelf"
+  right_half   | 0              | 3               | "right half shelf"
+}
+
+pub fn Span.leg_count(self, side: Side) -> Int {
+  if side is :left { @left_legs } else { @right_legs }
+}
+
+pub fn Span.covers(self, side: Side) -> Bool { @leg_count(side) > 0 }
+
+// Legs stand only in these columns, so that the weight goes straight down through the stack.
+pub table Column | side: Side | is_under_full: Bool | title: Str {
+  left_back      | :left      | true                | "back left"
+  left_outer     | :left      | true                | "far left"
+  left_front     | :left      | false               | "front left"
+  right_back     | :right     | false               | "back right"
+  right_outer    | :right     | true                | "far right"
+  right_front    | :right     | true                | "front right"
+}
+
+pub fn Span.stands_on(self, column: Column) -> Bool {
+  @covers(column.side) and (self is not :full or column.is_under_full)
+}
+
+// How far a post stands in from the edges of a shelf.
+const post_margin = 5
+
+pub fn Column.position(self, shop: Workshop) -> (Offset, Offset) {
+  inset = shop.post_width.ceil_div(2) + post_margin
+  outer = shop.radius() - inset
+  depth = (outer * outer - inset * inset).isqrt()
+  match self {
+    :left_back => (-inset, -depth)
+    :left_outer => (-outer, 0)
+    :left_front => (-inset, depth)
+    :right_back => (inset, -depth)
+    :right_outer => (outer, 0)
+    :right_front => (inset, depth)
+  }
+}
+
+// One post, or one on top of another, standing at the level `base`.
+pub data Leg { base: Level, lower: Length, upper: Length? = none }
+  where lower + (upper else 0) <= max_length
+
+pub fn Leg.height(self) -> Length { @lower + (@upper else 0) }
+
+pub fn Leg.post_count(self, height: Length) -> Int {
+  (if @lower == height { 1 } else { 0 }) + (if @upper == height { 1 } else { 0 })
+}
+
+pub fn Leg.solid(self, shop: Workshop, column: Column) -> Solid {
+  (x, y) = column.position(shop)
+  Solid { x, y, base: @base, height: @height(), foot: shop.post_width, rim: shop.post_width }
+}
+
+pub data Shelf {
+  span: Span,
+  // The level of the face that pots stand on.
+  top: Level = 0,
+  // All the legs at one side are alike.
+  left: Leg? = none,
+  right: Leg? = none,
+}
+
+pub fn Shelf.leg(self, side: Side) -> Leg? {
+  if side is :left { @left } else { @right }
+}
+
+pub fn Shelf.post(self, shop: Workshop, column: Column) -> Solid? {
+  if not @span.stands_on(column) { return none }
+  (try @leg(column.side)).solid(shop, column)
+}
+
+pub fn Shelf.post_count(self, height: Length) -> Int {
+  left = if @left is some(leg) { @span.left_legs * leg.post_count(height) } else { 0 }
+  right = if @right is some(leg) { @span.right_legs * leg.post_count(height) } else { 0 }
+  left + right
+}
+
+pub fn posts_used(shelves: [Shelf], height: Length) -> Int {
+  shelves.sum(shelf => shelf.post_count(height))
+}
+
+// The level of the last shelf that covers this side, or of the floor.
+pub fn surface(shelves: [Shelf], side: Side) -> Level {
+  shelves.last_where(shelf => shelf.span.covers(side))?.top else 0
+}
+
+// Whether the shelf's legs at this side reach exactly from what's below it to its underside.
+pub fn is_held_up(shop: Workshop, below: [Shelf], shelf: Shelf, side: Side) -> Bool {
+  leg = shelf.leg(side) else return not shelf.span.covers(side)
+  shelf.span.covers(side)
+    and leg.base == surface(below, side)
+    and leg.base + leg.height() + shop.shelf_thickness == shelf.top
+}
+
+test "a shelf stands in as many columns as it has legs" {
+  span = each(Span.all)
+  side = each(Side.all)
+  expect Column.all.count(column => column.side == side and span.stands_on(column))
+    == span.leg_count(side)
+}
+
+test "posts stand apart, each wholly under its own half" (shop: Workshop, a: Column, b: Column) {
+  (x, y) = a.position(shop)
+  radius = shop.post_width.ceil_div(2)
+  expect solids.squared_length(x, y) <= (shop.radius() - radius).pow(2)
+  expect if a.side is :left { x <= -radius } else { x >= radius }
+
+  (other_x, other_y) = b.position(shop)
+  expect a == b or solids.squared_length(x - other_x, y - other_y) >= shop.post_width.pow(2)
+}
