@@ -1,26 +1,35 @@
 // A Load is a plan that's safe to fire. Whatever proposes a change, this module decides.
-import ./plan { Plan }
-import ./shelves { Shelf, is_held_up, posts_used }
+import ./plan { Plan, Pot }
+import ./shelves { Column, Shelf, is_held_up, posts_used }
+import ./solids { Solid, are_apart, never_near }
 import ./workshop { Length }
 
-// Shelves are named by their positions in the plan's list.
+// Pots and shelves are named by their positions in the plan's lists.
 pub type Problem =
   | too_few_full_shelves
   | too_few_half_shelves
   | too_few_posts(height: Length)
   | not_level(shelf: Size)
   | too_tall
+  | unknown_glaze(pot: Size)
+  | off_shelf(pot: Size)
+  | near_pot(pot: Size, other: Size)
+  | near_post(pot: Size)
+  | near_shelf(pot: Size)
+  | near_lid(pot: Size)
 
 pub type Load { pub readonly plan: Plan }
   claim uses_only_owned(@plan)
   claim shelves_stand(@plan)
+  claim pots_fit(@plan)
 
 pub fn Load.of(take plan: Plan) -> Load {
-  claim succeeds == (uses_only_owned(old plan) and shelves_stand(old plan))
+  claim succeeds == (uses_only_owned(old plan) and shelves_stand(old plan) and pots_fit(old plan))
   claim if succeeds { identical(result.plan, old plan) }
 
   check_stock(plan)
   check_shelves(plan)
+  check_pots(plan)
   Load { plan }
 }
 
@@ -70,4 +79,104 @@ fn check_shelves(plan: Plan) {
 
     if shelf.top > plan.shop.kiln_height { fail Problem.too_tall }
   }
+}
+
+pub spec fn pots_fit(plan: Plan) -> Bool {
+  every index in 0..plan.pots.size { pot_fits(plan, index) }
+}
+
+spec fn pot_fits(plan: Plan, index: Int) -> Bool {
+  pot = plan.pots.get(index) else return true
+  if pot.glaze >= plan.glazes.size { return false }
+  spot = pot.spot else return true
+  solid = plan.solid(pot) else return false
+  plan.shelves[spot.shelf].span.holds(plan.shop, solid)
+    and solid.top() + plan.shop.gap <= plan.shop.kiln_height
+    and (every other in 0..index { keeps_gap(plan, solid, plan.pots[other]) })
+    and every shelf in plan.shelves {
+      shelf.is_clear_of(plan.shop, solid) and shelf.has_posts_clear_of(plan.shop, solid)
+    }
+}
+
+pub fn keeps_gap(plan: Plan, solid: Solid, other: Pot) -> Bool {
+  are_apart(solid, plan.solid(other) else return true, plan.shop.gap)
+}
+
+fn check_pots(plan: Plan) {
+  claim succeeds == pots_fit(plan)
+
+  for index in 0..plan.pots.size { check_pot(plan, index) }
+}
+
+fn check_pot(plan: Plan, index: Size) {
+  require index < plan.pots.size
+  claim succeeds == pot_fits(plan, index)
+
+  pot = plan.pots[index]
+  if pot.glaze >= plan.glazes.size { fail Problem.unknown_glaze(index) }
+  spot = pot.spot else return
+  solid = plan.solid(pot) else fail Problem.off_shelf(index)
+  if not plan.shelves[spot.shelf].span.holds(plan.shop, solid) { fail Problem.off_shelf(index) }
+  if solid.top() + plan.shop.gap > plan.shop.kiln_height { fail Problem.near_lid(index) }
+
+  for other in 0..index {
+    if not keeps_gap(plan, solid, plan.pots[other]) { fail Problem.near_pot(index, other) }
+  }
+
+  for shelf in plan.shelves {
+    if not shelf.is_clear_of(plan.shop, solid) { fail Problem.near_shelf(index) }
+    if not shelf.has_posts_clear_of(plan.shop, solid) { fail Problem.near_post(index) }
+  }
+}
+
+// The lemmas below say what the rules are for, in terms of the space that things take up.
+
+pub proof fn no_pot_nears_another(load: Load, first: Size, second: Size) {
+  require first < load.plan.pots.size, second < load.plan.pots.size, first != second
+  claim if load.plan.solid(load.plan.pots[first]) is some(a)
+      and load.plan.solid(load.plan.pots[second]) is some(b) {
+    never_near(a, b, load.plan.shop.gap)
+  }
+
+  prove pot_fits(load.plan, first) and pot_fits(load.plan, second)
+
+  if load.plan.solid(load.plan.pots[first]) is some(a)
+      and load.plan.solid(load.plan.pots[second]) is some(b) {
+    prove are_apart(a, b, load.plan.shop.gap) == are_apart(b, a, load.plan.shop.gap)
+    solids.apart_solids_are_never_near(a, b, load.plan.shop.gap)
+  }
+}
+
+pub proof fn no_pot_nears_a_post(load: Load, pot: Size, shelf: Size, column: Column) {
+  require pot < load.plan.pots.size, shelf < load.plan.shelves.size
+  claim if load.plan.solid(load.plan.pots[pot]) is some(solid)
+      and load.plan.shelves[shelf].post(load.plan.shop, column) is some(post)
+      and post.top() > solid.base {
+    never_near(solid, post, load.plan.shop.gap)
+  }
+
+  prove pot_fits(load.plan, pot)
+
+  if load.plan.solid(load.plan.pots[pot]) is some(solid)
+      and load.plan.shelves[shelf].post(load.plan.shop, column) is some(post) {
+    solids.apart_solids_are_never_near(solid, post, load.plan.shop.gap)
+  }
+}
+
+// Every slice of a pot is a gap below the lid, and a gap below or beside each higher shelf.
+pub proof fn no_pot_nears_a_shelf(load: Load, pot: Size, shelf: Size, level: Int, radius: Int) {
+  require pot < load.plan.pots.size, shelf < load.plan.shelves.size
+
+  spec shop = load.plan.shop
+  spec higher = load.plan.shelves[shelf]
+  claim if load.plan.solid(load.plan.pots[pot]) is some(solid)
+      and solids.has_slice(solid, level, radius) {
+    level + shop.gap <= shop.kiln_height
+      and (higher.top <= solid.base
+        or level + shop.gap <= higher.top - shop.shelf_thickness
+        or (higher.span is :left_half and solid.x - radius >= shop.gap)
+        or (higher.span is :right_half and solid.x + radius <= -shop.gap))
+  }
+
+  prove pot_fits(load.plan, pot)
 }

@@ -1,10 +1,62 @@
 // Everything that's known about a firing. Nothing here is checked: see load.stet for that.
 import ./shelves { Shelf }
-import ./workshop { Workshop }
-import ./zones { Zones }
+import ./solids { Offset, Solid }
+import ./workshop { Length, Workshop }
+import ./zones { HeatRange, Zones }
 
-pub data Plan { shop: Workshop, zones: Zones, shelves: List<Shelf> }
+pub type Name = Text where is_name(it), "must be one line of text, and not blank"
+
+fn is_name(text: Str) -> Bool {
+  not text.is_blank() and not text.chars.any(char => char.is_unsafe_to_print())
+}
+
+// How a glaze is drawn.
+pub type Swatch = blue | green | white | brown | yellow | red | purple | grey
+
+pub data Glaze { name: Name, range: HeatRange, swatch: Swatch }
+
+// `shelf` is a position in the plan's shelves, and x and y are where the pot's middle is.
+pub data Spot { shelf: Size, x: Offset, y: Offset }
+
+pub data Pot {
+  name: Name,
+  // Diameters.
+  foot: Length,
+  rim: Length,
+  height: Length,
+  // A position in the plan's glazes.
+  glaze: Size,
+  // It's none while the pot is waiting.
+  spot: Spot? = none,
+}
+
+pub data Plan {
+  shop: Workshop,
+  zones: Zones,
+  glazes: List<Glaze>,
+  shelves: List<Shelf>,
+  pots: List<Pot>,
+}
 
 pub fn Plan.starter() -> Plan {
-  Plan { shop: Workshop.typical(), zones: Zones.all_even(), shelves: [] }
+  Plan {
+    shop: Workshop.typical(),
+    zones: Zones.all_even(),
+    glazes: [Glaze { name: "Clear", range: :any_heat, swatch: :white }],
+    shelves: [],
+    pots: [],
+  }
+}
+
+// The space that a pot takes up in the kiln, if it's on a shelf.
+pub fn Plan.solid(self, pot: Pot) -> Solid? {
+  spot = try pot.spot
+  shelf = try @shelves.get(spot.shelf)
+  Solid { x: spot.x, y: spot.y, base: shelf.top, height: pot.height, foot: pot.foot, rim: pot.rim }
+}
+
+// A waiting pot is never out of range.
+pub fn Plan.is_in_range(self, pot: Pot) -> Bool {
+  solid = @solid(pot) else return true
+  @zones.suit(@shop, solid, @glazes[pot.glaze].range)
 }

@@ -1,6 +1,6 @@
 // Shelves, and the posts under them. A list of shelves is in the order that they go into the kiln,
 // so each stands on the latest one before it that covers the same side.
-import ./solids { Level, Offset, Solid }
+import ./solids { Level, Offset, Solid, are_apart, squared_length }
 import ./workshop { Length, Workshop, max_length }
 
 pub type Side = left | right
@@ -105,6 +105,50 @@ pub fn is_held_up(shop: Workshop, below: [Shelf], shelf: Shelf, side: Side) -> B
     and leg.base + leg.height() + shop.shelf_thickness == shelf.top
 }
 
+// Whether the pot keeps the gap from the line between the halves, on the other side from `side`.
+pub fn stays_off(shop: Workshop, pot: Solid, side: Side) -> Bool {
+  reach = pot.radius() + shop.gap
+  if side is :left { pot.x - reach >= 0 } else { pot.x + reach <= 0 }
+}
+
+// Whether a shelf with this span would be over the pot, or too close beside it.
+pub fn Span.shadows(self, shop: Workshop, pot: Solid) -> Bool {
+  match self {
+    :full => true
+    :left_half => not stays_off(shop, pot, :left)
+    :right_half => not stays_off(shop, pot, :right)
+  }
+}
+
+// No rim hangs over an edge. A pot on a half shelf also keeps the gap from the straight edge, so
+// that the other side can be stacked to any height.
+pub fn Span.holds(self, shop: Workshop, pot: Solid) -> Bool {
+  room = shop.radius() - pot.radius()
+  room >= 0 and squared_length(pot.x, pot.y) <= room * room and match self {
+    :full => true
+    :left_half => stays_off(shop, pot, :right)
+    :right_half => stays_off(shop, pot, :left)
+  }
+}
+
+pub fn Shelf.is_clear_of(self, shop: Workshop, pot: Solid) -> Bool {
+  @top <= pot.base
+    or pot.top() + shop.gap <= @top - shop.shelf_thickness
+    or not @span.shadows(shop, pot)
+}
+
+// The posts of the pot's own shelf, and of lower ones, are behind a shelf and don't count.
+pub fn Shelf.has_post_clear_of(self, shop: Workshop, column: Column, pot: Solid) -> Bool {
+  post = @post(shop, column) else return true
+  @top <= pot.base or are_apart(pot, post, shop.gap)
+}
+
+pub fn Shelf.has_posts_clear_of(self, shop: Workshop, pot: Solid) -> Bool {
+  claim result == every column: Column { @has_post_clear_of(shop, column, pot) }
+
+  Column.all.all(column => @has_post_clear_of(shop, column, pot))
+}
+
 test "a shelf stands in as many columns as it has legs" {
   span = each(Span.all)
   side = each(Side.all)
@@ -115,9 +159,9 @@ test "a shelf stands in as many columns as it has legs" {
 test "posts stand apart, each wholly under its own half" (shop: Workshop, a: Column, b: Column) {
   (x, y) = a.position(shop)
   radius = shop.post_width.ceil_div(2)
-  expect solids.squared_length(x, y) <= (shop.radius() - radius).pow(2)
+  expect squared_length(x, y) <= (shop.radius() - radius).pow(2)
   expect if a.side is :left { x <= -radius } else { x >= radius }
 
   (other_x, other_y) = b.position(shop)
-  expect a == b or solids.squared_length(x - other_x, y - other_y) >= shop.post_width.pow(2)
+  expect a == b or squared_length(x - other_x, y - other_y) >= shop.post_width.pow(2)
 }
