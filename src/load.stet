@@ -11,6 +11,7 @@ pub type Problem =
   | too_few_posts(height: Length)
   | not_level(shelf: Size)
   | too_tall
+  | no_posts_found
   | unknown_glaze(pot: Size)
   | off_shelf(pot: Size)
   | near_pot(pot: Size, other: Size)

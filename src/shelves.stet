@@ -68,6 +68,8 @@ pub data Shelf {
   span: Span,
   // The level of the face that pots stand on.
   top: Level = 0,
+  // Posts are picked to bring `top` at least this high.
+  raised_to: Level = 0,
   // All the legs at one side are alike.
   left: Leg? = none,
   right: Leg? = none,

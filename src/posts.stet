@@ -1,0 +1,194 @@
+// Picks the posts for a stack of shelves. This only proposes, and Load.of checks the answer.
+import ./load { Problem }
+import ./plan { Plan }
+import ./shelves { Leg, Shelf, Side, Span, surface }
+import ./solids { Level }
+import ./workshop { Length, Workshop, max_length }
+
+// Sharing out scarce posts can take exponential time, so the search gives up after trying this many
+// legs.
+const max_tries = 50_000
+
+// The pots on shelf `below` need this much room.
+data Need { below: Size, room: Int }
+
+// What the legs of one shelf have to achieve.
+data Demand {
+  shelf: Shelf,
+  needs: List<Need>,
+  // No legs shorter than these can do, whatever the other shelves are given.
+  least_left: Int,
+  least_right: Int,
+}
+
+type Search {
+  shop: Workshop,
+  // The legs that the workshop's posts can make, by height.
+  legs: Map<Int, List<Leg>>,
+  demands: List<Demand>,
+  lid_needs: List<Need>,
+  chosen: List<Shelf> = [],
+  spare: Map<Length, Int>,
+  tries: Int = 0,
+}
+
+// Returns the plan's shelves on new posts. From the bottom up, each shelf gets the shortest single
+// posts that clear its pots, or else stacked ones, so long as the shelves above can still stand.
+pub fn pick(plan: Plan) -> List<Shelf> {
+  legs = possible_legs(plan.shop)
+  var search = Search {
+    shop: plan.shop,
+    legs,
+    demands: List.filled_by(plan.shelves.size, index => demand(plan, index, legs)),
+    lid_needs: needs_under(plan, :full, plan.shelves.size),
+    spare: Map.of_pairs(plan.shop.posts.map((height, count) => (height, Int(count)))),
+  }
+
+  if not search.may_fit_under_lid() { fail Problem.too_tall }
+  if not search.finish() { fail Problem.no_posts_found }
+  search.chosen
+}
+
+fn possible_legs(shop: Workshop) -> Map<Int, List<Leg>> {
+  heights = shop.posts.keys().filter(height => shop.posts_owned(height) > 0).sorted()
+  var legs = Map<Int, List<Leg>>()
+  for index, lower in heights {
+    legs.get_or_insert(lower, []).push(Leg { base: 0, lower })
+    for upper in heights[..index + 1] {
+      if lower + upper > max_length { break }
+      legs.get_or_insert(lower + upper, []).push(Leg { base: 0, lower, upper })
+    }
+  }
+
+  legs
+}
+
+// The room that pots on the first `count` shelves need under a later shelf with this span.
+fn needs_under(plan: Plan, span: Span, count: Size) -> List<Need> {
+  var rooms = Map<Size, Int>()
+  for pot in plan.pots {
+    spot = pot.spot else continue
+    solid = plan.solid(pot) else panic("a pot's shelf exists")
+    if spot.shelf < count and span.shadows(plan.shop, solid) {
+      edit room = rooms.get_or_insert(spot.shelf, 0)
+      room = max(room, pot.height + plan.shop.gap)
+    }
+  }
+
+  rooms.map((below, room) => Need { below, room })
+}
+
+fn demand(plan: Plan, index: Size, legs: Map<Int, List<Leg>>) -> Demand {
+  shelf = plan.shelves[index]
+  needs = needs_under(plan, shelf.span, index)
+  Demand {
+    shelf,
+    needs,
+    least_left: least_leg(plan.shelves[..index], needs, shelf.span, :left, legs),
+    least_right: least_leg(plan.shelves[..index], needs, shelf.span, :right, legs),
+  }
+}
+
+fn least_leg(
+  below: [Shelf],
+  needs: [Need],
+  span: Span,
+  side: Side,
+  legs: Map<Int, List<Leg>>,
+) -> Int {
+  if not span.covers(side) { return 0 }
+  support = below.find_last_where(shelf => shelf.span.covers(side))
+  room = needs.first_where(need => need.below == support)?.room else 0
+  legs.keys().filter(height => height >= room).min() else fail Problem.no_posts_found
+}
+
+fn clearing_level(needs: [Need], tops: [Int]) -> Int {
+  var level = 0
+  for need in needs { level = max(level, tops[need.below] + need.room) }
+  level
+}
+
+// Whether the shelves that remain would fit if there were no end of posts.
+fn Search.may_fit_under_lid(self) -> Bool {
+  var tops = @chosen.map(shelf => Int(shelf.top))
+  var left = Int(surface(@chosen, :left)), right = Int(surface(@chosen, :right))
+  for wanted in @demands[@chosen.size..] {
+    span = wanted.shelf.span
+    var underside = clearing_level(wanted.needs, tops)
+    if span.covers(:left) { underside = max(underside, left + wanted.least_left) }
+    if span.covers(:right) { underside = max(underside, right + wanted.least_right) }
+
+    top = max(underside + @shop.shelf_thickness, wanted.shelf.raised_to)
+    tops.push(top)
+    if span.covers(:left) { left = top }
+    if span.covers(:right) { right = top }
+  }
+
+  max(max(left, right), clearing_level(@lid_needs, tops)) <= @shop.kiln_height
+}
+
+// Chooses legs for the shelves that remain. If it can't, it leaves `chosen` as it was.
+fn Search.finish(edit self) -> Bool {
+  if @chosen.size == @demands.size { return true }
+  for shelf in @choices() {
+    if @tries > max_tries { return false }
+    @tries += 1
+    @chosen.push(shelf)
+    has_posts = @adjust_spare(shelf, -1)
+    if has_posts and @may_fit_under_lid() and @finish() { return true }
+    _ = @adjust_spare(shelf, 1)
+    _ = @chosen.pop()
+  }
+
+  false
+}
+
+// Takes a shelf's posts from the spare ones, or returns them. It's false if there were too few.
+fn Search.adjust_spare(edit self, shelf: Shelf, sign: Int) -> Bool {
+  var is_enough = true
+  for side in Side.all {
+    leg = shelf.leg(side) else continue
+    for post in [some(leg.lower), leg.upper] {
+      edit spare = @spare.get(post else continue) else panic("legs are made of listed posts")
+      spare += sign * shelf.span.leg_count(side)
+      if spare < 0 { is_enough = false }
+    }
+  }
+
+  is_enough
+}
+
+// The ways to stand the next shelf clear of the pots, best first.
+fn Search.choices(self) -> List<Shelf> {
+  wanted = @demands[@chosen.size]
+  left_base = surface(@chosen, :left)
+  right_base = surface(@chosen, :right)
+  base = if wanted.shelf.span.covers(:left) { left_base } else { right_base }
+  clear = clearing_level(wanted.needs, @chosen.map(shelf => Int(shelf.top)))
+
+  var choices = List<Shelf>()
+  for height, legs in @legs {
+    underside = base + height
+    top = Level.of(underside + @shop.shelf_thickness) else continue
+    if underside < clear or top < wanted.shelf.raised_to or top > @shop.kiln_height { continue }
+
+    shelf = Shelf { ..wanted.shelf, top, left: none, right: none }
+    for leg in legs {
+      standing = Leg { ..leg, base }
+      match shelf.span {
+        :left_half => choices.push(Shelf { ..shelf, left: standing })
+        :right_half => choices.push(Shelf { ..shelf, right: standing })
+        :full => for other in @legs.get(underside - right_base) else continue {
+          choices.push(Shelf { ..shelf, left: standing, right: Leg { ..other, base: right_base } })
+        }
+      }
+    }
+  }
+
+  choices.sort_by(shelf => (stacked_sides(shelf), shelf.top))
+  choices
+}
+
+fn stacked_sides(shelf: Shelf) -> Int {
+  Side.all.count(side => shelf.leg(side) is some(leg) and leg.upper is not none)
+}

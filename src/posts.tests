@@ -1,0 +1,120 @@
+import ./load { Load }
+import ./plan { Pot, Spot }
+import ./solids { Offset }
+
+fn jar(shelf: Size, x: Offset, height: Length) -> Pot {
+  Pot { name: "Jar", foot: 80, rim: 80, height, glaze: 0, spot: Spot { shelf, x, y: 0 } }
+}
+
+fn stack(spans: [Span], take pots: List<Pot>) -> Plan {
+  Plan { ..Plan.starter(), shelves: spans.map(span => Shelf { span }), pots }
+}
+
+// Shelves are 15 mm thick, and the gap is 10 mm.
+fn tops(plan: Plan) -> List<Int> {
+  Load.of(Plan { ..plan, shelves: pick(plan) }).plan.shelves.map(shelf => Int(shelf.top))
+}
+
+test "a shelf gets the shortest single posts that clear the pots" {
+  expect tops(stack([:full, :full], [jar(0, 0, 90)])) == [30, 145]
+  expect tops(stack([:full, :full], [jar(0, 0, 91)])) == [30, 195]
+}
+
+test "posts are stacked if none is tall enough, or if single ones would reach the lid" {
+  expect tops(stack([:full, :full], [jar(0, 0, 210)])) == [30, 270]
+  expect tops(stack([:full, :full], [jar(0, 0, 91), jar(1, 0, 500)])) == [30, 160]
+}
+
+test "a half shelf ignores a tall pot at the other side" {
+  expect tops(stack([:full, :right_half], [jar(0, -100, 300), jar(0, 100, 60)])) == [30, 120]
+  expect tops(stack([:full, :right_half], [jar(0, -49, 300)])) == [30, 395]
+}
+
+test "a full shelf is levelled over a half shelf and a tall pot" {
+  plan = stack([:full, :right_half, :full], [jar(0, -100, 200), jar(0, 100, 90), jar(1, 100, 60)])
+  expect tops(plan) == [30, 145, 260]
+}
+
+test "a raised shelf goes up to the next posts" {
+  var plan = stack([:full], [])
+  plan.shelves[0].raised_to = 41
+  expect tops(plan) == [65]
+}
+
+test "a lower shelf gives up posts that a higher one needs" {
+  var plan = stack([:full, :left_half], [jar(0, -100, 90)])
+  plan.shop.posts = Map.of_pairs([(100, 4), (40, 2), (45, 2), (5, 2)])
+  expect tops(plan) == [60, 175]
+}
+
+test "it says whether height or posts ran out" {
+  expect pick(stack([:full, :full], [jar(0, 0, 300), jar(1, 0, 330)])) fails :too_tall
+  expect pick(stack([:full, :full], [jar(0, 0, 400)])) fails :no_posts_found
+
+  var plan = stack([:full, :full], [])
+  plan.shop.posts = Map.of_pairs([(50, 7)])
+  expect pick(plan) fails :no_posts_found
+}
+
+// Whether any legs at all make the plan a Load, from shelf `index` up.
+fn can_stand(take plan: Plan, index: Size) -> Bool {
+  if index == plan.shelves.size {
+    _ = Load.of(plan) catch _ { return false }
+    return true
+  }
+
+  var legs = List<Leg?>()
+  for lower in plan.shop.posts.keys() {
+    legs.push(Leg { base: 0, lower })
+    for upper in plan.shop.posts.keys() {
+      if upper <= lower { legs.push(Leg { base: 0, lower, upper }) }
+    }
+  }
+
+  span = plan.shelves[index].span
+  absent: List<Leg?> = [none]
+  for left in if span.covers(:left) { legs } else { absent } {
+    for right in if span.covers(:right) { legs } else { absent } {
+      var shelf = Shelf { span, left, right }, ends = Set<Int>()
+      if edit shelf.left is some(leg) { leg.base = surface(plan.shelves[..index], :left) }
+      if edit shelf.right is some(leg) { leg.base = surface(plan.shelves[..index], :right) }
+      for side in Side.all {
+        if shelf.leg(side) is some(leg) { ends.add(leg.base + leg.height()) }
+      }
+
+      [end] = ends.keys() else continue
+      shelf.top = end + 15
+      plan.shelves[index] = shelf
+      if can_stand(plan, index + 1) { return true }
+    }
+  }
+
+  false
+}
+
+type Owned = Int where 2 <= it <= 9
+type Tallness = Int where 1 <= it <= 110
+
+test "posts are found for a small stack whenever any would do" (
+  spans: [Span; 3],
+  heights: [Tallness; 3],
+  are_left: [Bool; 3],
+  owned: [Owned; 3],
+  spare_height: u8,
+) {
+  set_time_limit(120s)
+  var plan = stack(spans, List.filled_by(3, index => {
+    is_left = spans[index] is :left_half or (spans[index] is :full and are_left[index])
+    jar(index, if is_left { -100 } else { 100 }, heights[index])
+  }))
+
+  plan.shop.posts = Map.of_pairs([(15, owned[0]), (50, owned[1]), (100, owned[2])])
+  plan.shop.kiln_height = 200 + spare_height
+
+  shelves = pick(plan) catch _ {
+    expect not can_stand(plan, 0)
+    return
+  }
+
+  _ = Load.of(Plan { ..plan, shelves })
+}
