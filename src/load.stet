@@ -13,6 +13,7 @@ pub type Problem =
   | too_tall
   | no_posts_found
   | unknown_glaze(pot: Size)
+  | glaze_in_use(pot: Size)
   | off_shelf(pot: Size)
   | near_pot(pot: Size, other: Size)
   | near_post(pot: Size)
@@ -42,7 +43,7 @@ pub spec fn uses_only_owned(plan: Plan) -> Bool {
     }
 }
 
-fn check_stock(plan: Plan) {
+pub fn check_stock(plan: Plan) {
   claim succeeds == uses_only_owned(plan)
 
   if plan.shelves.count(shelf => shelf.span is :full) > plan.shop.full_shelves {

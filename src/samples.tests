@@ -1,0 +1,31 @@
+// Pots and loads for other modules' tests.
+import ./load { Load }
+import ./changes
+import ./plan { Glaze, Plan, Pot }
+import ./shelves { Shelf, Span }
+
+// Positions in a sample load's glazes.
+pub const clear = 0
+pub const blue = 1
+pub const copper = 2
+
+pub fn bowl() -> Pot {
+  Pot { name: "Bowl", foot: 80, rim: 260, height: 90, glaze: clear }
+}
+
+pub fn dish() -> Pot {
+  Pot { name: "Dish", foot: 50, rim: 60, height: 20, glaze: clear }
+}
+
+pub fn jar(glaze: Size = clear) -> Pot {
+  Pot { name: "Jar", foot: 100, rim: 100, height: 130, glaze }
+}
+
+pub fn load_of(spans: [Span], take pots: List<Pot>) -> Load {
+  var plan = Plan { ..Plan.starter(), shelves: spans.map(span => Shelf { span }), pots }
+  plan.glazes.push(Glaze { name: "Blue", range: :hot_only, swatch: :blue })
+  plan.glazes.push(Glaze { name: "Copper", range: :cool_to_even, swatch: :green })
+  changes.settle(plan) catch e { panic("the sample isn't a load: {e}") }
+}
+
+pub fn tops(load: Load) -> List<Int> { load.plan.shelves.map(shelf => Int(shelf.top)) }
