@@ -100,7 +100,7 @@ spec fn pot_fits(plan: Plan, index: Int) -> Bool {
     }
 }
 
-pub fn keeps_gap(plan: Plan, solid: Solid, other: Pot) -> Bool {
+fn keeps_gap(plan: Plan, solid: Solid, other: Pot) -> Bool {
   are_apart(solid, plan.solid(other) else return true, plan.shop.gap)
 }
 

@@ -30,6 +30,10 @@ pub data Pot {
   spot: Spot? = none,
 }
 
+pub fn Pot.solid_at(self, spot: Spot, shelf: Shelf) -> Solid {
+  Solid { x: spot.x, y: spot.y, base: shelf.top, height: @height, foot: @foot, rim: @rim }
+}
+
 pub data Plan {
   shop: Workshop,
   zones: Zones,
@@ -51,8 +55,7 @@ pub fn Plan.starter() -> Plan {
 // The space that a pot takes up in the kiln, if it's on a shelf.
 pub fn Plan.solid(self, pot: Pot) -> Solid? {
   spot = try pot.spot
-  shelf = try @shelves.get(spot.shelf)
-  Solid { x: spot.x, y: spot.y, base: shelf.top, height: pot.height, foot: pot.foot, rim: pot.rim }
+  pot.solid_at(spot, try @shelves.get(spot.shelf))
 }
 
 // A waiting pot is never out of range.

@@ -1,0 +1,155 @@
+// Finds spots for waiting pots. The search is free to be clever, since nothing that it finds is
+// offered until `does_no_harm` and Load.of have passed it.
+import ./load { Load }
+import ./plan { Plan, Pot, Spot }
+import ./posts
+import ./shelves { Column, Leg, Shelf, Span }
+import ./solids { Level, are_apart }
+import ./zones { Tier }
+
+// Spots are tried on a grid with about this many steps from the middle of a shelf to its edge.
+const steps_to_edge = 50
+
+// Nothing has changed but the shelves and the spots of waiting pots, and no pot has left its
+// glaze's range. A waiting pot counts as in range, so one that has been given a spot has to be.
+pub fn does_no_harm(before: Plan, after: Plan) -> Bool {
+  before.shop == after.shop
+    and before.zones == after.zones
+    and before.glazes == after.glazes
+    and before.pots.size == after.pots.size
+    and every index in 0..before.pots.size {
+      was = before.pots[index]
+      now = after.pots[index]
+      now == Pot { ..was, spot: was.spot else now.spot }
+        and (not before.is_in_range(was) or after.is_in_range(now))
+    }
+}
+
+// Returns the load with this waiting pot in it, once for each shelf that has a spot, best first.
+pub fn for_pot(load: Load, index: Size) -> List<Load> {
+  require index < load.plan.pots.size and load.plan.pots[index].spot is none
+  claim every after in result { does_no_harm(load.plan, after.plan) }
+
+  find_on_each_shelf(load.plan, index)
+    .sorted_by(found => found.cost())
+    .map(found => found.load)
+    .filter(after => does_no_harm(load.plan, after.plan))
+}
+
+data Found {
+  load: Load,
+  spot: Spot,
+  // The shelf had to be raised into another tier to suit the glaze.
+  is_raised: Bool,
+  // The pot is where a further shelf's post would go.
+  blocks_posts: Bool,
+}
+
+// The best spot leaves the most room for what comes later.
+fn Found.cost(self) -> (Bool, Bool, Int, Int, Int, Int) {
+  plan = @load.plan
+  shelf_top = plan.shelves.map(shelf => Int(shelf.top)).max() else panic("the pot has a shelf")
+  pot_top = plan.pots.filter_map(pot => plan.solid(pot)?.top()).max() else panic("it has a spot")
+  total_lift = plan.shelves.sum(shelf => Int(shelf.top))
+  (@is_raised, @blocks_posts, max(shelf_top, pot_top), total_lift, @spot.y, @spot.x)
+}
+
+fn find_on_each_shelf(plan: Plan, index: Size) -> List<Found> {
+  var all = List<Found>()
+  for shelf in 0..plan.shelves.size {
+    if find_on_shelf(plan, index, shelf) is some(found) { all.push(found) }
+  }
+
+  all
+}
+
+fn find_on_shelf(plan: Plan, index: Size, shelf: Size) -> Found? {
+  areas = free_spots(plan, plan.pots[index], shelf)
+  for level in levels_to_try(plan, plan.pots[index], plan.shelves[shelf]) {
+    var all = List<Found>()
+    for area, spots in areas {
+      load = first_fit(plan, index, spots, level) else continue
+      all.push(Found {
+        load,
+        spot: load.plan.pots[index].spot else panic("it was given a spot"),
+        is_raised: level != plan.shelves[shelf].raised_to,
+        blocks_posts: area.blocks_posts,
+      })
+    }
+
+    if all.min_by(found => found.cost()) is some(best) { return best }
+  }
+
+  none
+}
+
+// Values for the shelf's `raised_to`: as it is, and then the start of each higher tier.
+fn levels_to_try(plan: Plan, pot: Pot, shelf: Shelf) -> List<Level> {
+  var levels: List<Level> = [shelf.raised_to]
+  if plan.glazes[pot.glaze].range is :any_heat { return levels }
+  for tier in Tier.all {
+    if tier.start(plan.shop) > shelf.top { levels.push(tier.start(plan.shop)) }
+  }
+
+  levels
+}
+
+// Wherever a pot stands in one area, the same shelves have to clear it, so posts are picked once.
+data Area { under_left_half: Bool, under_right_half: Bool, blocks_posts: Bool }
+
+// The spots that are clear of the shelf's other pots, from back to front. That doesn't depend on
+// the posts.
+fn free_spots(plan: Plan, pot: Pot, shelf: Size) -> Map<Area, List<Spot>> {
+  shop = plan.shop
+  above = plan.shelves[shelf + 1..]
+  has_left_half = above.any(other => other.span is :left_half)
+  has_right_half = above.any(other => other.span is :right_half)
+  neighbors =
+    plan.pots.filter(other => other.spot?.shelf == shelf).filter_map(other => plan.solid(other))
+  future_posts = Column.all
+    .filter(column => not above.any(other => other.span.covers(column.side)))
+    .map(column => {
+      Leg { base: plan.shelves[shelf].top, lower: pot.height }.solid(shop, column)
+    })
+
+  step = shop.radius() / steps_to_edge
+  steps = shop.radius() / step
+  var areas = Map<Area, List<Spot>>()
+  for row in -steps..=steps {
+    for column in -steps..=steps {
+      spot = Spot { shelf, x: column * step, y: row * step }
+      solid = pot.solid_at(spot, plan.shelves[shelf])
+      if not plan.shelves[shelf].span.holds(shop, solid) { continue }
+      if not neighbors.all(other => are_apart(solid, other, shop.gap)) { continue }
+
+      area = Area {
+        under_left_half: has_left_half and Span.left_half.shadows(shop, solid),
+        under_right_half: has_right_half and Span.right_half.shadows(shop, solid),
+        blocks_posts: not future_posts.all(post => are_apart(solid, post, shop.gap)),
+      }
+
+      areas.get_or_insert(area, []).push(spot)
+    }
+  }
+
+  areas
+}
+
+// Picks posts for the pot in this area, and puts it on the first spot that then suits it.
+fn first_fit(before: Plan, index: Size, spots: [Spot], raised_to: Level) -> Load? {
+  shelf = spots[0].shelf
+  var plan = before
+  plan.shelves[shelf].raised_to = raised_to
+  plan.pots[index].spot = spots[0]
+  plan.shelves = posts.pick(plan) catch _ { return none }
+
+  pot = before.pots[index]
+  plan.pots[index].spot = try spots.first_where(spot => {
+    solid = pot.solid_at(spot, plan.shelves[shelf])
+    plan.zones.suit(plan.shop, solid, plan.glazes[pot.glaze].range)
+      and plan.shelves.all(other => other.has_posts_clear_of(plan.shop, solid))
+  })
+
+  if not does_no_harm(before, plan) { return none }
+  Load.of(plan) catch _ { none }
+}
