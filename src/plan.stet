@@ -63,3 +63,13 @@ pub fn Plan.is_in_range(self, pot: Pot) -> Bool {
   solid = @solid(pot) else return true
   @zones.suit(@shop, solid, @glazes[pot.glaze].range)
 }
+
+// The positions of the pots that are on no shelf.
+pub fn Plan.waiting(self) -> List<Size> {
+  var positions = List<Size>()
+  for index, pot in @pots {
+    if pot.spot is none { positions.push(index) }
+  }
+
+  positions
+}

@@ -5,7 +5,7 @@ import ./plan { Plan, Pot, Spot }
 import ./posts
 import ./shelves { Column, Leg, Shelf, Span }
 import ./solids { Level, are_apart }
-import ./zones { Tier }
+import ./zones { Heat, Tier }
 
 // Spots are tried on a grid with about this many steps from the middle of a shelf to its edge.
 const steps_to_edge = 50
@@ -25,15 +25,116 @@ pub fn does_no_harm(before: Plan, after: Plan) -> Bool {
     }
 }
 
+// A pot that was waiting, or in range, ends up with no point outside its glaze's range.
+pub proof fn harmless_changes_keep_pots_in_range(before: Load, after: Load, index: Size) {
+  require index < before.plan.pots.size, index < after.plan.pots.size
+
+  spec was = before.plan.pots[index]
+
+  require was.glaze < before.plan.glazes.size
+
+  spec range = before.plan.glazes[was.glaze].range
+  claim if does_no_harm(before.plan, after.plan)
+      and (was.spot is none or before.plan.is_in_range(was))
+      and after.plan.solid(after.plan.pots[index]) is some(solid) {
+    zones.is_all_in_range(after.plan.zones, after.plan.shop, solid, range)
+  }
+
+  if after.plan.solid(after.plan.pots[index]) is some(solid) {
+    zones.suited_pots_are_in_range(after.plan.zones, after.plan.shop, solid, range)
+  }
+}
+
 // Returns the load with this waiting pot in it, once for each shelf that has a spot, best first.
 pub fn for_pot(load: Load, index: Size) -> List<Load> {
   require index < load.plan.pots.size and load.plan.pots[index].spot is none
   claim every after in result { does_no_harm(load.plan, after.plan) }
 
-  find_on_each_shelf(load.plan, index)
+  var no_posts = DeadEnds()
+  find_on_each_shelf(load.plan, index, edit no_posts)
     .sorted_by(found => found.cost())
     .map(found => found.load)
     .filter(after => does_no_harm(load.plan, after.plan))
+}
+
+// Which pots get the first pick of the room.
+type Order = tallest | widest | fussiest | shortest
+
+// How a packing begins. Raising a shelf that nothing suits where it is may open up a tier, or may
+// waste one.
+type Start = shelf_by_shelf | raising_empty_shelves | pot_by_pot
+
+// Places as many of the waiting pots as it can. No one way of packing is always best, so it tries
+// several.
+pub fn for_all(load: Load) -> Load {
+  claim does_no_harm(load.plan, result.plan)
+
+  var packings = List<Packing>()
+  for start in Start.all {
+    for order in Order.all { packings.push(Packing { order, start, load }) }
+  }
+
+  packings.parallel_each((_, edit packing) => packing.run())
+  best = packings.min_by(packing => packing.load.plan.waiting().size)?.load
+    else panic("there are orders")
+  if not does_no_harm(load.plan, best.plan) { panic("packing put a pot out of its range") }
+  best
+}
+
+// One way of packing, and how far it has got.
+data Packing { order: Order, start: Start, load: Load, no_posts: DeadEnds = Map() }
+
+fn Packing.run(edit self) {
+  if @start is not :pot_by_pot { @fill_each_shelf() }
+
+  // Shelves that have risen may now be in a tier that suits a pot that was passed over.
+  while @place_each_pot() {}
+}
+
+// Fills one shelf before the next, so that each is in its final tier by the time it gets its pots.
+fn Packing.fill_each_shelf(edit self) {
+  for shelf in 0..@load.plan.shelves.size {
+    @fill_shelf(shelf, may_raise: false)
+    if @start is :raising_empty_shelves
+        and not @load.plan.pots.any(pot => pot.spot?.shelf == shelf) {
+      @fill_shelf(shelf, may_raise: true)
+    }
+  }
+}
+
+fn Packing.fill_shelf(edit self, shelf: Size, may_raise: Bool) {
+  for index in queue(@load.plan, @order) {
+    if find_on_shelf(@load.plan, index, shelf, edit @no_posts, may_raise) is some(found) {
+      @load = found.load
+    }
+  }
+}
+
+// Gives each pot the spot that `for_pot` would offer first. It's false if none had one.
+fn Packing.place_each_pot(edit self) -> Bool {
+  waiting = queue(@load.plan, @order)
+  for index in waiting {
+    options = find_on_each_shelf(@load.plan, index, edit @no_posts)
+    if options.min_by(found => found.cost()) is some(best) { @load = best.load }
+  }
+
+  @load.plan.waiting().size < waiting.size
+}
+
+fn queue(plan: Plan, order: Order) -> List<Size> {
+  plan.waiting().sorted_by(index => priority(plan, plan.pots[index], order))
+}
+
+// The lowest goes first.
+fn priority(plan: Plan, pot: Pot, order: Order) -> (Int, Int, Int) {
+  width = max(pot.foot, pot.rim)
+  range = plan.glazes[pot.glaze].range
+  match order {
+    :tallest => (0, -pot.height, -width)
+    :shortest => (0, pot.height, -width)
+    :widest => (0, -width, -pot.height)
+    :fussiest => (Heat.all.count(heat => range.has(heat)), -pot.height, -width)
+  }
 }
 
 data Found {
@@ -54,25 +155,34 @@ fn Found.cost(self) -> (Bool, Bool, Int, Int, Int, Int) {
   (@is_raised, @blocks_posts, max(shelf_top, pot_top), total_lift, @spot.y, @spot.x)
 }
 
-fn find_on_each_shelf(plan: Plan, index: Size) -> List<Found> {
+fn find_on_each_shelf(plan: Plan, index: Size, edit no_posts: DeadEnds) -> List<Found> {
   var all = List<Found>()
   for shelf in 0..plan.shelves.size {
-    if find_on_shelf(plan, index, shelf) is some(found) { all.push(found) }
+    if find_on_shelf(plan, index, shelf, edit no_posts) is some(found) { all.push(found) }
   }
 
   all
 }
 
-fn find_on_shelf(plan: Plan, index: Size, shelf: Size) -> Found? {
+fn find_on_shelf(
+  plan: Plan,
+  index: Size,
+  shelf: Size,
+  edit no_posts: DeadEnds,
+  may_raise: Bool = true,
+) -> Found? {
   areas = free_spots(plan, plan.pots[index], shelf)
   for level in levels_to_try(plan, plan.pots[index], plan.shelves[shelf]) {
+    is_raised = level != plan.shelves[shelf].raised_to
+    if is_raised and not may_raise { break }
+
     var all = List<Found>()
     for area, spots in areas {
-      load = first_fit(plan, index, spots, level) else continue
+      load = first_fit(plan, index, area, spots, level, edit no_posts) else continue
       all.push(Found {
         load,
         spot: load.plan.pots[index].spot else panic("it was given a spot"),
-        is_raised: level != plan.shelves[shelf].raised_to,
+        is_raised,
         blocks_posts: area.blocks_posts,
       })
     }
@@ -96,6 +206,10 @@ fn levels_to_try(plan: Plan, pot: Pot, shelf: Shelf) -> List<Level> {
 
 // Wherever a pot stands in one area, the same shelves have to clear it, so posts are picked once.
 data Area { under_left_half: Bool, under_right_half: Bool, blocks_posts: Bool }
+
+// The lowest pot for which no posts were found, by shelf, area and `raised_to`. Packing only adds
+// to what the posts have to clear, so there's no point in searching again for a pot as tall.
+type DeadEnds = Map<(Size, Area, Level), Int>
 
 // The spots that are clear of the shelf's other pots, from back to front. That doesn't depend on
 // the posts.
@@ -136,14 +250,28 @@ fn free_spots(plan: Plan, pot: Pot, shelf: Size) -> Map<Area, List<Spot>> {
 }
 
 // Picks posts for the pot in this area, and puts it on the first spot that then suits it.
-fn first_fit(before: Plan, index: Size, spots: [Spot], raised_to: Level) -> Load? {
+fn first_fit(
+  before: Plan,
+  index: Size,
+  area: Area,
+  spots: [Spot],
+  raised_to: Level,
+  edit no_posts: DeadEnds,
+) -> Load? {
+  pot = before.pots[index]
   shelf = spots[0].shelf
   var plan = before
   plan.shelves[shelf].raised_to = raised_to
   plan.pots[index].spot = spots[0]
-  plan.shelves = posts.pick(plan) catch _ { return none }
+  if not has_headroom(plan, pot, spots[0]) {
+    attempt = (shelf, area, raised_to)
+    if no_posts.get(attempt) is some(height) and pot.height >= height { return none }
+    plan.shelves = posts.pick(plan) catch _ {
+      no_posts[attempt] = pot.height
+      return none
+    }
+  }
 
-  pot = before.pots[index]
   plan.pots[index].spot = try spots.first_where(spot => {
     solid = pot.solid_at(spot, plan.shelves[shelf])
     plan.zones.suit(plan.shop, solid, plan.glazes[pot.glaze].range)
@@ -152,4 +280,13 @@ fn first_fit(before: Plan, index: Size, spots: [Spot], raised_to: Level) -> Load
 
   if not does_no_harm(before, plan) { return none }
   Load.of(plan) catch _ { none }
+}
+
+// Whether the posts can stay as they are.
+fn has_headroom(plan: Plan, pot: Pot, spot: Spot) -> Bool {
+  shelf = plan.shelves[spot.shelf]
+  solid = pot.solid_at(spot, shelf)
+  shelf.top >= shelf.raised_to
+    and solid.top() + plan.shop.gap <= plan.shop.kiln_height
+    and plan.shelves.all(other => other.is_clear_of(plan.shop, solid))
 }

@@ -1,6 +1,6 @@
 import ./changes
 import ./samples { blue, bowl, copper, dish, jar, load_of, tops }
-import ./zones { Cell, Heat, Zones }
+import ./zones { Cell, Zones }
 
 fn with_tier(load: Load, tier: Tier, heat: Heat) -> Load {
   var zones = load.plan.zones
@@ -71,4 +71,67 @@ test "harm is noticed" {
     ..before,
     pots: [before.pots[0], Pot { ..jar(blue), spot }],
   })
+}
+
+test "all the pots are placed from the bottom up, each in its own tier" {
+  pots = List.filled(3, jar(blue)) + List.filled(4, jar(copper)) + List.filled(5, dish())
+  packed = for_all(with_tier(load_of([:full, :full], pots), :middle, :hot))
+  expect packed.plan.pots.map(pot => pot.spot?.shelf else 9) == [1, 1, 1, 0, 0, 0, 0, 0, 0, 0, 0, 0]
+  expect tops(packed) == [30, 245]
+}
+
+test "a pot that fits nowhere keeps waiting, and doesn't hold up the rest" {
+  load = load_of([:full], [Pot { ..bowl(), rim: 600 }, jar(blue), jar()])
+  expect for_all(load).plan.waiting() == [0, 1]
+}
+
+test "a hot middle doesn't stop the top of the kiln from being filled" {
+  pots = List.filled(10, jar(blue)) + List.filled(20, jar(copper))
+  packed = for_all(with_tier(load_of([:full, :full, :full], pots), :middle, :hot))
+  expect packed.plan.waiting().is_empty() and tops(packed)[2] >= 453
+}
+
+type Measure = Int where 20 <= it <= 220
+type GlazeIndex = Int where 0 <= it <= 2
+data Thrown { foot: Measure, rim: Measure, height: Measure, glaze: GlazeIndex }
+
+// The heat at a point, worked out from NOTES.md, for the typical kiln.
+fn heat_at(plan: Plan, x: F64, y: F64, level: F64) -> Heat {
+  tier = if level < 226.0 { 0 } else if level < 453.0 { 1 } else { 2 }
+  row = ((y + 260.0) / 65.0).floor().to_int(0, 7) else panic("it's outside the kiln")
+  column = ((x + 260.0) / 65.0).floor().to_int(0, 7) else panic("it's outside the kiln")
+  plan.zones.tiers[tier][row][column]
+}
+
+test "no point on the wall of a suggested pot is too hot or too cool" (
+  spans: [Span; 3],
+  thrown: [Thrown; 5],
+  tiers: [Heat; 3],
+  patches: List<(Cell, Heat)>,
+) {
+  set_time_limit(120s)
+  pots =
+    thrown.map(t => Pot { name: "Pot", foot: t.foot, rim: t.rim, height: t.height, glaze: t.glaze })
+  var zones = Zones.all_even()
+  for tier in Tier.all { zones.paint_tier(tier, tiers[Int(tier)]) }
+  for (cell, heat) in patches { zones.paint(cell, heat) }
+
+  plan = for_all(changes.set_zones(load_of(spans, pots), zones)).plan
+  for pot in plan.pots {
+    spot = pot.spot else continue
+    for share in [0.001, 0.5, 0.999] {
+      radius = (F64(pot.foot) + F64(pot.rim - pot.foot) * share) / 2.0 - 0.001
+      for turn in 0..24 {
+        angle = F64(turn * 15).to_radians()
+        heat = heat_at(
+          plan,
+          F64(spot.x) + radius * angle.cos(),
+          F64(spot.y) + radius * angle.sin(),
+          F64(plan.shelves[spot.shelf].top) + F64(pot.height) * share,
+        )
+        expect pot.glaze != blue or heat is :hot
+        expect pot.glaze != copper or heat is not :hot
+      }
+    }
+  }
 }
