@@ -1,7 +1,101 @@
 // The state of the interface, and what the potter can do to it. Nothing here knows about keys or
 // the screen.
-import ./workshop { Workshop }
+import ./changes
+import ./load { Load, Problem }
+import ./plan { Plan }
+import ./report
+import ./shelves { Span }
 
-pub data App { workshop: Workshop }
+pub type Mode = browsing | reading_help
 
-pub fn App.new() -> App { App { workshop: Workshop.typical() } }
+pub data Notice { text: Text, is_warning: Bool = false }
+
+pub data App {
+  // The state is copied for every key, so loads are shared.
+  load: Frozen<Load>,
+  past: List<Frozen<Load>> = [],
+  // The chosen pot and shelf. Each is none only if there are none to choose.
+  pot: Size? = none,
+  shelf: Size? = none,
+  mode: Mode = :browsing,
+  notice: Notice? = none,
+}
+
+pub fn App.new(take load: Load) -> App {
+  var app = App { load: Frozen.of(load) }
+  app.keep_choices_valid()
+  app
+}
+
+pub fn App.tell(edit self, text: Str) { @notice = Notice { text } }
+
+pub fn App.warn(edit self, text: Str) { @notice = Notice { text, is_warning: true } }
+
+fn App.keep_choices_valid(edit self) {
+  @pot = nearest_position(@pot, @load.plan.pots.size)
+  @shelf = nearest_position(@shelf, @load.plan.shelves.size)
+}
+
+fn nearest_position(position: Size?, count: Size) -> Size? {
+  if count == 0 { none } else { min(position else 0, count - 1) }
+}
+
+// Every change to the load comes through here, so that it can be undone.
+pub fn App.commit(edit self, take load: Load) {
+  if load.plan == @load.plan { return }
+  has_strayed = strays(load.plan) > strays(@load.plan)
+  @past.push(replace(edit @load, Frozen.of(load)))
+  @keep_choices_valid()
+  if has_strayed { @warn("Pots marked ! are outside their glaze's range.") }
+}
+
+fn strays(plan: Plan) -> Int { plan.pots.count(pot => not plan.is_in_range(pot)) }
+
+// Makes a change, or says why it's refused and returns false.
+pub fn App.attempt(edit self, change: fn(Load) -> Load fails Problem) -> Bool {
+  load = change(@load.value) catch problem {
+    @warn(report.problem_text(@load.plan, problem))
+    return false
+  }
+
+  @commit(load)
+  true
+}
+
+pub fn App.undo(edit self) {
+  @load = @past.pop() else return @warn("There's nothing to undo.")
+  @keep_choices_valid()
+  @tell("Undone.")
+}
+
+// The view follows the pot to its shelf.
+pub fn App.choose_pot(edit self, index: Size) {
+  @pot = index
+  if @load.plan.pots[index].spot is some(spot) { @shelf = spot.shelf }
+}
+
+// Goes to the next shelf up, for 1, or down, for -1.
+pub fn App.step_shelf(edit self, step: Int) {
+  order = report.bottom_up(@load.plan)
+  at = order.find(@shelf else return) else panic("every shelf is listed")
+  if order.get(at + step) is some(next) { @shelf = next }
+}
+
+pub fn App.add_shelf(edit self, span: Span) {
+  if @attempt(load => changes.add_shelf(load, span)) { @shelf = @load.plan.shelves.size - 1 }
+}
+
+// Changes the chosen shelf, if there is one.
+pub fn App.change_shelf(edit self, change: fn(Load, Size) -> Load fails Problem) {
+  shelf = @shelf else return @warn(no_shelf)
+  _ = @attempt(load => change(load, shelf))
+}
+
+// Changes the chosen pot, if there is one.
+pub fn App.change_pot(edit self, change: fn(Load, Size) -> Load fails Problem) {
+  pot = @pot else return @warn(no_pot)
+  _ = @attempt(load => change(load, pot))
+}
+
+pub const no_shelf = "Add a shelf first, with f, l or r."
+pub const no_pot = "Add a pot first, with b or j."

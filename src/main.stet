@@ -7,6 +7,8 @@ import screen_io { ScreenIo }
 import terminal
 import extra/term_ui as ui
 import ./app { App }
+import ./load { Load }
+import ./plan { Plan }
 import ./view
 
 // Plans how to load a kiln.
@@ -30,7 +32,7 @@ fn run_on_screen(edit app: App) -> ui.Ending {
 
 fn main() -> u8 {
   _ = cli.read<Options>("kiln") catch e { return cli.report(e) }
-  var app = App.new()
+  var app = App.new(Load.of(Plan.starter()))
   ending = run_on_screen(edit app) catch e {
     return io.report(1, "kiln: can't use the terminal: {e}")
   }

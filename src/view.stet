@@ -1,13 +1,125 @@
-// What the screen shows, and what each key does.
+// What the screen shows.
 import extra/term_ui as ui
+import extra/tui { Run, Style }
 import ./app { App }
+import ./keys
+import ./picture { Focus }
+import ./plan { Plan }
+import ./report
+import ./shelves { Shelf, Side }
+import ./zones { Heat }
+
+const muted = Style { dim: true }
+const warning = Style { color: :red, bold: true }
 
 // This runs again after every key, so it changes the state only inside a handler.
 pub fn show(edit app: App) {
-  ui.panel("Kiln", height: :fill, () => {
-    ui.label("{app.workshop.full_shelves} full and {app.workshop.half_shelves} half shelves")
+  ui.intercept_keys(event => event is :key(key, mods) and keys.press(edit app, key, mods))
+  match app.mode {
+    :browsing => kiln(edit app)
+    :reading_help => page("Keys", keys.help.lines().map(line => "{line}"))
+  }
+
+  if app.notice is some(notice) {
+    ui.label(notice.text, style: if notice.is_warning { warning } else { Style { color: :green } })
+  } else {
+    ui.label(chosen_pot_text(app.load.plan, app.pot))
+  }
+
+  for hint in keys.hints(app.mode) { ui.label(hint, style: muted) }
+}
+
+fn page(title: Str, lines: [Text]) {
+  ui.panel(title, height: :fill, padding: (1, 0), () => {
+    ui.scroll_list(
+      title,
+      lines.size,
+      index => ui.text(if lines[index].is_empty() { " " } else { lines[index] }),
+    )
+  })
+}
+
+fn kiln(edit app: App) {
+  focus = app.pot.map(pot => Focus { pot })
+  ui.row(height: :fill, () => {
+    shelf_panel(app.load.plan, app.shelf, focus)
+    stack_panel(app.load.plan, app.shelf, focus)
+    pot_list(edit app)
+  })
+}
+
+fn shelf_panel(plan: Plan, current: Size?, focus: Focus?) {
+  index = current else return ui.panel("Empty kiln", width: :weighted(5), padding: (1, 1), () => {
+    ui.text("Press f to add a full shelf, or l or r for a half one. Posts are picked for you.")
   })
 
-  if ui.is_pressed(:char('q'), help: "quit") { ui.quit() }
-  ui.key_help()
+  shelf = plan.shelves[index]
+  title = "{report.shelf_number(plan, index)} of {plan.shelves.size}: {shelf.span.title}"
+  ui.panel(title, width: :weighted(5), () => {
+    ui.canvas((edit frame) => picture.draw_shelf(edit frame, plan, index, focus))
+    raised = if shelf.raised_to > 0 { ", raised" } else { "" }
+    ui.label(
+      "{shelf.top} mm up, {zones.tier_at(plan.shop, shelf.top)} tier{raised}",
+      align: :center,
+    )
+    ui.label("on {posts_text(shelf)} mm posts", align: :center)
+  })
+}
+
+fn posts_text(shelf: Shelf) -> Text {
+  var legs = Side.all.filter_map(side => shelf.leg(side).map(report.leg_text))
+  legs.dedup()
+  legs.join(" and ")
+}
+
+fn stack_panel(plan: Plan, current: Size?, focus: Focus?) {
+  ui.panel("From the front", width: :weighted(3), () => {
+    ui.canvas((edit frame) => picture.draw_stack(edit frame, plan, current, focus))
+    ui.styled_text(Heat.all.map(heat_key), wraps: false, align: :center)
+    full = plan.shelves.count(shelf => shelf.span is :full)
+    half = plan.shelves.size - full
+    ui.label(
+      "full {full}/{plan.shop.full_shelves} half {half}/{plan.shop.half_shelves}",
+      align: :center,
+    )
+  })
+}
+
+fn heat_key(heat: Heat) -> Run {
+  ink = picture.heat_ink(heat)
+  Run { text: "{ink.mark}{heat} ", style: Style { color: :numbered(252), background: ink.color } }
+}
+
+fn pot_list(edit app: App) {
+  load = copy app.load
+  plan = load.plan
+  ui.panel("Pots: {plan.waiting().size} waiting", width: :fixed(26), () => {
+    chosen = app.pot else return ui.text("Press b to add a bowl, or j for a jar.")
+    clicked = ui.list("pots", plan.pots.size, chosen, index => pot_row(plan, index))
+    if clicked != chosen { app.choose_pot(clicked) }
+  })
+}
+
+fn pot_row(plan: Plan, index: Size) {
+  pot = plan.pots[index]
+  ui.row(gap: 1, () => {
+    ui.label("{index + 1}".pad_start(2))
+    ui.label("●", style: Style {
+      color: :numbered(picture.shades(plan.glazes[pot.glaze].swatch).0),
+    })
+
+    ui.label(pot.name, width: :fill)
+    spot = pot.spot else return ui.label("wait", style: muted)
+    shelf = "s{report.shelf_number(plan, spot.shelf)}"
+    if plan.is_in_range(pot) { ui.label(shelf) } else { ui.label("!{shelf}", style: warning) }
+  })
+}
+
+fn chosen_pot_text(plan: Plan, chosen: Size?) -> Text {
+  index = chosen else return " "
+  pot = plan.pots[index]
+  glaze = plan.glazes[pot.glaze]
+  place = if pot.spot is some(spot) { report.position_text(spot) } else { "waiting" }
+  size = "{pot.foot}/{pot.rim}/{pot.height} mm"
+  "{report.pot_title(plan, index)}, {size}, {glaze.name} ({glaze.range.title}): {place}"
 }

@@ -1,11 +1,78 @@
 // A Session runs the view with no terminal.
+import ./changes
+import ./load { Load }
+import ./plan { Pot, Spot }
+import ./samples { blue, bowl, dish, jar, load_of, tops }
+import ./solids
 
-// Returns the text on the screen after these keys are typed.
-fn screen_after(keys: Str) -> Text {
-  var app = App.new(), session = ui.Session.new((40, 10))
-  session.send_keys(keys)
-  frame = session.render((edit provider) => with ui.View = edit provider { show(edit app) })
-  frame.text()
+const up = "\x1b[A"
+const down = "\x1b[B"
+const right = "\x1b[C"
+const left = "\x1b[D"
+const escape = "\x1b"
+
+type Potter { app: App, session: ui.Session }
+
+fn Potter.new(take load: Load) -> Potter {
+  Potter { app: App.new(load), session: ui.Session.new((80, 24)) }
 }
 
-test "the screen shows the shelves" { expect screen_after("").contains("3 full and 4 half") }
+// Returns the text on the screen after these keys.
+fn Potter.press(edit self, typed: Str) -> Text {
+  @session.send_keys(typed, uses_alt: false)
+  @session.render((edit provider) => with ui.View = edit provider { show(edit @app) }).text()
+}
+
+fn Potter.spots(self) -> List<Spot?> { @app.load.plan.pots.map(pot => pot.spot) }
+
+fn placed(take pot: Pot, shelf: Size, x: solids.Offset) -> Pot {
+  Pot { ..pot, spot: Spot { shelf, x, y: 0 } }
+}
+
+test "shelves are added on top, and the screen says what each stands on" {
+  var potter = Potter(load_of([], []))
+  expect potter.press("").contains("Empty kiln") and potter.press("X").contains("Add a shelf first")
+  expect potter.press("f").contains("on 15 mm posts")
+  expect potter.press("lr").contains("3 of 3: right half shelf")
+  expect potter.press("[[[").contains("1 of 3: full shelf")
+  expect potter.press("X").contains("full 0/3 half 2/4")
+}
+
+test "a refused change says why, and alters nothing" {
+  var potter = Potter(load_of([:full, :full, :full], []))
+  before = potter.app.load.plan
+  expect potter.press("f").contains("more full shelves than the workshop owns")
+  expect potter.app.load.plan == before and potter.app.past.is_empty()
+}
+
+test "raising a shelf warns of the pots that it lifts out of range" {
+  load = load_of([:full], [placed(jar(samples.copper), 0, 0)])
+  var painted = copy load.plan.zones
+  painted.paint_tier(:middle, :hot)
+  var potter = Potter(changes.set_zones(load, painted))
+  expect not potter.press("+++").contains("!")
+  expect potter.press("+").contains("Pots marked ! are outside")
+    and potter.press("").contains("!s1")
+  expect not potter.press("-").contains("!") and tops(potter.app.load.value) == [30]
+}
+
+test "choosing a pot shows its shelf" {
+  var potter = Potter(load_of([:full, :full], [bowl(), placed(jar(), 1, -40)]))
+  expect potter.press("").contains("#1 Bowl, 80/260/90 mm, Clear (any heat): waiting")
+  screen = potter.press(down)
+  expect screen.contains("2 of 2") and screen.contains("[2]") and screen.contains("40 left")
+}
+
+test "every change can be undone" {
+  start = load_of([:full, :full], [placed(jar(), 0, 0), placed(dish(), 1, 0), bowl()])
+  var potter = Potter(start)
+  _ = potter.press(each("x", "d", "U", "F", "X", "+", "l"))
+  expect potter.app.load.plan != start.plan
+  expect potter.press("uu").contains("nothing to undo") and potter.app.load.plan == start.plan
+}
+
+test "the help opens and closes" {
+  var potter = Potter(load_of([], []))
+  expect potter.press("?").contains("choose a pot")
+  expect potter.press("q").contains("Empty kiln") and not potter.session.has_quit()
+}

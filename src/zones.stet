@@ -47,6 +47,30 @@ pub fn Tier.start(self, shop: Workshop) -> Int { Int(self) * shop.kiln_height / 
 
 pub fn Tier.end(self, shop: Workshop) -> Int { (Int(self) + 1) * shop.kiln_height / 3 }
 
+pub fn tier_at(shop: Workshop, level: Int) -> Tier {
+  if level < Tier.bottom.end(shop) {
+    :bottom
+  } else if level < Tier.middle.end(shop) {
+    :middle
+  } else {
+    :top
+  }
+}
+
+// The row and the column at a point, if a full shelf reaches it.
+pub fn square_at(shop: Workshop, x: Int, y: Int) -> (GridIndex, GridIndex)? {
+  if squared_length(x, y) > shop.radius() * shop.radius() { return none }
+  (strip_at(shop, y), strip_at(shop, x))
+}
+
+fn strip_at(shop: Workshop, offset: Int) -> GridIndex {
+  for strip in 0..grid_size - 1 {
+    if offset < grid_line(shop, strip + 1) { return strip }
+  }
+
+  grid_size - 1
+}
+
 // How far an x or a y is from a column or a row. It's 0 inside.
 fn distance_to_strip(shop: Workshop, offset: Int, strip: GridIndex) -> Int {
   max(max(grid_line(shop, strip) - offset, offset - grid_line(shop, strip + 1)), 0)

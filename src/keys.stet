@@ -1,0 +1,69 @@
+// What each key does, outside the forms.
+import extra/term_ui as ui
+import extra/tui { Key, Mods }
+import ./app { App, Mode }
+import ./changes
+
+pub const help = """
+  Pots
+    Up Down      choose a pot
+    x            send it back to wait
+    d            delete it
+    U            send every pot back to wait
+    F            fired: delete the pots that are in the kiln
+  Shelves
+    [ ]          go down or up a shelf (also Left Right, PgDn PgUp)
+    f l r        add a full, a left half or a right half shelf on top
+    X            remove this shelf
+    + -          raise it to the next posts, or let it back down
+  Other
+    u            undo
+    q            quit
+  """
+
+// The reminders at the bottom of the screen.
+pub fn hints(mode: Mode) -> [Str; 2] {
+  match mode {
+    :browsing => ["↑↓ pot  x take off", "[ ] shelf  f l r add shelf  u undo  ? help  q quit"]
+    :reading_help => ["↑↓ scroll  Esc back", ""]
+  }
+}
+
+// Returns false to leave the key to the widgets.
+pub fn press(edit app: App, key: Key, mods: Mods) -> Bool {
+  if mods.has_ctrl or mods.has_alt { return false }
+  app.notice = none
+  match app.mode {
+    :browsing => browse(edit app, key)
+    :reading_help => close_page(edit app, key)
+  }
+}
+
+fn browse(edit app: App, key: Key) -> Bool {
+  match key {
+    :char('x') => app.change_pot((load, pot) => changes.move_pot(load, pot, none))
+    :char('d') => app.change_pot(changes.remove_pot)
+    :char('U') => _ = app.attempt(changes.unload)
+    :char('F') => _ = app.attempt(changes.finish_firing)
+    :char('[') | :left | :page_down => app.step_shelf(-1)
+    :char(']') | :right | :page_up => app.step_shelf(1)
+    :char('f') => app.add_shelf(:full)
+    :char('l') => app.add_shelf(:left_half)
+    :char('r') => app.add_shelf(:right_half)
+    :char('X') => app.change_shelf(changes.remove_shelf)
+    :char('+') => app.change_shelf(changes.raise_shelf)
+    :char('-') => app.change_shelf((load, shelf) => changes.hold_shelf_at(load, shelf, 0))
+    :char('u') => app.undo()
+    :char('?') => app.mode = :reading_help
+    :char('q') => ui.quit()
+    else => return false
+  }
+
+  true
+}
+
+fn close_page(edit app: App, key: Key) -> Bool {
+  if key is not (:escape | :enter | :char('q')) { return false }
+  app.mode = :browsing
+  true
+}
