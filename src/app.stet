@@ -1,12 +1,13 @@
 // The state of the interface, and what the potter can do to it. Nothing here knows about keys or
 // the screen.
 import ./changes
+import ./forms { Invalid, PotForm }
 import ./load { Load, Problem }
-import ./plan { Plan }
+import ./plan { Plan, Pot }
 import ./report
 import ./shelves { Span }
 
-pub type Mode = browsing | reading_help
+pub type Mode = browsing | reading_help | editing_pot(PotForm)
 
 pub data Notice { text: Text, is_warning: Bool = false }
 
@@ -95,6 +96,46 @@ pub fn App.change_shelf(edit self, change: fn(Load, Size) -> Load fails Problem)
 pub fn App.change_pot(edit self, change: fn(Load, Size) -> Load fails Problem) {
   pot = @pot else return @warn(no_pot)
   _ = @attempt(load => change(load, pot))
+}
+
+// A new pot starts from this shape, in the chosen pot's glaze.
+pub fn App.open_new_pot(edit self, take shape: Pot) {
+  if @load.plan.glazes.is_empty() { return @warn("Add a glaze first, with g.") }
+  glaze = @pot.map(index => @load.plan.pots[index].glaze) else 0
+  @mode = :editing_pot(PotForm.of(Pot { ..shape, glaze }))
+}
+
+pub fn App.open_pot(edit self) {
+  index = @pot else return @warn(no_pot)
+  @mode = :editing_pot(PotForm.of(@load.plan.pots[index], index))
+}
+
+// A form that's refused stays open.
+pub fn App.accept_form(edit self) {
+  @notice = none
+  is_accepted = match copy @mode {
+    :editing_pot(form) => @accept_pot(form)
+    else => panic("no form is open")
+  } catch Invalid(invalid) {
+    return @warn(invalid.message)
+  }
+
+  if is_accepted { @mode = :browsing }
+}
+
+pub fn App.close_form(edit self) { (@mode, @notice) = (:browsing, none) }
+
+fn App.accept_pot(edit self, form: PotForm) -> Bool {
+  if form.index is some(index) {
+    pot = Pot { ..form.pot(), spot: @load.plan.pots[index].spot }
+    return @attempt(load => changes.replace_pot(load, index, pot))
+  }
+
+  pots = form.pots()
+  first = @load.plan.pots.size
+  if not @attempt(load => changes.add_pots(load, pots)) { return false }
+  @choose_pot(first)
+  true
 }
 
 pub const no_shelf = "Add a shelf first, with f, l or r."

@@ -3,10 +3,16 @@ import extra/term_ui as ui
 import extra/tui { Key, Mods }
 import ./app { App, Mode }
 import ./changes
+import ./plan { Pot }
+
+const bowl = Pot { name: "Bowl", foot: 70, rim: 180, height: 80, glaze: 0 }
+const jar = Pot { name: "Jar", foot: 110, rim: 90, height: 150, glaze: 0 }
 
 pub const help = """
   Pots
+    b j          add bowls or jars
     Up Down      choose a pot
+    e            edit it
     x            send it back to wait
     d            delete it
     U            send every pot back to wait
@@ -24,8 +30,12 @@ pub const help = """
 // The reminders at the bottom of the screen.
 pub fn hints(mode: Mode) -> [Str; 2] {
   match mode {
-    :browsing => ["↑↓ pot  x take off", "[ ] shelf  f l r add shelf  u undo  ? help  q quit"]
+    :browsing => [
+      "b bowl  j jar  ↑↓ pot  e edit  x take off",
+      "[ ] shelf  f l r add shelf  u undo  ? help  q quit",
+    ]
     :reading_help => ["↑↓ scroll  Esc back", ""]
+    :editing_pot(_) => ["↑↓ field  ←→ choose  Ctrl-U clear  Enter accept  Esc cancel", ""]
   }
 }
 
@@ -36,11 +46,15 @@ pub fn press(edit app: App, key: Key, mods: Mods) -> Bool {
   match app.mode {
     :browsing => browse(edit app, key)
     :reading_help => close_page(edit app, key)
+    :editing_pot(_) => false
   }
 }
 
 fn browse(edit app: App, key: Key) -> Bool {
   match key {
+    :char('b') => app.open_new_pot(bowl)
+    :char('j') => app.open_new_pot(jar)
+    :char('e') => app.open_pot()
     :char('x') => app.change_pot((load, pot) => changes.move_pot(load, pot, none))
     :char('d') => app.change_pot(changes.remove_pot)
     :char('U') => _ = app.attempt(changes.unload)

@@ -2,6 +2,7 @@
 import extra/term_ui as ui
 import extra/tui { Run, Style }
 import ./app { App }
+import ./dialogs
 import ./keys
 import ./picture { Focus }
 import ./plan { Plan }
@@ -16,7 +17,7 @@ const warning = Style { color: :red, bold: true }
 pub fn show(edit app: App) {
   ui.intercept_keys(event => event is :key(key, mods) and keys.press(edit app, key, mods))
   match app.mode {
-    :browsing => kiln(edit app)
+    :browsing | :editing_pot(_) => kiln(edit app)
     :reading_help => page("Keys", keys.help.lines().map(line => "{line}"))
   }
 
@@ -27,6 +28,7 @@ pub fn show(edit app: App) {
   }
 
   for hint in keys.hints(app.mode) { ui.label(hint, style: muted) }
+  dialogs.show(edit app)
 }
 
 fn page(title: Str, lines: [Text]) {

@@ -10,6 +10,7 @@ const down = "\x1b[B"
 const right = "\x1b[C"
 const left = "\x1b[D"
 const escape = "\x1b"
+const clear_field = "\x15"
 
 type Potter { app: App, session: ui.Session }
 
@@ -75,4 +76,29 @@ test "the help opens and closes" {
   var potter = Potter(load_of([], []))
   expect potter.press("?").contains("choose a pot")
   expect potter.press("q").contains("Empty kiln") and not potter.session.has_quit()
+}
+
+test "pots are entered by foot, rim, height and glaze" {
+  var potter = Potter(load_of([], [dish()]))
+  expect potter.press("j").contains("New pot")
+  _ = potter.press(" q{down}{clear_field}85{down}{down}0{down}{right}{down}{clear_field}2\r")
+  entered = Pot { name: "Jar q", foot: 85, rim: 90, height: 1500, glaze: blue }
+  expect potter.app.load.plan.pots == [dish(), entered, entered]
+  expect potter.app.pot == 1 and potter.app.mode is :browsing
+}
+
+test "a form that's refused stays open and says why, and Esc drops it" {
+  start = load_of([:full], [placed(jar(), 0, 200)])
+  var potter = Potter(start)
+  expect potter.press("e{down}x\r").contains("The foot must be a whole number")
+  screen = potter.press("{clear_field}200\r")
+  expect screen.contains("Edit pot") and screen.contains("too far out")
+  expect not potter.press(escape).contains("Edit pot") and potter.app.load.plan == start.plan
+}
+
+test "making a pot taller picks taller posts" {
+  var potter = Potter(load_of([:full, :full], [placed(jar(), 0, 0)]))
+  expect tops(potter.app.load.value) == [30, 195]
+  _ = potter.press("e{down}{down}{down}{clear_field}141\r")
+  expect tops(potter.app.load.value) == [30, 245]
 }

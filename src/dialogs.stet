@@ -1,0 +1,76 @@
+// Draws the forms.
+import extra/term_ui as ui
+import extra/tui { Style }
+import ./app { App }
+import ./forms { PotForm }
+import ./plan { Glaze }
+
+type Answer = accepted | canceled
+
+// Draws the form that's open, if one is.
+pub fn show(edit app: App) {
+  answer = match edit app.mode {
+    :editing_pot(form) => pot_dialog(edit form, app.load.plan.glazes)
+    else => return
+  }
+
+  if answer is :accepted { app.accept_form() }
+  if answer is :canceled { app.close_form() }
+}
+
+fn pot_dialog(edit form: PotForm, glazes: [Glaze]) -> Answer? {
+  note = "The wall is taken to run straight from foot to rim. If the pot bulges past that line, "
+    + "enter a wider foot."
+  dialog(if form.index is none { "New pot" } else { "Edit pot" }, note, () => {
+    field("Name", edit form.name)
+    field("Foot across", edit form.foot, "mm")
+    field("Rim across", edit form.rim, "mm")
+    field("Height", edit form.height, "mm")
+    choice("Glaze", glazes.map(glaze => "{glaze.name} ({glaze.range.title})"), edit form.glaze)
+    if form.index is none { field("How many", edit form.count) }
+  })
+}
+
+fn dialog(title: Str, note: Str, fields: fn()) -> Answer? {
+  var answer: Answer? = none
+
+  // Enter accepts the whole form, whichever field has the focus.
+  ui.intercept_keys(event => {
+    match event {
+      :key(:enter, _) => answer = :accepted
+      :key(:escape, _) => answer = :canceled
+      else => return false
+    }
+
+    true
+  })
+
+  ui.dialog(title, title, width: :fixed(64), gap: 1, () => {
+    ui.column(() => fields())
+    ui.text(note, style: Style { dim: true })
+  })
+
+  answer
+}
+
+fn labeled(label: Str, control: fn()) {
+  ui.row(gap: 1, () => {
+    ui.label(label, style: Style { bold: ui.has_focus(label) }, width: :fixed(16))
+    control()
+  })
+}
+
+fn field(label: Str, edit text: Text, unit: Str = "") {
+  labeled(label, () => {
+    _ = ui.text_input(label, edit text, width: if unit.is_empty() { :fill } else { :fixed(6) })
+    if not unit.is_empty() { ui.label(unit) }
+  })
+}
+
+fn choice(label: Str, options: [Text], edit chosen: Size) {
+  labeled(label, () => ui.control(label, has_focus => {
+    ui.label("< {options[chosen]} >", style: Style { reverse: has_focus })
+    if ui.is_pressed(:left) { chosen = (chosen - 1).floor_mod(options.size) }
+    if ui.is_pressed(:right) { chosen = (chosen + 1) % options.size }
+  }))
+}

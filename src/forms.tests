@@ -1,0 +1,15 @@
+import ./samples { bowl }
+
+test "a pot's form reads back as that pot" (pot: Pot) {
+  expect PotForm.of(pot).pot() == Pot { ..pot, name: "{unicode.trim(pot.name)}", spot: none }
+}
+
+test "a measure has to be a whole number of millimetres" {
+  form = PotForm { ..PotForm.of(bowl()), rim: each("", "0", "-5", "3001", "12.5", "9".repeat(30)) }
+  expect form.pots() fails Invalid { message: "The rim must be a whole number from 1 to 3000." }
+}
+
+test "a pot needs a name" {
+  form = PotForm { ..PotForm.of(bowl()), name: each("", "  ", "\u{a0}") }
+  expect form.pots() fails Invalid { message: "Give it a name." }
+}
