@@ -2,12 +2,13 @@
 // the screen.
 import ./changes
 import ./forms { Invalid, PotForm }
+import ./hold { Hold }
 import ./load { Load, Problem }
-import ./plan { Plan, Pot }
+import ./plan { Plan, Pot, Spot }
 import ./report
 import ./shelves { Span }
 
-pub type Mode = browsing | reading_help | editing_pot(PotForm)
+pub type Mode = browsing | reading_help | editing_pot(PotForm) | holding(Hold)
 
 pub data Notice { text: Text, is_warning: Bool = false }
 
@@ -26,6 +27,14 @@ pub fn App.new(take load: Load) -> App {
   var app = App { load: Frozen.of(load) }
   app.keep_choices_valid()
   app
+}
+
+// The plan on the screen, which may be one that the potter hasn't accepted yet.
+pub fn App.shown_plan(self) -> read Plan {
+  match @mode {
+    :holding(hold) => hold.preview.value
+    else => @load.plan
+  }
 }
 
 pub fn App.tell(edit self, text: Str) { @notice = Notice { text } }
@@ -96,6 +105,28 @@ pub fn App.change_shelf(edit self, change: fn(Load, Size) -> Load fails Problem)
 pub fn App.change_pot(edit self, change: fn(Load, Size) -> Load fails Problem) {
   pot = @pot else return @warn(no_pot)
   _ = @attempt(load => change(load, pot))
+}
+
+pub fn App.pick_up(edit self) {
+  pot = @pot else return @warn(no_pot)
+  shelf = @shelf else return @warn(no_shelf)
+  @hold(Hold.pick_up(@load.value, pot, shelf))
+}
+
+pub fn App.hold(edit self, take hold: Hold) {
+  @shelf = hold.spot.shelf
+  @mode = :holding(hold)
+}
+
+// Carries the pot to the next shelf up, for 1, or down, for -1.
+pub fn App.carry(edit self, hold: Hold, step: Int) {
+  @step_shelf(step)
+  shelf = @shelf else panic("the pot was over a shelf")
+  @hold(Hold.at(@load.value, hold.pot, Spot { ..hold.spot, shelf }))
+}
+
+pub fn App.put_down(edit self, hold: Hold) {
+  if @attempt(load => changes.move_pot(load, hold.pot, hold.spot)) { @mode = :browsing }
 }
 
 // A new pot starts from this shape, in the chosen pot's glaze.

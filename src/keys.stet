@@ -3,6 +3,7 @@ import extra/term_ui as ui
 import extra/tui { Key, Mods }
 import ./app { App, Mode }
 import ./changes
+import ./hold { Hold }
 import ./plan { Pot }
 
 const bowl = Pot { name: "Bowl", foot: 70, rim: 180, height: 80, glaze: 0 }
@@ -13,6 +14,7 @@ pub const help = """
     b j          add bowls or jars
     Up Down      choose a pot
     e            edit it
+    Enter        pick it up, to place it by hand
     x            send it back to wait
     d            delete it
     U            send every pot back to wait
@@ -31,11 +33,12 @@ pub const help = """
 pub fn hints(mode: Mode) -> [Str; 2] {
   match mode {
     :browsing => [
-      "b bowl  j jar  ↑↓ pot  e edit  x take off",
+      "b bowl  j jar  ↑↓ pot  Enter move  e edit  x take off",
       "[ ] shelf  f l r add shelf  u undo  ? help  q quit",
     ]
     :reading_help => ["↑↓ scroll  Esc back", ""]
     :editing_pot(_) => ["↑↓ field  ←→ choose  Ctrl-U clear  Enter accept  Esc cancel", ""]
+    :holding(_) => ["←↑↓→ 10 mm, or 1 mm with Shift  [ ] shelf  Enter put down  Esc cancel", ""]
   }
 }
 
@@ -43,10 +46,11 @@ pub fn hints(mode: Mode) -> [Str; 2] {
 pub fn press(edit app: App, key: Key, mods: Mods) -> Bool {
   if mods.has_ctrl or mods.has_alt { return false }
   app.notice = none
-  match app.mode {
+  match copy app.mode {
     :browsing => browse(edit app, key)
     :reading_help => close_page(edit app, key)
     :editing_pot(_) => false
+    :holding(hold) => move(edit app, hold, key, if mods.has_shift { 1 } else { 10 })
   }
 }
 
@@ -55,6 +59,7 @@ fn browse(edit app: App, key: Key) -> Bool {
     :char('b') => app.open_new_pot(bowl)
     :char('j') => app.open_new_pot(jar)
     :char('e') => app.open_pot()
+    :enter => app.pick_up()
     :char('x') => app.change_pot((load, pot) => changes.move_pot(load, pot, none))
     :char('d') => app.change_pot(changes.remove_pot)
     :char('U') => _ = app.attempt(changes.unload)
@@ -71,6 +76,22 @@ fn browse(edit app: App, key: Key) -> Bool {
     :char('?') => app.mode = :reading_help
     :char('q') => ui.quit()
     else => return false
+  }
+
+  true
+}
+
+fn move(edit app: App, hold: Hold, key: Key, step: Int) -> Bool {
+  match key {
+    :left => app.hold(hold.moved(app.load.value, -step, 0))
+    :right => app.hold(hold.moved(app.load.value, step, 0))
+    :up => app.hold(hold.moved(app.load.value, 0, -step))
+    :down => app.hold(hold.moved(app.load.value, 0, step))
+    :char('[') | :page_down => app.carry(hold, -1)
+    :char(']') | :page_up => app.carry(hold, 1)
+    :enter => app.put_down(hold)
+    :escape => app.mode = :browsing
+    else => {}
   }
 
   true

@@ -17,18 +17,25 @@ const warning = Style { color: :red, bold: true }
 pub fn show(edit app: App) {
   ui.intercept_keys(event => event is :key(key, mods) and keys.press(edit app, key, mods))
   match app.mode {
-    :browsing | :editing_pot(_) => kiln(edit app)
+    :browsing | :editing_pot(_) | :holding(_) => kiln(edit app)
     :reading_help => page("Keys", keys.help.lines().map(line => "{line}"))
   }
 
   if app.notice is some(notice) {
     ui.label(notice.text, style: if notice.is_warning { warning } else { Style { color: :green } })
+  } else if refusal(app) is some(reason) {
+    ui.label(reason, style: warning)
   } else {
-    ui.label(chosen_pot_text(app.load.plan, app.pot))
+    ui.label(chosen_pot_text(app.shown_plan(), app.pot))
   }
 
   for hint in keys.hints(app.mode) { ui.label(hint, style: muted) }
   dialogs.show(edit app)
+}
+
+// Why the pot in the potter's hand can't be put down.
+fn refusal(app: App) -> Text? {
+  if app.mode is :holding(hold) { hold.refusal } else { none }
 }
 
 fn page(title: Str, lines: [Text]) {
@@ -42,11 +49,12 @@ fn page(title: Str, lines: [Text]) {
 }
 
 fn kiln(edit app: App) {
-  focus = app.pot.map(pot => Focus { pot })
+  focus = app.pot.map(pot => Focus { pot, is_refused: refusal(app) is not none })
   ui.row(height: :fill, () => {
-    shelf_panel(app.load.plan, app.shelf, focus)
-    stack_panel(app.load.plan, app.shelf, focus)
-    pot_list(edit app)
+    shelf_panel(app.shown_plan(), app.shelf, focus)
+    stack_panel(app.shown_plan(), app.shelf, focus)
+    clicked = pot_list(app.shown_plan(), app.pot)
+    if app.mode is :browsing and clicked is some(pot) and pot != app.pot { app.choose_pot(pot) }
   })
 }
 
@@ -92,14 +100,15 @@ fn heat_key(heat: Heat) -> Run {
   Run { text: "{ink.mark}{heat} ", style: Style { color: :numbered(252), background: ink.color } }
 }
 
-fn pot_list(edit app: App) {
-  load = copy app.load
-  plan = load.plan
+// Returns the pot that's chosen after any key or click.
+fn pot_list(plan: Plan, before: Size?) -> Size? {
+  var after = before
   ui.panel("Pots: {plan.waiting().size} waiting", width: :fixed(26), () => {
-    chosen = app.pot else return ui.text("Press b to add a bowl, or j for a jar.")
-    clicked = ui.list("pots", plan.pots.size, chosen, index => pot_row(plan, index))
-    if clicked != chosen { app.choose_pot(clicked) }
+    chosen = before else return ui.text("Press b to add a bowl, or j for a jar.")
+    after = ui.list("pots", plan.pots.size, chosen, index => pot_row(plan, index))
   })
+
+  after
 }
 
 fn pot_row(plan: Plan, index: Size) {

@@ -9,6 +9,7 @@ const up = "\x1b[A"
 const down = "\x1b[B"
 const right = "\x1b[C"
 const left = "\x1b[D"
+const shift_left = "\x1b[1;2D"
 const escape = "\x1b"
 const clear_field = "\x15"
 
@@ -101,4 +102,29 @@ test "making a pot taller picks taller posts" {
   expect tops(potter.app.load.value) == [30, 195]
   _ = potter.press("e{down}{down}{down}{clear_field}141\r")
   expect tops(potter.app.load.value) == [30, 245]
+}
+
+test "a pot is carried to its place by hand" {
+  var potter = Potter(load_of([:full, :right_half], [jar()]))
+  expect potter.press("\r{up}{up}{shift_left}").contains("1 left, 20 back")
+  expect potter.press("]").contains("too far out") and potter.spots() == [none]
+  _ = potter.press("{right.repeat(7)}\r")
+  expect potter.spots() == [Spot { shelf: 1, x: 69, y: -20 }] and potter.app.mode is :browsing
+}
+
+test "a low dish can be put down under a rim, but not against the wall" {
+  var potter = Potter(load_of([:full], [dish(), placed(bowl(), 0, 0)]))
+  expect potter.press("\r{right.repeat(10)}\r").contains("#2 Bowl would be too close to #1 Dish")
+  expect potter.spots()[0] is none and potter.app.mode is :holding(_)
+
+  // The bowl's rim reaches 130 mm from its middle.
+  _ = potter.press("{right}\r")
+  expect potter.spots()[0] == Spot { shelf: 0, x: 110, y: 0 }
+}
+
+test "a pot in hand stays in the kiln, and Esc leaves it where it was" {
+  var potter = Potter(load_of([:full], [placed(jar(), 0, 30)]))
+  _ = potter.press("\r{left.repeat(400)}")
+  expect potter.app.shown_plan().pots[0].spot?.x == -260
+  expect potter.press(escape).contains("30 right") and potter.app.past.is_empty()
 }
