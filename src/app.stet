@@ -7,8 +7,19 @@ import ./load { Load, Problem }
 import ./plan { Plan, Pot, Spot }
 import ./report
 import ./shelves { Span }
+import ./suggest
 
-pub type Mode = browsing | reading_help | editing_pot(PotForm) | holding(Hold)
+pub type Mode =
+  | browsing
+  | reading_help
+  | editing_pot(PotForm)
+  | holding(Hold)
+  | choosing_spot(Suggestions)
+  // The screen says so before the work starts, since a large load can take seconds.
+  | placing_all
+
+// Each option is the whole load with the pot in it, and `at` is the one on the screen.
+pub data Suggestions { pot: Size, options: List<Frozen<Load>>, at: Size = 0 }
 
 pub data Notice { text: Text, is_warning: Bool = false }
 
@@ -33,6 +44,7 @@ pub fn App.new(take load: Load) -> App {
 pub fn App.shown_plan(self) -> read Plan {
   match @mode {
     :holding(hold) => hold.preview.value
+    :choosing_spot(suggestions) => suggestions.options[suggestions.at].plan
     else => @load.plan
   }
 }
@@ -127,6 +139,54 @@ pub fn App.carry(edit self, hold: Hold, step: Int) {
 
 pub fn App.put_down(edit self, hold: Hold) {
   if @attempt(load => changes.move_pot(load, hold.pot, hold.spot)) { @mode = :browsing }
+}
+
+pub fn App.suggest_spots(edit self) {
+  pot = @pot else return @warn(no_pot)
+  if @shelf is none { return @warn(no_shelf) }
+  if @load.plan.pots[pot].spot is not none {
+    return @warn("That pot has a spot already. Press x to take it off.")
+  }
+
+  options = suggest.for_pot(@load.value, pot).map(load => Frozen.of(load))
+  if options.is_empty() {
+    return @warn("Found no spot with room for it, in its glaze's range.")
+  }
+
+  @show_suggestion(Suggestions { pot, options })
+}
+
+// Shows the next suggestion, for 1, or the one before, for -1.
+pub fn App.step_suggestion(edit self, suggestions: Suggestions, step: Int) {
+  at = (suggestions.at + step).floor_mod(suggestions.options.size)
+  @show_suggestion(Suggestions { ..suggestions, at })
+}
+
+fn App.show_suggestion(edit self, take suggestions: Suggestions) {
+  @shelf = suggestions.options[suggestions.at].plan.pots[suggestions.pot].spot?.shelf
+  @mode = :choosing_spot(suggestions)
+}
+
+// The next waiting pot is chosen, ready for its own suggestion.
+pub fn App.accept_suggestion(edit self, suggestions: Suggestions) {
+  @commit(suggestions.options[suggestions.at].value)
+  @mode = :browsing
+  waiting = @load.plan.waiting()
+  if (waiting.first_where(pot => pot > suggestions.pot) else waiting.first()) is some(next) {
+    @choose_pot(next)
+  }
+}
+
+pub fn App.place_all(edit self) {
+  @mode = :browsing
+  before = @load.plan.waiting().size
+  if before == 0 { return @warn("No pots are waiting.") }
+  if @shelf is none { return @warn(no_shelf) }
+
+  @commit(suggest.for_all(@load.value))
+  left = @load.plan.waiting().size
+  placed = "Placed {(before - left).with_noun("pot", "pots")}."
+  if left == 0 { @tell(placed) } else { @warn("{placed} Found no spot for {left}.") }
 }
 
 // A new pot starts from this shape, in the chosen pot's glaze.

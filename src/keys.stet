@@ -1,7 +1,7 @@
 // What each key does, outside the forms.
 import extra/term_ui as ui
 import extra/tui { Key, Mods }
-import ./app { App, Mode }
+import ./app { App, Mode, Suggestions }
 import ./changes
 import ./hold { Hold }
 import ./plan { Pot }
@@ -15,6 +15,8 @@ pub const help = """
     Up Down      choose a pot
     e            edit it
     Enter        pick it up, to place it by hand
+    s            suggest spots for it, in its glaze's range
+    S            place all the waiting pots
     x            send it back to wait
     d            delete it
     U            send every pot back to wait
@@ -30,15 +32,20 @@ pub const help = """
   """
 
 // The reminders at the bottom of the screen.
-pub fn hints(mode: Mode) -> [Str; 2] {
+pub fn hints(mode: Mode) -> [Text; 2] {
   match mode {
     :browsing => [
-      "b bowl  j jar  ↑↓ pot  Enter move  e edit  x take off",
+      "b bowl  j jar  ↑↓ pot  Enter move  s suggest  S place all  e edit  x take off",
       "[ ] shelf  f l r add shelf  u undo  ? help  q quit",
     ]
     :reading_help => ["↑↓ scroll  Esc back", ""]
     :editing_pot(_) => ["↑↓ field  ←→ choose  Ctrl-U clear  Enter accept  Esc cancel", ""]
     :holding(_) => ["←↑↓→ 10 mm, or 1 mm with Shift  [ ] shelf  Enter put down  Esc cancel", ""]
+    :choosing_spot(suggestions) => [
+      "Suggestion {suggestions.at + 1} of {suggestions.options.size}",
+      "s or ←→ another  Enter accept  Esc cancel",
+    ]
+    :placing_all => ["Placing the waiting pots…", ""]
   }
 }
 
@@ -51,6 +58,12 @@ pub fn press(edit app: App, key: Key, mods: Mods) -> Bool {
     :reading_help => close_page(edit app, key)
     :editing_pot(_) => false
     :holding(hold) => move(edit app, hold, key, if mods.has_shift { 1 } else { 10 })
+    :choosing_spot(suggestions) => choose_spot(edit app, suggestions, key)
+    :placing_all => {
+      // A key that's typed ahead waits its turn.
+      app.place_all()
+      browse(edit app, key)
+    }
   }
 }
 
@@ -60,6 +73,8 @@ fn browse(edit app: App, key: Key) -> Bool {
     :char('j') => app.open_new_pot(jar)
     :char('e') => app.open_pot()
     :enter => app.pick_up()
+    :char('s') => app.suggest_spots()
+    :char('S') => app.mode = :placing_all
     :char('x') => app.change_pot((load, pot) => changes.move_pot(load, pot, none))
     :char('d') => app.change_pot(changes.remove_pot)
     :char('U') => _ = app.attempt(changes.unload)
@@ -90,6 +105,18 @@ fn move(edit app: App, hold: Hold, key: Key, step: Int) -> Bool {
     :char('[') | :page_down => app.carry(hold, -1)
     :char(']') | :page_up => app.carry(hold, 1)
     :enter => app.put_down(hold)
+    :escape => app.mode = :browsing
+    else => {}
+  }
+
+  true
+}
+
+fn choose_spot(edit app: App, suggestions: Suggestions, key: Key) -> Bool {
+  match key {
+    :char('s') | :right | :down => app.step_suggestion(suggestions, 1)
+    :left | :up => app.step_suggestion(suggestions, -1)
+    :enter => app.accept_suggestion(suggestions)
     :escape => app.mode = :browsing
     else => {}
   }

@@ -1,5 +1,6 @@
 // Finds spots for waiting pots. The search is free to be clever, since nothing that it finds is
 // offered until `does_no_harm` and Load.of have passed it.
+import cores
 import ./load { Load }
 import ./plan { Plan, Pot, Spot }
 import ./posts
@@ -74,9 +75,8 @@ pub fn for_all(load: Load) -> Load {
     for order in Order.all { packings.push(Packing { order, start, load }) }
   }
 
-  packings.parallel_each((_, edit packing) => packing.run())
-  best = packings.min_by(packing => packing.load.plan.waiting().size)?.load
-    else panic("there are orders")
+  packed = cores.map(packings, packing => (copy packing).finish())
+  best = packed.min_by(after => after.plan.waiting().size) else panic("there are orders")
   if not does_no_harm(load.plan, best.plan) { panic("packing put a pot out of its range") }
   best
 }
@@ -84,11 +84,13 @@ pub fn for_all(load: Load) -> Load {
 // One way of packing, and how far it has got.
 data Packing { order: Order, start: Start, load: Load, no_posts: DeadEnds = Map() }
 
-fn Packing.run(edit self) {
+fn Packing.finish(take self) -> Load {
   if @start is not :pot_by_pot { @fill_each_shelf() }
 
   // Shelves that have risen may now be in a tier that suits a pot that was passed over.
   while @place_each_pot() {}
+
+  @load
 }
 
 // Fills one shelf before the next, so that each is in its final tier by the time it gets its pots.

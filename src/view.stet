@@ -16,9 +16,11 @@ const warning = Style { color: :red, bold: true }
 // This runs again after every key, so it changes the state only inside a handler.
 pub fn show(edit app: App) {
   ui.intercept_keys(event => event is :key(key, mods) and keys.press(edit app, key, mods))
+  if app.mode is :placing_all and ui.after("place all", 10ms) { app.place_all() }
+
   match app.mode {
-    :browsing | :editing_pot(_) | :holding(_) => kiln(edit app)
     :reading_help => page("Keys", keys.help.lines().map(line => "{line}"))
+    else => kiln(edit app)
   }
 
   if app.notice is some(notice) {

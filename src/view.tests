@@ -4,6 +4,7 @@ import ./load { Load }
 import ./plan { Pot, Spot }
 import ./samples { blue, bowl, dish, jar, load_of, tops }
 import ./solids
+import ./zones
 
 const up = "\x1b[A"
 const down = "\x1b[B"
@@ -127,4 +128,41 @@ test "a pot in hand stays in the kiln, and Esc leaves it where it was" {
   _ = potter.press("\r{left.repeat(400)}")
   expect potter.app.shown_plan().pots[0].spot?.x == -260
   expect potter.press(escape).contains("30 right") and potter.app.past.is_empty()
+}
+
+test "suggestions are shown one by one, and only in the glaze's range" {
+  load = load_of([:left_half, :right_half, :full], [jar(samples.copper), dish()])
+  var painted = copy load.plan.zones
+  for tier in zones.Tier.all {
+    for row in 0..8 {
+      for column in 0..4 { painted.paint(zones.Cell { tier, row, column }, :hot) }
+    }
+  }
+
+  var potter = Potter(changes.set_zones(load, painted))
+  for number in [1, 2, 1, 2] {
+    expect potter.press("s").contains("Suggestion {number} of 2")
+    expect potter.app.shown_plan().pots[0].spot is some(spot) and spot.x >= 50
+  }
+
+  shown = copy potter.app.shown_plan()
+  expect potter.spots() == [none, none]
+  expect potter.press("\r").contains("#2 Dish") and potter.app.load.plan == shown
+  _ = potter.press("s{escape}")
+  expect potter.app.load.plan == shown
+}
+
+test "it says so when there's nothing to suggest" {
+  var potter = Potter(load_of([:full], [jar(blue), placed(dish(), 0, 0)]))
+  expect potter.press("s").contains("Found no spot")
+  expect potter.press("{down}s").contains("has a spot already")
+}
+
+test "placing all the pots is one change" {
+  var potter = Potter(load_of([:full], [bowl(), jar(blue), dish()]))
+  expect potter.press("S").contains("Placing the waiting pots")
+  potter.session.advance(1s)
+  expect potter.press("").contains("Placed 2 pots. Found no spot for 1.")
+  expect potter.press("u").contains("3 waiting")
+  expect potter.press("SF").contains("1 waiting") and potter.app.load.plan.pots == [jar(blue)]
 }
