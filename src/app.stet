@@ -8,12 +8,14 @@ import ./plan { Plan, Pot, Spot }
 import ./report
 import ./shelves { Span }
 import ./suggest
+import ./zones { Cell, Zones }
 
 pub type Mode =
   | browsing
   | reading_help
   | editing_pot(PotForm)
   | holding(Hold)
+  | painting(cursor: Cell)
   | choosing_spot(Suggestions)
   // The screen says so before the work starts, since a large load can take seconds.
   | placing_all
@@ -187,6 +189,18 @@ pub fn App.place_all(edit self) {
   left = @load.plan.waiting().size
   placed = "Placed {(before - left).with_noun("pot", "pots")}."
   if left == 0 { @tell(placed) } else { @warn("{placed} Found no spot for {left}.") }
+}
+
+// The cursor starts in the chosen shelf's tier.
+pub fn App.start_painting(edit self) {
+  level = @shelf.map(shelf => @load.plan.shelves[shelf].top) else 0
+  @mode = :painting(Cell { tier: zones.tier_at(@load.plan.shop, level), row: 3, column: 3 })
+}
+
+pub fn App.change_zones(edit self, change: fn(edit Zones)) {
+  var painted = copy @load.plan.zones
+  change(edit painted)
+  _ = @attempt(load => changes.set_zones(load, painted))
 }
 
 // A new pot starts from this shape, in the chosen pot's glaze.

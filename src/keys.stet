@@ -5,6 +5,7 @@ import ./app { App, Mode, Suggestions }
 import ./changes
 import ./hold { Hold }
 import ./plan { Pot }
+import ./zones { Cell, Tier }
 
 const bowl = Pot { name: "Bowl", foot: 70, rim: 180, height: 80, glaze: 0 }
 const jar = Pot { name: "Jar", foot: 110, rim: 90, height: 150, glaze: 0 }
@@ -27,6 +28,7 @@ pub const help = """
     X            remove this shelf
     + -          raise it to the next posts, or let it back down
   Other
+    z            paint zones hot or cool
     u            undo
     q            quit
   """
@@ -36,7 +38,7 @@ pub fn hints(mode: Mode) -> [Text; 2] {
   match mode {
     :browsing => [
       "b bowl  j jar  ↑↓ pot  Enter move  s suggest  S place all  e edit  x take off",
-      "[ ] shelf  f l r add shelf  u undo  ? help  q quit",
+      "[ ] shelf  f l r add shelf  z zones  u undo  ? help  q quit",
     ]
     :reading_help => ["↑↓ scroll  Esc back", ""]
     :editing_pot(_) => ["↑↓ field  ←→ choose  Ctrl-U clear  Enter accept  Esc cancel", ""]
@@ -44,6 +46,10 @@ pub fn hints(mode: Mode) -> [Text; 2] {
     :choosing_spot(suggestions) => [
       "Suggestion {suggestions.at + 1} of {suggestions.options.size}",
       "s or ←→ another  Enter accept  Esc cancel",
+    ]
+    :painting(_) => [
+      "h hot  c cool  e even  H C E the whole tier",
+      "←↑↓→ square  [ ] tier  u undo  Esc back",
     ]
     :placing_all => ["Placing the waiting pots…", ""]
   }
@@ -59,6 +65,7 @@ pub fn press(edit app: App, key: Key, mods: Mods) -> Bool {
     :editing_pot(_) => false
     :holding(hold) => move(edit app, hold, key, if mods.has_shift { 1 } else { 10 })
     :choosing_spot(suggestions) => choose_spot(edit app, suggestions, key)
+    :painting(cursor) => paint(edit app, cursor, key)
     :placing_all => {
       // A key that's typed ahead waits its turn.
       app.place_all()
@@ -87,6 +94,7 @@ fn browse(edit app: App, key: Key) -> Bool {
     :char('X') => app.change_shelf(changes.remove_shelf)
     :char('+') => app.change_shelf(changes.raise_shelf)
     :char('-') => app.change_shelf((load, shelf) => changes.hold_shelf_at(load, shelf, 0))
+    :char('z') => app.start_painting()
     :char('u') => app.undo()
     :char('?') => app.mode = :reading_help
     :char('q') => ui.quit()
@@ -122,6 +130,31 @@ fn choose_spot(edit app: App, suggestions: Suggestions, key: Key) -> Bool {
   }
 
   true
+}
+
+fn paint(edit app: App, cursor: Cell, key: Key) -> Bool {
+  match key {
+    :left => app.mode = :painting(cursor.moved(-1, 0) else cursor)
+    :right => app.mode = :painting(cursor.moved(1, 0) else cursor)
+    :up => app.mode = :painting(cursor.moved(0, -1) else cursor)
+    :down => app.mode = :painting(cursor.moved(0, 1) else cursor)
+    :char('[') | :page_down => app.mode = :painting(in_next_tier(cursor, -1))
+    :char(']') | :page_up | :tab => app.mode = :painting(in_next_tier(cursor, 1))
+    :char('h') => app.change_zones((edit zones) => zones.paint(cursor, :hot))
+    :char('c') => app.change_zones((edit zones) => zones.paint(cursor, :cool))
+    :char('e') => app.change_zones((edit zones) => zones.paint(cursor, :even))
+    :char('H') => app.change_zones((edit zones) => zones.paint_tier(cursor.tier, :hot))
+    :char('C') => app.change_zones((edit zones) => zones.paint_tier(cursor.tier, :cool))
+    :char('E') => app.change_zones((edit zones) => zones.paint_tier(cursor.tier, :even))
+    :char('u') => app.undo()
+    else => return close_page(edit app, key)
+  }
+
+  true
+}
+
+fn in_next_tier(cursor: Cell, step: Int) -> Cell {
+  Cell { ..cursor, tier: Tier.all[(Int(cursor.tier) + step).floor_mod(Tier.all.size)] }
 }
 
 fn close_page(edit app: App, key: Key) -> Bool {

@@ -4,7 +4,7 @@ import extra/tui { Color, Frame, Style }
 import ./plan { Plan, Swatch }
 import ./shelves { Column }
 import ./solids { Solid, squared_length }
-import ./zones { Cell, Heat, square_at, tier_at }
+import ./zones { Cell, Heat, Tier, grid_line, square_at, tier_at }
 
 // A cell whose two pixels are alike shows their mark, so that it can be read without color.
 pub data Ink { color: Color, mark: Str = " ", mark_color: Color = :numbered(16) }
@@ -12,6 +12,8 @@ pub data Ink { color: Color, mark: Str = " ", mark_color: Color = :numbered(16) 
 fn Ink.put(self, edit frame: Frame, column: Int, row: Int) {
   frame.put(column, row, @mark, Style { color: @mark_color, background: @color })
 }
+
+const chosen_style = Style { color: :numbered(231), background: :numbered(16), bold: true }
 
 const outside = Ink { color: :usual }
 const post_ink = Ink { color: :numbered(180), mark: "#", mark_color: :numbered(94) }
@@ -85,6 +87,25 @@ fn paint(edit frame: Frame, scale: Scale, ink_at: fn(Int, Int) -> Ink) {
   }
 }
 
+fn zone_ink(plan: Plan, tier: Tier, x: Int, y: Int) -> Ink {
+  (row, column) = square_at(plan.shop, x, y) else return outside
+  heat_ink(plan.zones.heat(Cell { tier, row, column }))
+}
+
+// One tier's zones from above, with the cursor if it's in that tier.
+pub fn draw_tier(edit frame: Frame, plan: Plan, tier: Tier, cursor: Cell) {
+  shop = plan.shop
+  scale = fit(frame, shop.shelf_diameter, shop.shelf_diameter) else return
+  paint(edit frame, scale, (x, y) => zone_ink(plan, tier, x, y))
+  if cursor.tier != tier { return }
+
+  (column, row) = scale.cell(
+    (grid_line(shop, cursor.column) + grid_line(shop, cursor.column + 1)) / 2,
+    (grid_line(shop, cursor.row) + grid_line(shop, cursor.row + 1)) / 2,
+  )
+  frame.put(column - 1, row, "[{heat_ink(plan.zones.heat(cursor)).mark}]", chosen_style)
+}
+
 data Figure { index: Size, solid: Solid, foot: Ink, flare: Ink, is_chosen: Bool, label: Text }
 
 fn figure(plan: Plan, index: Size, focus: Focus?) -> Figure? {
@@ -126,7 +147,7 @@ fn is_within(solid: Solid, diameter: Int, x: Int, y: Int) -> Bool {
 fn put_label(edit frame: Frame, at: (Int, Int), figure: Figure) {
   text = if figure.is_chosen { "[{figure.label}]" } else { figure.label }
   style = if figure.is_chosen {
-    Style { color: :numbered(231), background: :numbered(16), bold: true }
+    chosen_style
   } else {
     Style { color: :numbered(16), background: figure.foot.color }
   }
@@ -163,8 +184,7 @@ pub fn draw_shelf(edit frame: Frame, plan: Plan, index: Size, focus: Focus?) {
 
     if posts.any(post => is_within(post, post.foot, x, y)) { return post_ink }
     if not shelf.span.covers(if x < 0 { :left } else { :right }) { return outside }
-    (row, column) = square_at(shop, x, y) else return outside
-    heat_ink(plan.zones.heat(Cell { tier: tier_at(shop, shelf.top), row, column }))
+    zone_ink(plan, tier_at(shop, shelf.top), x, y)
   })
 
   // A post can be smaller than a cell.
@@ -206,8 +226,7 @@ pub fn draw_stack(edit frame: Frame, plan: Plan, current: Size?, focus: Focus?) 
     }
 
     if posts.any(post => is_in_outline(post, x, level, half_pixel)) { return post_ink }
-    (row, column) = square_at(shop, x, 0) else return outside
-    heat_ink(plan.zones.heat(Cell { tier: tier_at(shop, level), row, column }))
+    zone_ink(plan, tier_at(shop, level), x, 0)
   })
 
   for pot in pots {

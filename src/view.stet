@@ -8,7 +8,7 @@ import ./picture { Focus }
 import ./plan { Plan }
 import ./report
 import ./shelves { Shelf, Side }
-import ./zones { Heat }
+import ./zones { Cell, Heat, Tier }
 
 const muted = Style { dim: true }
 const warning = Style { color: :red, bold: true }
@@ -20,6 +20,7 @@ pub fn show(edit app: App) {
 
   match app.mode {
     :reading_help => page("Keys", keys.help.lines().map(line => "{line}"))
+    :painting(cursor) => tiers(app.load.plan, cursor)
     else => kiln(edit app)
   }
 
@@ -48,6 +49,20 @@ fn page(title: Str, lines: [Text]) {
       index => ui.text(if lines[index].is_empty() { " " } else { lines[index] }),
     )
   })
+}
+
+fn tiers(plan: Plan, cursor: Cell) {
+  ui.row(height: :fill, () => {
+    for tier in Tier.all {
+      title = "{tier}: {tier.start(plan.shop)}-{tier.end(plan.shop)} mm"
+      ui.panel(title, width: :fill, () => {
+        ui.canvas((edit frame) => picture.draw_tier(edit frame, plan, tier, cursor))
+        ui.label("front", style: muted, align: :center)
+      })
+    }
+  })
+
+  ui.styled_text(Heat.all.map(heat_key), wraps: false, align: :center)
 }
 
 fn kiln(edit app: App) {

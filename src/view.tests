@@ -166,3 +166,16 @@ test "placing all the pots is one change" {
   expect potter.press("u").contains("3 waiting")
   expect potter.press("SF").contains("1 waiting") and potter.app.load.plan.pots == [jar(blue)]
 }
+
+test "zones are painted by the square or by the tier" {
+  var potter = Potter(load_of([:full], [placed(jar(samples.copper), 0, 0)]))
+  expect potter.press("zh").contains("[+]") and potter.press("").contains("Pots marked !")
+  _ = potter.press("u{up.repeat(9)}{left.repeat(9)}c[He{escape}")
+
+  // The cursor stops short of the corner.
+  var painted = zones.Zones.all_even()
+  painted.paint(zones.Cell { tier: :bottom, row: 0, column: 1 }, :cool)
+  painted.paint_tier(:top, :hot)
+  painted.paint(zones.Cell { tier: :top, row: 0, column: 1 }, :even)
+  expect potter.app.load.plan.zones == painted and potter.app.mode is :browsing
+}

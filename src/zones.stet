@@ -24,6 +24,15 @@ pub type GridIndex = Int where 0 <= it < grid_size
 pub type GridLine = Int where 0 <= it <= grid_size
 pub data Cell { tier: Tier, row: GridIndex, column: GridIndex }
 
+// The cell that's so many squares away, unless that's off the grid or one of its corners, which lie
+// outside a round kiln.
+pub fn Cell.moved(self, across: Int, along: Int) -> Cell? {
+  row = try GridIndex.of(@row + along)
+  column = try GridIndex.of(@column + across)
+  if row % (grid_size - 1) == 0 and column % (grid_size - 1) == 0 { return none }
+  Cell { ..self, row, column }
+}
+
 pub data Zones { tiers: [[[Heat; grid_size]; grid_size]; 3] }
 
 pub fn Zones.all_even() -> Zones { Zones { tiers: [[[Heat.even; grid_size]; grid_size]; 3] } }

@@ -37,3 +37,8 @@ test "the cells fill the kiln" (any_shop: Workshop) {
   expect grid_line(any_shop, grid_size) == any_shop.radius()
   expect Tier.bottom.start(any_shop) == 0 and Tier.top.end(any_shop) == any_shop.kiln_height
 }
+
+test "the cursor can reach every square that's in the kiln" (kiln: Workshop, x: Int, y: Int) {
+  (row, column) = square_at(kiln, x % kiln.radius(), y % kiln.radius()) else return
+  expect Cell { tier: :top, row: 3, column: 3 }.moved(column - 3, row - 3) is not none
+}
