@@ -1,7 +1,7 @@
 // The state of the interface, and what the potter can do to it. Nothing here knows about keys or
 // the screen.
 import ./changes
-import ./forms { Invalid, PotForm }
+import ./forms { Invalid, PotForm, WorkshopForm }
 import ./hold { Hold }
 import ./load { Load, Problem }
 import ./plan { Plan, Pot, Spot }
@@ -14,6 +14,7 @@ pub type Mode =
   | browsing
   | reading_help
   | editing_pot(PotForm)
+  | editing_workshop(WorkshopForm)
   | holding(Hold)
   | painting(cursor: Cell)
   | choosing_spot(Suggestions)
@@ -220,6 +221,7 @@ pub fn App.accept_form(edit self) {
   @notice = none
   is_accepted = match copy @mode {
     :editing_pot(form) => @accept_pot(form)
+    :editing_workshop(form) => @accept_workshop(form)
     else => panic("no form is open")
   } catch Invalid(invalid) {
     return @warn(invalid.message)
@@ -241,6 +243,11 @@ fn App.accept_pot(edit self, form: PotForm) -> Bool {
   if not @attempt(load => changes.add_pots(load, pots)) { return false }
   @choose_pot(first)
   true
+}
+
+fn App.accept_workshop(edit self, form: WorkshopForm) -> Bool {
+  shop = form.workshop()
+  @attempt(load => changes.set_workshop(load, shop))
 }
 
 pub const no_shelf = "Add a shelf first, with f, l or r."

@@ -2,7 +2,7 @@
 import extra/term_ui as ui
 import extra/tui { Style }
 import ./app { App }
-import ./forms { PotForm }
+import ./forms { PotForm, WorkshopForm }
 import ./plan { Glaze }
 
 type Answer = accepted | canceled
@@ -11,6 +11,7 @@ type Answer = accepted | canceled
 pub fn show(edit app: App) {
   answer = match edit app.mode {
     :editing_pot(form) => pot_dialog(edit form, app.load.plan.glazes)
+    :editing_workshop(form) => workshop_dialog(edit form)
     else => return
   }
 
@@ -28,6 +29,21 @@ fn pot_dialog(edit form: PotForm, glazes: [Glaze]) -> Answer? {
     field("Height", edit form.height, "mm")
     choice("Glaze", glazes.map(glaze => "{glaze.name} ({glaze.range.title})"), edit form.glaze)
     if form.index is none { field("How many", edit form.count) }
+  })
+}
+
+fn workshop_dialog(edit form: WorkshopForm) -> Answer? {
+  note = "Posts are count x height. If the load wouldn't fit any more, first take off its pots "
+    + "with U or its shelves with X."
+  dialog("Workshop", note, () => {
+    field("Gap to keep", edit form.gap, "mm")
+    field("Floor to lid", edit form.kiln_height, "mm")
+    field("Shelf across", edit form.shelf_diameter, "mm")
+    field("Shelf thickness", edit form.shelf_thickness, "mm")
+    field("Full shelves", edit form.full_shelves)
+    field("Half shelves", edit form.half_shelves)
+    field("Post across", edit form.post_width, "mm")
+    field("Posts", edit form.posts)
   })
 }
 

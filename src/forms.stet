@@ -1,7 +1,7 @@
 // What the potter has typed into a form, and how that's read. Every number's range is checked here.
 import unicode
 import ./plan { Name, Pot }
-import ./workshop { Length, max_length }
+import ./workshop { Count, Length, Workshop, max_count, max_length }
 
 // Why a form can't be accepted.
 pub data Invalid { message: Text }
@@ -18,6 +18,8 @@ fn read_number(label: Str, text: Str, low: Int, high: Int) -> Int {
 }
 
 fn read_length(label: Str, text: Str) -> Length { read_number(label, text, 1, max_length) }
+
+fn read_count(label: Str, text: Str) -> Count { read_number(label, text, 0, max_count) }
 
 pub data PotForm {
   // The pot that's being edited, or none for new ones.
@@ -54,5 +56,61 @@ pub fn PotForm.pot(self) -> Pot {
 
 pub fn PotForm.pots(self) -> List<Pot> {
   pot = @pot()
-  List.filled(read_number("The number of pots", @count, 1, 999), pot)
+  List.filled(read_number("The number of pots", @count, 1, max_count), pot)
+}
+
+pub data WorkshopForm {
+  shelf_diameter: Text,
+  shelf_thickness: Text,
+  kiln_height: Text,
+  gap: Text,
+  full_shelves: Text,
+  half_shelves: Text,
+  post_width: Text,
+  // As in "8x25, 4x100".
+  posts: Text,
+}
+
+pub fn WorkshopForm.of(shop: Workshop) -> WorkshopForm {
+  posts = shop.posts.keys().sorted().map(height => "{shop.posts_owned(height)}x{height}")
+  WorkshopForm {
+    shelf_diameter: "{shop.shelf_diameter}",
+    shelf_thickness: "{shop.shelf_thickness}",
+    kiln_height: "{shop.kiln_height}",
+    gap: "{shop.gap}",
+    full_shelves: "{shop.full_shelves}",
+    half_shelves: "{shop.half_shelves}",
+    post_width: "{shop.post_width}",
+    posts: posts.join(", "),
+  }
+}
+
+pub fn WorkshopForm.workshop(self) -> Workshop {
+  Workshop {
+    gap: read_number("The gap", @gap, 1, 100),
+    kiln_height: read_length("The kiln's height", @kiln_height),
+    shelf_diameter: read_number("A shelf's width", @shelf_diameter, 200, max_length),
+    shelf_thickness: read_length("A shelf's thickness", @shelf_thickness),
+    full_shelves: read_count("The number of full shelves", @full_shelves),
+    half_shelves: read_count("The number of half shelves", @half_shelves),
+    post_width: read_number("A post's width", @post_width, 10, 60),
+    posts: read_posts(@posts),
+  }
+}
+
+fn read_posts(text: Str) -> Map<Length, Count> {
+  var posts = Map<Length, Count>()
+  for entry in text.split(',') {
+    if entry.is_blank() { continue }
+    (count, rest) = entry.cut('x')
+    height = read_length("A post's height", rest
+      else fail Invalid { message: "List posts as count x height, as in 8x25, 4x100." })
+    if posts.has(height) {
+      fail Invalid { message: "The {height} mm posts are listed twice." }
+    }
+
+    posts[height] = read_count("The number of posts", count)
+  }
+
+  posts
 }

@@ -13,3 +13,15 @@ test "a pot needs a name" {
   form = PotForm { ..PotForm.of(bowl()), name: each("", "  ", "\u{a0}") }
   expect form.pots() fails Invalid { message: "Give it a name." }
 }
+
+test "a workshop's form reads back as that workshop" (shop: Workshop) {
+  expect WorkshopForm.of(shop).workshop() == shop
+}
+
+test "posts are listed by count and height" {
+  expect read_posts(" 8 x 25,4x100, ") == Map.of_pairs([(25, 8), (100, 4)])
+  expect read_posts("").is_empty()
+  expect read_posts(
+    each("25", "8x25 4x100", "8x25, 2x25", "x25", "8x0", "-1x25", "1000x25")
+  ) fails Invalid { .. }
+}

@@ -3,6 +3,7 @@ import extra/term_ui as ui
 import extra/tui { Key, Mods }
 import ./app { App, Mode, Suggestions }
 import ./changes
+import ./forms { WorkshopForm }
 import ./hold { Hold }
 import ./plan { Pot }
 import ./zones { Cell, Tier }
@@ -29,6 +30,7 @@ pub const help = """
     + -          raise it to the next posts, or let it back down
   Other
     z            paint zones hot or cool
+    w            set the gap, and list the workshop's shelves and posts
     u            undo
     q            quit
   """
@@ -38,10 +40,13 @@ pub fn hints(mode: Mode) -> [Text; 2] {
   match mode {
     :browsing => [
       "b bowl  j jar  ↑↓ pot  Enter move  s suggest  S place all  e edit  x take off",
-      "[ ] shelf  f l r add shelf  z zones  u undo  ? help  q quit",
+      "[ ] shelf  f l r add shelf  z zones  w workshop  u undo  ? help  q quit",
     ]
     :reading_help => ["↑↓ scroll  Esc back", ""]
-    :editing_pot(_) => ["↑↓ field  ←→ choose  Ctrl-U clear  Enter accept  Esc cancel", ""]
+    :editing_pot(_) | :editing_workshop(_) => [
+      "↑↓ field  ←→ choose  Ctrl-U clear  Enter accept  Esc cancel",
+      "",
+    ]
     :holding(_) => ["←↑↓→ 10 mm, or 1 mm with Shift  [ ] shelf  Enter put down  Esc cancel", ""]
     :choosing_spot(suggestions) => [
       "Suggestion {suggestions.at + 1} of {suggestions.options.size}",
@@ -62,7 +67,7 @@ pub fn press(edit app: App, key: Key, mods: Mods) -> Bool {
   match copy app.mode {
     :browsing => browse(edit app, key)
     :reading_help => close_page(edit app, key)
-    :editing_pot(_) => false
+    :editing_pot(_) | :editing_workshop(_) => false
     :holding(hold) => move(edit app, hold, key, if mods.has_shift { 1 } else { 10 })
     :choosing_spot(suggestions) => choose_spot(edit app, suggestions, key)
     :painting(cursor) => paint(edit app, cursor, key)
@@ -94,6 +99,7 @@ fn browse(edit app: App, key: Key) -> Bool {
     :char('X') => app.change_shelf(changes.remove_shelf)
     :char('+') => app.change_shelf(changes.raise_shelf)
     :char('-') => app.change_shelf((load, shelf) => changes.hold_shelf_at(load, shelf, 0))
+    :char('w') => app.mode = :editing_workshop(WorkshopForm.of(app.load.plan.shop))
     :char('z') => app.start_painting()
     :char('u') => app.undo()
     :char('?') => app.mode = :reading_help

@@ -78,6 +78,8 @@ fn kiln(edit app: App) {
 fn shelf_panel(plan: Plan, current: Size?, focus: Focus?) {
   index = current else return ui.panel("Empty kiln", width: :weighted(5), padding: (1, 1), () => {
     ui.text("Press f to add a full shelf, or l or r for a half one. Posts are picked for you.")
+    ui.text(" ")
+    ui.text("Press w to list the shelves and posts that your workshop owns.")
   })
 
   shelf = plan.shelves[index]

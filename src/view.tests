@@ -179,3 +179,14 @@ test "zones are painted by the square or by the tier" {
   painted.paint(zones.Cell { tier: :top, row: 0, column: 1 }, :even)
   expect potter.app.load.plan.zones == painted and potter.app.mode is :browsing
 }
+
+test "the workshop's gap and stock decide the posts" {
+  var potter = Potter(load_of([:full, :full], [placed(jar(), 0, 0)]))
+  expect potter.press("w").contains("8x15, 8x25")
+  expect potter.press("{clear_field}30{down.repeat(7)}{clear_field}4x20, 4x159\r")
+    .contains("Found no way to stand every shelf")
+  expect potter.app.load.plan.shop.gap == 10
+
+  _ = potter.press(", 4x160\r")
+  expect tops(potter.app.load.value) == [35, 210] and potter.app.mode is :browsing
+}

@@ -2,9 +2,10 @@
 // millimetres.
 
 pub const max_length = 3000
+pub const max_count = 999
 
 pub type Length = Int where 1 <= it <= max_length
-pub type Count = Int where 0 <= it <= 999
+pub type Count = Int where 0 <= it <= max_count
 pub type Gap = Int where 1 <= it <= 100
 
 // The widest posts still have room to stand apart under the smallest shelf.
