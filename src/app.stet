@@ -1,7 +1,7 @@
 // The state of the interface, and what the potter can do to it. Nothing here knows about keys or
 // the screen.
 import ./changes
-import ./forms { Invalid, PotForm, WorkshopForm }
+import ./forms { GlazeForm, Invalid, PotForm, WorkshopForm }
 import ./hold { Hold }
 import ./load { Load, Problem }
 import ./plan { Plan, Pot, Spot }
@@ -13,6 +13,8 @@ import ./zones { Cell, Zones }
 pub type Mode =
   | browsing
   | reading_help
+  | listing_glazes(chosen: Size)
+  | editing_glaze(GlazeForm)
   | editing_pot(PotForm)
   | editing_workshop(WorkshopForm)
   | holding(Hold)
@@ -206,7 +208,7 @@ pub fn App.change_zones(edit self, change: fn(edit Zones)) {
 
 // A new pot starts from this shape, in the chosen pot's glaze.
 pub fn App.open_new_pot(edit self, take shape: Pot) {
-  if @load.plan.glazes.is_empty() { return @warn("Add a glaze first, with g.") }
+  if @load.plan.glazes.is_empty() { return @warn(no_glaze) }
   glaze = @pot.map(index => @load.plan.pots[index].glaze) else 0
   @mode = :editing_pot(PotForm.of(Pot { ..shape, glaze }))
 }
@@ -216,21 +218,48 @@ pub fn App.open_pot(edit self) {
   @mode = :editing_pot(PotForm.of(@load.plan.pots[index], index))
 }
 
+// It chooses the glaze that's nearest to this position.
+pub fn App.list_glazes(edit self, position: Size) {
+  @mode = :listing_glazes(nearest_position(position, @load.plan.glazes.size) else 0)
+}
+
+pub fn App.open_glaze(edit self, index: Size) {
+  glaze = @load.plan.glazes.get(index) else return @warn(no_glaze)
+  @mode = :editing_glaze(GlazeForm.of(glaze, index))
+}
+
+pub fn App.remove_glaze(edit self, index: Size) {
+  if @load.plan.glazes.is_empty() { return @warn(no_glaze) }
+  if @attempt(load => changes.remove_glaze(load, index)) { @list_glazes(index) }
+}
+
 // A form that's refused stays open.
 pub fn App.accept_form(edit self) {
   @notice = none
   is_accepted = match copy @mode {
     :editing_pot(form) => @accept_pot(form)
+    :editing_glaze(form) => @accept_glaze(form)
     :editing_workshop(form) => @accept_workshop(form)
     else => panic("no form is open")
   } catch Invalid(invalid) {
     return @warn(invalid.message)
   }
 
-  if is_accepted { @mode = :browsing }
+  if is_accepted { @leave_form() }
 }
 
-pub fn App.close_form(edit self) { (@mode, @notice) = (:browsing, none) }
+pub fn App.cancel_form(edit self) {
+  @notice = none
+  @leave_form()
+}
+
+fn App.leave_form(edit self) {
+  if @mode is :editing_glaze(form) {
+    @list_glazes(form.index else @load.plan.glazes.size)
+  } else {
+    @mode = :browsing
+  }
+}
 
 fn App.accept_pot(edit self, form: PotForm) -> Bool {
   if form.index is some(index) {
@@ -250,5 +279,11 @@ fn App.accept_workshop(edit self, form: WorkshopForm) -> Bool {
   @attempt(load => changes.set_workshop(load, shop))
 }
 
-pub const no_shelf = "Add a shelf first, with f, l or r."
-pub const no_pot = "Add a pot first, with b or j."
+fn App.accept_glaze(edit self, form: GlazeForm) -> Bool {
+  glaze = form.glaze()
+  @attempt(load => changes.set_glaze(load, form.index, glaze))
+}
+
+const no_glaze = "There are no glazes yet. Add one to the list that g opens."
+const no_shelf = "Add a shelf first, with f, l or r."
+const no_pot = "Add a pot first, with b or j."

@@ -2,8 +2,9 @@
 import extra/term_ui as ui
 import extra/tui { Style }
 import ./app { App }
-import ./forms { PotForm, WorkshopForm }
-import ./plan { Glaze }
+import ./forms { GlazeForm, PotForm, WorkshopForm }
+import ./plan { Glaze, Swatch }
+import ./zones { HeatRange }
 
 type Answer = accepted | canceled
 
@@ -11,12 +12,13 @@ type Answer = accepted | canceled
 pub fn show(edit app: App) {
   answer = match edit app.mode {
     :editing_pot(form) => pot_dialog(edit form, app.load.plan.glazes)
+    :editing_glaze(form) => glaze_dialog(edit form)
     :editing_workshop(form) => workshop_dialog(edit form)
     else => return
   }
 
   if answer is :accepted { app.accept_form() }
-  if answer is :canceled { app.close_form() }
+  if answer is :canceled { app.cancel_form() }
 }
 
 fn pot_dialog(edit form: PotForm, glazes: [Glaze]) -> Answer? {
@@ -29,6 +31,15 @@ fn pot_dialog(edit form: PotForm, glazes: [Glaze]) -> Answer? {
     field("Height", edit form.height, "mm")
     choice("Glaze", glazes.map(glaze => "{glaze.name} ({glaze.range.title})"), edit form.glaze)
     if form.index is none { field("How many", edit form.count) }
+  })
+}
+
+fn glaze_dialog(edit form: GlazeForm) -> Answer? {
+  note = "A pot in this glaze is only suggested for zones in this range."
+  dialog(if form.index is none { "New glaze" } else { "Edit glaze" }, note, () => {
+    field("Name", edit form.name)
+    choice("Range", HeatRange.all.map(range => "{range.title}"), edit form.range)
+    choice("Drawn in", Swatch.all.map(swatch => "{swatch}"), edit form.swatch)
   })
 }
 
@@ -61,7 +72,7 @@ fn dialog(title: Str, note: Str, fields: fn()) -> Answer? {
     true
   })
 
-  ui.dialog(title, title, width: :fixed(64), gap: 1, () => {
+  ui.dialog(title, title, width: :fixed(72), gap: 1, () => {
     ui.column(() => fields())
     ui.text(note, style: Style { dim: true })
   })

@@ -1,7 +1,8 @@
 // What the potter has typed into a form, and how that's read. Every number's range is checked here.
 import unicode
-import ./plan { Name, Pot }
+import ./plan { Glaze, Name, Pot, Swatch }
 import ./workshop { Count, Length, Workshop, max_count, max_length }
+import ./zones { HeatRange }
 
 // Why a form can't be accepted.
 pub data Invalid { message: Text }
@@ -57,6 +58,17 @@ pub fn PotForm.pot(self) -> Pot {
 pub fn PotForm.pots(self) -> List<Pot> {
   pot = @pot()
   List.filled(read_number("The number of pots", @count, 1, max_count), pot)
+}
+
+// `range` and `swatch` are positions among the cases of their types.
+pub data GlazeForm { index: Size?, name: Text = "", range: Size = 0, swatch: Size = 0 }
+
+pub fn GlazeForm.of(glaze: Glaze, index: Size) -> GlazeForm {
+  GlazeForm { index, name: glaze.name, range: Int(glaze.range), swatch: Int(glaze.swatch) }
+}
+
+pub fn GlazeForm.glaze(self) -> Glaze {
+  Glaze { name: read_name(@name), range: HeatRange.all[@range], swatch: Swatch.all[@swatch] }
 }
 
 pub data WorkshopForm {

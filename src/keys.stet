@@ -3,7 +3,7 @@ import extra/term_ui as ui
 import extra/tui { Key, Mods }
 import ./app { App, Mode, Suggestions }
 import ./changes
-import ./forms { WorkshopForm }
+import ./forms { GlazeForm, WorkshopForm }
 import ./hold { Hold }
 import ./plan { Pot }
 import ./zones { Cell, Tier }
@@ -29,6 +29,7 @@ pub const help = """
     X            remove this shelf
     + -          raise it to the next posts, or let it back down
   Other
+    g            list the glazes, and the heat that each needs
     z            paint zones hot or cool
     w            set the gap, and list the workshop's shelves and posts
     u            undo
@@ -40,10 +41,11 @@ pub fn hints(mode: Mode) -> [Text; 2] {
   match mode {
     :browsing => [
       "b bowl  j jar  ↑↓ pot  Enter move  s suggest  S place all  e edit  x take off",
-      "[ ] shelf  f l r add shelf  z zones  w workshop  u undo  ? help  q quit",
+      "[ ] shelf  f l r add shelf  g glazes  z zones  w workshop  u undo  ? help  q quit",
     ]
     :reading_help => ["↑↓ scroll  Esc back", ""]
-    :editing_pot(_) | :editing_workshop(_) => [
+    :listing_glazes(_) => ["↑↓ glaze  a add  e edit  d delete  u undo  Esc back", ""]
+    :editing_glaze(_) | :editing_pot(_) | :editing_workshop(_) => [
       "↑↓ field  ←→ choose  Ctrl-U clear  Enter accept  Esc cancel",
       "",
     ]
@@ -67,7 +69,8 @@ pub fn press(edit app: App, key: Key, mods: Mods) -> Bool {
   match copy app.mode {
     :browsing => browse(edit app, key)
     :reading_help => close_page(edit app, key)
-    :editing_pot(_) | :editing_workshop(_) => false
+    :listing_glazes(chosen) => choose_glaze(edit app, chosen, key)
+    :editing_glaze(_) | :editing_pot(_) | :editing_workshop(_) => false
     :holding(hold) => move(edit app, hold, key, if mods.has_shift { 1 } else { 10 })
     :choosing_spot(suggestions) => choose_spot(edit app, suggestions, key)
     :painting(cursor) => paint(edit app, cursor, key)
@@ -100,6 +103,7 @@ fn browse(edit app: App, key: Key) -> Bool {
     :char('+') => app.change_shelf(changes.raise_shelf)
     :char('-') => app.change_shelf((load, shelf) => changes.hold_shelf_at(load, shelf, 0))
     :char('w') => app.mode = :editing_workshop(WorkshopForm.of(app.load.plan.shop))
+    :char('g') => app.list_glazes(0)
     :char('z') => app.start_painting()
     :char('u') => app.undo()
     :char('?') => app.mode = :reading_help
@@ -133,6 +137,21 @@ fn choose_spot(edit app: App, suggestions: Suggestions, key: Key) -> Bool {
     :enter => app.accept_suggestion(suggestions)
     :escape => app.mode = :browsing
     else => {}
+  }
+
+  true
+}
+
+fn choose_glaze(edit app: App, chosen: Size, key: Key) -> Bool {
+  match key {
+    :char('a') => app.mode = :editing_glaze(GlazeForm { index: none })
+    :char('e') | :enter => app.open_glaze(chosen)
+    :char('d') => app.remove_glaze(chosen)
+    :char('u') => {
+      app.undo()
+      app.list_glazes(chosen)
+    }
+    else => return close_page(edit app, key)
   }
 
   true

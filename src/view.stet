@@ -5,7 +5,7 @@ import ./app { App }
 import ./dialogs
 import ./keys
 import ./picture { Focus }
-import ./plan { Plan }
+import ./plan { Glaze, Plan }
 import ./report
 import ./shelves { Shelf, Side }
 import ./zones { Cell, Heat, Tier }
@@ -21,6 +21,8 @@ pub fn show(edit app: App) {
   match app.mode {
     :reading_help => page("Keys", keys.help.lines().map(line => "{line}"))
     :painting(cursor) => tiers(app.load.plan, cursor)
+    :listing_glazes(chosen) => app.mode = :listing_glazes(glaze_list(app.load.plan, chosen))
+    :editing_glaze(form) => _ = glaze_list(app.load.plan, form.index else 0)
     else => kiln(edit app)
   }
 
@@ -49,6 +51,30 @@ fn page(title: Str, lines: [Text]) {
       index => ui.text(if lines[index].is_empty() { " " } else { lines[index] }),
     )
   })
+}
+
+// Returns the glaze that's chosen after any key or click.
+fn glaze_list(plan: Plan, before: Size) -> Size {
+  var after = before
+  ui.panel("Glazes", height: :fill, padding: (1, 0), () => {
+    after = ui.list("glazes", plan.glazes.size, before, index => glaze_row(plan, index))
+  })
+
+  after
+}
+
+fn glaze_row(plan: Plan, index: Size) {
+  glaze = plan.glazes[index]
+  ui.row(gap: 1, () => {
+    dot(glaze)
+    ui.label(glaze.name, width: :fixed(30))
+    ui.label(glaze.range.title, width: :fixed(15))
+    ui.label(plan.pots.count(pot => pot.glaze == index).with_noun("pot", "pots"))
+  })
+}
+
+fn dot(glaze: Glaze) {
+  ui.label("●", style: Style { color: :numbered(picture.shades(glaze.swatch).0) })
 }
 
 fn tiers(plan: Plan, cursor: Cell) {
@@ -134,10 +160,7 @@ fn pot_row(plan: Plan, index: Size) {
   pot = plan.pots[index]
   ui.row(gap: 1, () => {
     ui.label("{index + 1}".pad_start(2))
-    ui.label("●", style: Style {
-      color: :numbered(picture.shades(plan.glazes[pot.glaze].swatch).0),
-    })
-
+    dot(plan.glazes[pot.glaze])
     ui.label(pot.name, width: :fill)
     spot = pot.spot else return ui.label("wait", style: muted)
     shelf = "s{report.shelf_number(plan, spot.shelf)}"

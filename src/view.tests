@@ -190,3 +190,20 @@ test "the workshop's gap and stock decide the posts" {
   _ = potter.press(", 4x160\r")
   expect tops(potter.app.load.value) == [35, 210] and potter.app.mode is :browsing
 }
+
+test "glazes are added, edited and deleted, but not while a pot has one" {
+  var potter = Potter(load_of([], [jar(samples.copper)]))
+  expect potter.press("gaShino{down}{left}{left}{down}{right}\r").contains("even to hot")
+  expect potter.app.load.plan.glazes[3]
+    == Glaze { name: "Shino", range: :even_to_hot, swatch: :green }
+  expect potter.press("{up}d").contains("#1 Jar has that glaze")
+  _ = potter.press("e red\r{up}d")
+  expect potter.press(escape).contains("Copper red (cool to even)")
+  expect potter.app.load.plan.glazes.map(glaze => "{glaze.name}")
+    == ["Clear", "Copper red", "Shino"]
+}
+
+test "with no glazes, there's none to edit or to give a pot" {
+  var potter = Potter(load_of([], []))
+  expect potter.press("gddd{each("d", "e", "qb")}").contains("no glazes yet")
+}
