@@ -13,6 +13,7 @@ import ./zones { Cell, Zones }
 pub type Mode =
   | browsing
   | reading_help
+  | reading_plan
   | listing_glazes(chosen: Size)
   | editing_glaze(GlazeForm)
   | editing_pot(PotForm)

@@ -32,18 +32,19 @@ pub const help = """
     g            list the glazes, and the heat that each needs
     z            paint zones hot or cool
     w            set the gap, and list the workshop's shelves and posts
+    p            read the loading plan
     u            undo
-    q            quit
+    q            quit, and print the loading plan
   """
 
 // The reminders at the bottom of the screen.
 pub fn hints(mode: Mode) -> [Text; 2] {
   match mode {
     :browsing => [
-      "b bowl  j jar  ↑↓ pot  Enter move  s suggest  S place all  e edit  x take off",
-      "[ ] shelf  f l r add shelf  g glazes  z zones  w workshop  u undo  ? help  q quit",
+      "b bowl  j jar  ↑↓ pot  Enter move  s suggest  S place all  e edit  p plan",
+      "f l r add shelf  [ ] shelf  g glazes  z zones  w workshop  ? all keys  q quit",
     ]
-    :reading_help => ["↑↓ scroll  Esc back", ""]
+    :reading_help | :reading_plan => ["↑↓ scroll  Esc back", ""]
     :listing_glazes(_) => ["↑↓ glaze  a add  e edit  d delete  u undo  Esc back", ""]
     :editing_glaze(_) | :editing_pot(_) | :editing_workshop(_) => [
       "↑↓ field  ←→ choose  Ctrl-U clear  Enter accept  Esc cancel",
@@ -68,7 +69,7 @@ pub fn press(edit app: App, key: Key, mods: Mods) -> Bool {
   app.notice = none
   match copy app.mode {
     :browsing => browse(edit app, key)
-    :reading_help => close_page(edit app, key)
+    :reading_help | :reading_plan => close_page(edit app, key)
     :listing_glazes(chosen) => choose_glaze(edit app, chosen, key)
     :editing_glaze(_) | :editing_pot(_) | :editing_workshop(_) => false
     :holding(hold) => move(edit app, hold, key, if mods.has_shift { 1 } else { 10 })
@@ -106,6 +107,7 @@ fn browse(edit app: App, key: Key) -> Bool {
     :char('g') => app.list_glazes(0)
     :char('z') => app.start_painting()
     :char('u') => app.undo()
+    :char('p') => app.mode = :reading_plan
     :char('?') => app.mode = :reading_help
     :char('q') => ui.quit()
     else => return false

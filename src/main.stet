@@ -9,6 +9,7 @@ import extra/term_ui as ui
 import ./app { App }
 import ./load { Load }
 import ./plan { Plan }
+import ./report
 import ./view
 
 // Plans how to load a kiln.
@@ -30,6 +31,10 @@ fn run_on_screen(edit app: App) -> ui.Ending {
   ending
 }
 
+fn print_plan(load: Load) {
+  for line in report.lines(load) { Console.print(line) }
+}
+
 fn main() -> u8 {
   _ = cli.read<Options>("kiln") catch e { return cli.report(e) }
   var app = App.new(Load.of(Plan.starter()))
@@ -37,9 +42,7 @@ fn main() -> u8 {
     return io.report(1, "kiln: can't use the terminal: {e}")
   }
 
-  // Save the user's work however it ended, but act on what they chose only after a quit.
-  match ending {
-    :quit => 0
-    :interrupted => 130  // as a shell reports Ctrl-C
-  }
+  if ending is :interrupted { return 130 }  // as a shell reports Ctrl-C
+  print_plan(app.load.value)
+  0
 }

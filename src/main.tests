@@ -18,10 +18,16 @@ test "q quits, and the terminal is put back" {
   expect Stdout.out.contains("Empty kiln")
 }
 
+test "quitting prints the plan" {
+  run_as_written()
+  Stdin.after(1s, "fb\rSq")
+  expect main() == 0 and Stdout.out.ends_with("  #1 Bowl, Clear, 70/180/80: 100 left, 135 back\n")
+}
+
 test "Ctrl-C isn't a success" {
   run_as_written()
   Stdin.after(1s, "\x03")
-  expect main() == 130
+  expect main() == 130 and not Stdout.out.contains("Loading plan")
 }
 
 test "the terminal is put back after SIGTERM" {

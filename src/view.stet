@@ -20,6 +20,7 @@ pub fn show(edit app: App) {
 
   match app.mode {
     :reading_help => page("Keys", keys.help.lines().map(line => "{line}"))
+    :reading_plan => page("Plan", report.lines(app.load.value))
     :painting(cursor) => tiers(app.load.plan, cursor)
     :listing_glazes(chosen) => app.mode = :listing_glazes(glaze_list(app.load.plan, chosen))
     :editing_glaze(form) => _ = glaze_list(app.load.plan, form.index else 0)

@@ -207,3 +207,9 @@ test "with no glazes, there's none to edit or to give a pot" {
   var potter = Potter(load_of([], []))
   expect potter.press("gddd{each("d", "e", "qb")}").contains("no glazes yet")
 }
+
+test "a long plan scrolls" {
+  var potter = Potter(load_of([:full], List.filled(40, dish())))
+  expect potter.press("p").contains("Shelf 1: full shelf") and not potter.press("").contains("#40 ")
+  expect potter.press(down.repeat(40)).contains("#40 Dish")
+}
