@@ -38,6 +38,8 @@ pub data App {
   shelf: Size? = none,
   mode: Mode = :browsing,
   notice: Notice? = none,
+  // Unlike a notice, this stays on the screen until a save works.
+  save_error: Text? = none,
 }
 
 pub fn App.new(take load: Load) -> App {

@@ -1,6 +1,6 @@
-// kiln
+// kiln [FILE] [--print]
 //
-// Plans how to load a kiln.
+// Plans how to load a kiln. The plan is saved in FILE as it changes.
 import cli
 import io
 import screen_io { ScreenIo }
@@ -8,21 +8,37 @@ import terminal
 import extra/term_ui as ui
 import ./app { App }
 import ./load { Load }
-import ./plan { Plan }
 import ./report
+import ./store { Store }
 import ./view
 
-// Plans how to load a kiln.
-data Options is cli.Cli {}
+// Plans how to load a kiln, and keeps the plan in FILE, which is kiln.json unless you name another.
+data Options {
+  file: cli.File?,
+  print: Bool,  // print the saved loading plan, without opening the screen
+}
+
+Options is cli.Cli { file as "FILE" }
 
 // How long the program has to finish after a signal such as SIGTERM.
 const time_to_stop = 5s
+const save_interval = 250ms
+
+type State { app: App, store: Store }
+
+// A save that fails is tried again, and the potter can go on meanwhile.
+fn autosave(path: Path, edit state: State) {
+  if not ui.every("save", save_interval) { return }
+  state.app.save_error = none
+  state.store.save(path, state.app.load) catch e { state.app.save_error = "Not saved: {e}" }
+}
 
 // Takes over the terminal, runs the view until it ends, and then puts the terminal back.
-fn run_on_screen(edit app: App) -> ui.Ending {
+fn run_on_screen(path: Path, edit state: State) -> ui.Ending {
   (ending, received) = terminal.full_screen(time_to_stop, screen => with ScreenIo = screen.io() {
-    ui.run(edit app, (edit draft, edit provider) => with ui.View = edit provider {
-      view.show(edit draft)
+    ui.run(edit state, (edit draft, edit provider) => with ui.View = edit provider {
+      view.show(edit draft.app)
+      autosave(path, edit draft)
     })
   })
 
@@ -35,14 +51,33 @@ fn print_plan(load: Load) {
   for line in report.lines(load) { Console.print(line) }
 }
 
-fn main() -> u8 {
-  _ = cli.read<Options>("kiln") catch e { return cli.report(e) }
-  var app = App.new(Load.of(Plan.starter()))
-  ending = run_on_screen(edit app) catch e {
+fn plan_on_screen(path: Path, take opened: Store) -> u8 {
+  var state = State { app: App.new(opened.load.value), store: opened }
+  ending = run_on_screen(path, edit state) catch e {
     return io.report(1, "kiln: can't use the terminal: {e}")
   }
 
+  // The work is saved however the screen ended.
+  state.store.save(path, state.app.load) catch e {
+    Console.print(store.encode(state.app.load.value))
+    return io.report(1, "kiln: can't save, so copy what's printed above into a new file: {e}")
+  }
+
   if ending is :interrupted { return 130 }  // as a shell reports Ctrl-C
-  print_plan(app.load.value)
+  print_plan(state.app.load.value)
+  0
+}
+
+fn main() -> u8 {
+  options = cli.read<Options>("kiln") catch e { return cli.report(e) }
+  path: Path = if options.file is some(file) { file.path() } else { "kiln.json" }
+  opened = Store.open(path) catch store.Unreadable(e) { return io.report(1, "kiln: {e.message}") }
+  if not options.print { return plan_on_screen(path, opened) }
+
+  if not opened.has_file() {
+    return io.report(1, "kiln: there's no plan in {path.display()}")
+  }
+
+  print_plan(opened.load.value)
   0
 }

@@ -1,9 +1,10 @@
 // These tests run the real main on a fake terminal. Time is simulated, so waiting takes no time.
 import sockets { FakeSignals }
-import system { FakeEnv, FakeLog, FakeStdin, FakeStdout }
+import system { FakeDisk, FakeEnv, FakeLog, FakeStdin, FakeStdout }
 import unix { FakeTerminal }
 
 with Env = FakeEnv.new(),
+  Fs, Disk = FakeDisk.new(),
   Log = FakeLog.new(),
   Signals = FakeSignals.new(),
   Stdin = FakeStdin { input: [], stays_open: true },
@@ -30,14 +31,30 @@ test "Ctrl-C isn't a success" {
   expect main() == 130 and not Stdout.out.contains("Loading plan")
 }
 
-test "the terminal is put back after SIGTERM" {
+test "after SIGTERM, the terminal is put back and the work is saved" {
   run_as_written()  // If the signal were lost, the program would rightly keep running.
-  Signals.after(1s, :term)
+  Stdin.after(1010ms, "f")
+  Signals.after(1020ms, :term)
   _ = main()
   expect Terminal.mode is :normal and Signals.exit_signal == :term
+  expect Store.open("kiln.json").load.plan.shelves.size == 1
 }
 
 test "it says so if there's no terminal" {
   Terminal.attached = false
   expect main() == 1 and Log.lines.any(line => line.contains("can't use the terminal"))
+}
+
+test "a file that isn't a plan is left alone" {
+  Fs.files["kiln.json"] = copy "shopping list".bytes
+  Stdin.after(1s, "fq")
+  expect main() == 1 and Fs.files["kiln.json"] == "shopping list"
+}
+
+test "work that can't be saved is printed at the end" {
+  run_as_written()
+  Fs.free_bytes = 0
+  Stdin.after(1s, "b\r")
+  Stdin.after(2s, "q")
+  expect main() == 1 and Stdout.out.contains("Not saved") and Stdout.out.contains(`"name": "Bowl"`)
 }

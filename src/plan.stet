@@ -1,4 +1,5 @@
 // Everything that's known about a firing. Nothing here is checked: see load.stet for that.
+import json { Json }
 import ./shelves { Shelf }
 import ./solids { Offset, Solid }
 import ./workshop { Length, Workshop }
@@ -41,6 +42,8 @@ pub data Plan {
   shelves: List<Shelf>,
   pots: List<Pot>,
 }
+
+pub Plan is Json { is_saved = true }
 
 pub fn Plan.starter() -> Plan {
   Plan {

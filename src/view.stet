@@ -27,6 +27,7 @@ pub fn show(edit app: App) {
     else => kiln(edit app)
   }
 
+  if app.save_error is some(error) { ui.label(error, style: warning) }
   if app.notice is some(notice) {
     ui.label(notice.text, style: if notice.is_warning { warning } else { Style { color: :green } })
   } else if refusal(app) is some(reason) {

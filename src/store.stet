@@ -1,0 +1,44 @@
+// Keeps a load in a file.
+import file_changes { Snapshot }
+import json
+import ./load { Load }
+import ./plan { Plan }
+import ./report
+
+pub data Unreadable { message: LogLine }
+
+pub type Store {
+  // What this program last read or wrote. Anything else in the file is someone else's work.
+  seen: Frozen<Snapshot>,
+  // With no file yet, it's the starter, which isn't worth saving.
+  pub readonly load: Frozen<Load>,
+}
+
+pub fn Store.open(path: Path) -> Store {
+  seen = file_changes.snapshot(path) catch e { fail Unreadable { message: "can't read {e}" } }
+  load = if seen.bytes is some(bytes) { decode(bytes) } else { Load.of(Plan.starter()) }
+  Store { seen: Frozen.of(seen), load: Frozen.of(load) }
+}
+
+pub fn Store.has_file(self) -> Bool { @seen.bytes is not none }
+
+// It does nothing if the file has this load already.
+pub fn Store.save(edit self, path: Path, load: Frozen<Load>) {
+  if load.plan == @load.plan { return }
+  bytes = encode(load.value).into_bytes()
+  @seen.replace_if_unchanged(path, bytes)
+  self = Store { seen: Frozen.of(Snapshot { bytes }), load }
+}
+
+pub fn encode(load: Load) -> Text { "{json.pretty(json.encode(load.plan))}\n" }
+
+// A file may have been edited by hand, so it passes the same checks as any other change.
+fn decode(bytes: [u8]) -> Load {
+  plan = json.decode_saved<Plan>(bytes) catch e {
+    fail Unreadable { message: "that file isn't a kiln plan: {e}" }
+  }
+
+  Load.of(plan) catch problem {
+    fail Unreadable { message: "that plan isn't safe: {report.problem_text(plan, problem)}" }
+  }
+}
