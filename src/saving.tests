@@ -1,0 +1,58 @@
+// These tests run whole copies of the program on one simulated disk.
+import server/scenarios { HostProcess, run_command, start_command, wait }
+import ./main
+
+fn start_potter(keys: Str) -> HostProcess {
+  potter = start_command("glost.json", has_terminal: true)
+  wait(1s)
+  potter.type_text(keys)
+  potter
+}
+
+fn saved_plan() -> Text {
+  printed = run_command("glost.json --print")
+  expect printed.exit_code == 0
+  printed.stdout
+}
+
+test "--print needs a plan, and no terminal" with scenarios {
+  scenarios.run(main.main, autostart: false, () => {
+    expect run_command("glost.json --print").exit_code == 1
+
+    // Even a kill loses nothing that's a moment old.
+    potter = start_potter("fj\rS")
+    wait(1s)
+    potter.signal(:kill)
+    expect saved_plan().contains("1 pot, 1 full and 0 half shelves")
+  })
+}
+
+test "of two potters who change one file at once, one saves and the other is told" with scenarios {
+  scenarios.run(main.main, autostart: false, () => {
+    potters = [start_potter(""), start_potter("")]
+    codes = simulate(only: [], () => {
+      potters[0].type_text("b\rq")
+      potters[1].type_text("j\rq")
+      potters.map(potter => potter.wait_for_exit(1m))
+    })
+
+    expect codes == [0, 1] or codes == [1, 0]
+    (saved, printed, loser) = if codes[0] == 0 { ("Bowl", "Jar", 1) } else { ("Jar", "Bowl", 0) }
+    expect saved_plan().contains(saved) and not saved_plan().contains(printed)
+    expect potters[loser].terminal_output().contains("\"name\": \"{printed}\"")
+  })
+}
+
+test "whatever fails during a save, the file has the old plan or the new one" with scenarios {
+  scenarios.run(main.main, autostart: false, () => {
+    expect start_potter("b\rq").wait_for_exit(1m) == 0
+    potter = start_potter("")
+    code = simulate(() => {
+      potter.type_text("j\rq")
+      potter.wait_for_exit(20m)
+    })
+
+    expect saved_plan().contains("#1 Bowl")
+    expect code != 0 or saved_plan().contains("#2 Jar")
+  })
+}
