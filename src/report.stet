@@ -1,6 +1,6 @@
 // The loading plan as text, for someone standing at the kiln.
 import ./load { Load, Problem }
-import ./plan { Plan, Pot, Spot }
+import ./plan { Plan }
 import ./shelves { Column, Leg, Side, posts_used }
 import ./solids { Offset }
 
@@ -43,7 +43,8 @@ fn heading(plan: Plan) -> List<Text> {
   var out: List<Text> = [
     "Loading plan, from the bottom shelf up",
     "{loaded.with_noun("pot", "pots")}, {full} full and {half} half shelves. Keep a gap of {plan.shop.gap} mm.",
-    "Pots are foot/rim/height in mm, placed by their middles from the kiln's middle.",
+    "Pots are foot/rim/height in mm.",
+    "Places are in mm from the kiln's middle to a pot's or a post's middle.",
   ]
 
   var posts = List<Text>()
@@ -65,12 +66,13 @@ fn shelf_lines(plan: Plan, index: Size) -> List<Text> {
 
   for side in Side.all {
     leg = shelf.leg(side) else continue
-    columns = Column.all.filter(column => column.side == side and shelf.span.stands_on(column))
+    places = Column.all
+      .filter(column => column.side == side)
+      .filter_map(column => shelf.post(plan.shop, column))
+      .map(post => position_text(post.x, post.y))
     support = plan.shelves[..index].find_last_where(below => below.span.covers(side))
     base = if support is some(below) { "shelf {shelf_number(plan, below)}" } else { "the floor" }
-    out.push(
-      "  Posts of {leg_text(leg)} mm on {base}: {columns.map(column => column.title).join(", ")}"
-    )
+    out.push("  Posts of {leg_text(leg)} mm on {base}: {places.join("; ")}")
   }
 
   for number, pot in plan.pots {
@@ -78,7 +80,7 @@ fn shelf_lines(plan: Plan, index: Size) -> List<Text> {
     if spot.shelf != index { continue }
     warning = if plan.is_in_range(pot) { "" } else { " (OUTSIDE ITS GLAZE'S RANGE)" }
     out.push(
-      "  {pot_title(plan, number)}, {pot_details(plan, number)}: {position_text(spot)}{warning}"
+      "  {pot_title(plan, number)}, {pot_details(plan, number)}: {position_text(spot.x, spot.y)}{warning}"
     )
   }
 
@@ -96,14 +98,14 @@ pub fn pot_details(plan: Plan, index: Size) -> Text {
   "{plan.glazes[pot.glaze].name}, {pot.foot}/{pot.rim}/{pot.height}"
 }
 
-pub fn position_text(spot: Spot) -> Text {
+pub fn position_text(x: Offset, y: Offset) -> Text {
   var parts = List<Text>()
-  if spot.x != 0 {
-    parts.push("{spot.x.abs()} {if spot.x < 0 { "left" } else { "right" }}")
+  if x != 0 {
+    parts.push("{x.abs()} {if x < 0 { "left" } else { "right" }}")
   }
 
-  if spot.y != 0 {
-    parts.push("{spot.y.abs()} {if spot.y < 0 { "back" } else { "front" }}")
+  if y != 0 {
+    parts.push("{y.abs()} {if y < 0 { "back" } else { "front" }}")
   }
 
   if parts.is_empty() { "in the middle" } else { parts.join(", ") }

@@ -1,4 +1,5 @@
 import ./changes
+import ./plan { Pot, Spot }
 import ./samples { blue, bowl, dish, jar, load_of }
 import ./shelves { Span }
 
@@ -15,24 +16,25 @@ test "the plan runs from the bottom shelf up, whatever order the shelves were ad
   expect lines(load).join("\n") == """
     Loading plan, from the bottom shelf up
     3 pots, 2 full and 2 half shelves. Keep a gap of 10 mm.
-    Pots are foot/rim/height in mm, placed by their middles from the kiln's middle.
+    Pots are foot/rim/height in mm.
+    Places are in mm from the kiln's middle to a pot's or a post's middle.
     Posts to fetch: 4 x 15, 5 x 25, 5 x 150 mm
 
     Shelf 1: full shelf, its top 30 mm above the floor
-      Posts of 15 mm on the floor: back left, far left
-      Posts of 15 mm on the floor: far right, front right
+      Posts of 15 mm on the floor: 25 left, 233 back; 235 left
+      Posts of 15 mm on the floor: 235 right; 25 right, 233 front
       #1 Jar, Blue, 100/100/130: 100 left, 40 front (OUTSIDE ITS GLAZE'S RANGE)
 
     Shelf 2: right half shelf, its top 70 mm above the floor
-      Posts of 25 mm on shelf 1: back right, far right, front right
+      Posts of 25 mm on shelf 1: 25 right, 233 back; 235 right; 25 right, 233 front
       #3 Dish, Clear, 50/60/20: 90 right, 5 back
 
     Shelf 3: left half shelf, its top 195 mm above the floor
-      Posts of 150 mm on shelf 1: back left, far left, front left
+      Posts of 150 mm on shelf 1: 25 left, 233 back; 235 left; 25 left, 233 front
 
     Shelf 4: full shelf, its top 235 mm above the floor
-      Posts of 25 mm on shelf 3: back left, far left
-      Posts of 150 mm on shelf 2: far right, front right
+      Posts of 25 mm on shelf 3: 25 left, 233 back; 235 left
+      Posts of 150 mm on shelf 2: 235 right; 25 right, 233 front
       #4 Bowl, Clear, 80/260/90: in the middle
 
     Still waiting

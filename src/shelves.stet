@@ -19,13 +19,13 @@ pub fn Span.leg_count(self, side: Side) -> Int {
 pub fn Span.covers(self, side: Side) -> Bool { @leg_count(side) > 0 }
 
 // Legs stand only in these columns, so that the weight goes straight down through the stack.
-pub table Column | side: Side | is_under_full: Bool | title: Str {
-  left_back      | :left      | true                | "back left"
-  left_outer     | :left      | true                | "far left"
-  left_front     | :left      | false               | "front left"
-  right_back     | :right     | false               | "back right"
-  right_outer    | :right     | true                | "far right"
-  right_front    | :right     | true                | "front right"
+pub table Column | side: Side | is_under_full: Bool {
+  left_back      | :left      | true
+  left_outer     | :left      | true
+  left_front     | :left      | false
+  right_back     | :right     | false
+  right_outer    | :right     | true
+  right_front    | :right     | true
 }
 
 pub fn Span.stands_on(self, column: Column) -> Bool {

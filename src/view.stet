@@ -174,7 +174,7 @@ fn chosen_pot_text(plan: Plan, chosen: Size?) -> Text {
   index = chosen else return " "
   pot = plan.pots[index]
   glaze = plan.glazes[pot.glaze]
-  place = if pot.spot is some(spot) { report.position_text(spot) } else { "waiting" }
+  place = if pot.spot is some(spot) { report.position_text(spot.x, spot.y) } else { "waiting" }
   size = "{pot.foot}/{pot.rim}/{pot.height} mm"
   "{report.pot_title(plan, index)}, {size}, {glaze.name} ({glaze.range.title}): {place}"
 }
