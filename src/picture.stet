@@ -63,10 +63,12 @@ fn Scale.cell(self, x: Int, y: Int) -> (Int, Int) {
 fn nearest(number: F64) -> Int { number.round().to_int() else panic("a scale is never 0") }
 
 fn fit(frame: Frame, width: Int, height: Int) -> Scale? {
-  if frame.columns == 0 or frame.rows == 0 { return none }
+  // The middle falls between two pixels each way, so that a circle has no stray one at its top.
+  half = frame.columns / 2
+  if half == 0 or frame.rows == 0 { return none }
   Scale {
-    millimetres: max(F64(width) / F64(frame.columns), F64(height) / F64(2 * frame.rows)),
-    middle: (F64(frame.columns) / 2.0, F64(frame.rows)),
+    millimetres: max(F64(width) / F64(2 * half), F64(height) / F64(2 * frame.rows)),
+    middle: (F64(half), F64(frame.rows)),
   }
 }
 

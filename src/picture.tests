@@ -45,3 +45,9 @@ test "a frame of any size can be drawn on" (columns: u8, rows: u8) {
   draw_shelf(edit frame, sample(), 1, Focus { pot: 0 })
   draw_stack(edit frame, sample(), 1, Focus { pot: 0 })
 }
+
+test "every row of a shelf has two halves, even in an odd number of columns" {
+  var frame = Frame.new((31, 17))
+  draw_shelf(edit frame, load_of([:full], []).plan, 0, none)
+  for line in frame.text().lines() { expect line.trim().char_count() % 2 == 0 }
+}
