@@ -1,9 +1,11 @@
 // A Session runs the view with no terminal.
+import json
 import ./changes
 import ./load { Load }
 import ./plan { Pot, Spot }
 import ./samples { blue, bowl, dish, jar, load_of, tops }
 import ./solids
+import ./store
 import ./zones
 
 const up = "\x1b[A"
@@ -212,4 +214,42 @@ test "a long plan scrolls" {
   var potter = Potter(load_of([:full], List.filled(40, dish())))
   expect potter.press("p").contains("Shelf 1: full shelf") and not potter.press("").contains("#40 ")
   expect potter.press(down.repeat(40)).contains("#40 Dish")
+}
+
+// Every key, and some runs of them that get further than chance would.
+const phrases: List<Text> = "bjesSxdUF[]flrX+-gzwpu?ahcHCE05".chars.map(key => "{key}")
+  + [up, down, left, right, shift_left, escape, clear_field, "\r", "\t", "\x1b[5~", "\x1b[6~"]
+  + ["b\r", "j{down.repeat(4)}{right}\r", "s\r", "zH]C{escape}", "\r{right.repeat(9)}\r", "é\r"]
+
+type Phrase = Int where 0 <= it < phrases.size
+
+fn busy_kiln() -> Load {
+  load_of([:full, :left_half], [placed(bowl(), 0, 0), jar(blue), jar(samples.copper), dish()])
+}
+
+test "no keys break the screen or the file, and undo goes back to the start" (
+  choices: [Phrase; 30],
+) {
+  set_time_limit(120s)
+  var potter = Potter(busy_kiln())
+  for choice in choices {
+    _ = potter.press(phrases[choice])
+    plan = copy potter.app.load.plan
+    expect (potter.app.pot is none) == plan.pots.is_empty()
+    expect (potter.app.shelf is none) == plan.shelves.is_empty()
+  }
+
+  expect json.decode_saved<Plan>(store.encode(potter.app.load.value)) == potter.app.load.plan
+  _ = potter.press("{escape}{escape}")
+  _ = potter.press("u".repeat(potter.app.past.size))
+  expect potter.app.load.plan == busy_kiln().plan
+}
+
+test "every screen can be drawn at any size" (columns: u8, rows: u8, choice: Phrase) {
+  var potter = Potter {
+    app: App.new(busy_kiln()),
+    session: ui.Session.new((Int(columns) % 100 + 1, Int(rows) % 40 + 1)),
+  }
+
+  _ = potter.press(phrases[choice])
 }
