@@ -1,5 +1,8 @@
 import ./plan { Pot, Spot }
 import ./samples { bowl, jar, load_of }
+import ./suggest
+
+const sample_file: [u8] = embed "../sample.json"
 
 fn sample() -> Load {
   load_of([:full, :left_half], [bowl(), Pot { ..jar(), spot: Spot { shelf: 0, x: -90, y: 0 } }])
@@ -17,4 +20,9 @@ test "a file that has been edited into an unsafe plan is refused" {
     (`"glaze": 0`, `"glaze": 3`),
   )
   expect decode(encode(sample()).replace(was, now)) fails Unreadable { .. }
+}
+
+test "all but one of the pots in sample.json find a spot" {
+  load = decode(sample_file)
+  expect load.plan.waiting().size == 22 and suggest.for_all(load).plan.waiting().size == 1
 }
