@@ -74,6 +74,11 @@ fn nearest_position(position: Size?, count: Size) -> Size? {
 pub fn App.commit(edit self, take load: Load) {
   if load.plan == @load.plan { return }
   has_strayed = strays(load.plan) > strays(@load.plan)
+  deleted = @load.plan.pots.size - load.plan.pots.size
+  if deleted > 0 {
+    @tell("Deleted {deleted.with_noun("pot", "pots")}. Press u to undo that.")
+  }
+
   @past.push(replace(edit @load, Frozen.of(load)))
   @keep_choices_valid()
   if has_strayed { @warn("Pots marked ! are outside their glaze's range.") }

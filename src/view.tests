@@ -76,6 +76,12 @@ test "every change can be undone" {
   expect potter.press("uu").contains("nothing to undo") and potter.app.load.plan == start.plan
 }
 
+test "deleting pots says so, since F is easily typed for f" {
+  var potter = Potter(load_of([:full], [placed(jar(), 0, 0), placed(dish(), 0, 120), bowl()]))
+  expect potter.press("F").contains("Deleted 2 pots. Press u")
+  expect potter.press("d").contains("Deleted 1 pot.")
+}
+
 test "the help opens and closes" {
   var potter = Potter(load_of([], []))
   expect potter.press("?").contains("choose a pot")
