@@ -18,3 +18,28 @@
 5. The printed plan runs from the bottom shelf up, and has every pot exactly once.
 6. I don't lose my work: a refused change alters nothing, and a file that can't be read, or that
    someone else has changed, isn't overwritten.
+
+## Other rules
+- Lengths are whole millimetres, from 1 to 3000. The gap is 1 to 100, a shelf is at least 200
+  across, a post is 10 to 60 across, and a count is at most 999.
+- A new shelf goes on top of its side of the stack. Even the lowest stands on posts.
+- A full shelf stands on four legs and a half shelf on three, in fixed columns near the edge, so
+  that the weight goes straight down. The legs at one side of a shelf are alike.
+- A leg is one post, or two stacked. From the bottom up, each shelf gets the shortest single posts
+  that clear its pots, or else stacked ones, so long as the shelves above can still stand.
+- Posts are picked again whenever the pots, the shelves or the workshop change. The search gives up
+  after 50,000 tries, and the change is then refused unless the present posts will do.
+- A shelf that's been raised stays at least that high until it's let down or the kiln is emptied.
+- No rim hangs over a shelf's edge. On a half shelf, a pot also keeps the gap from the straight edge.
+- Zones belong to the kiln and not to a shelf. It has three tiers, which start at each third of its
+  height, rounded down, and each is an 8 by 8 grid of cool, even or hot squares.
+- A glaze's range runs from one of those heats to another. For zones, a pot counts as its widest all
+  the way up, and every square that it reaches into has to be in range.
+- A suggestion may raise a shelf into another tier, but never adds a shelf, or gives a placed pot
+  another spot. There's at most one for each shelf.
+- A change by hand may leave a pot out of range, as by lifting its shelf or painting under it. It's
+  then marked.
+- Removing a shelf sends its pots back to wait. A glaze can't be deleted while a pot has it.
+- Undo goes back as far as the start of the run.
+- If a save fails, or someone else has changed the file, the screen says so. If that's still so at
+  the end, the program prints what it would have saved, and exits with 1.
