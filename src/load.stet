@@ -144,7 +144,6 @@ pub proof fn no_pot_nears_another(load: Load, first: Size, second: Size) {
 
   if load.plan.solid(load.plan.pots[first]) is some(a)
       and load.plan.solid(load.plan.pots[second]) is some(b) {
-    prove are_apart(a, b, load.plan.shop.gap) == are_apart(b, a, load.plan.shop.gap)
     solids.apart_solids_are_never_near(a, b, load.plan.shop.gap)
   }
 }
@@ -179,6 +178,4 @@ pub proof fn no_pot_nears_a_shelf(load: Load, pot: Size, shelf: Size, level: Int
         or (higher.span is :left_half and solid.x - radius >= shop.gap)
         or (higher.span is :right_half and solid.x + radius <= -shop.gap))
   }
-
-  prove pot_fits(load.plan, pot)
 }

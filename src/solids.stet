@@ -81,8 +81,13 @@ pub proof fn apart_solids_are_never_near(a: Solid, b: Solid, gap: Gap) {
         and has_slice(a, level_a, radius_a)
         and has_slice(b, level_b, radius_b)
         and (level_a - level_b).abs() < gap {
+      // Slices that are less than a gap apart in height are each within their solid's reach.
       reach_covers(a, level_a, radius_a, b.top() + gap)
+
+      // The same goes for the other solid.
       reach_covers(b, level_b, radius_b, a.top() + gap)
+
+      // So a distance that's enough for the reaches is enough for the slices.
       square_grows(radius_a + radius_b + gap, a.reach(b.top() + gap) + b.reach(a.top() + gap) + gap)
     }
   }
