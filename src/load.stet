@@ -1,5 +1,6 @@
 // A Load is a plan that's safe to fire. Whatever proposes a change, this module decides.
 import ./plan { Plan, Pot }
+import ./rules { uses_only_owned }
 import ./shelves { Column, Shelf, is_held_up, posts_used }
 import ./solids { Solid, are_apart, never_near }
 import ./workshop { Length }
@@ -33,14 +34,6 @@ pub fn Load.of(take plan: Plan) -> Load {
   check_shelves(plan)
   check_pots(plan)
   Load { plan }
-}
-
-pub spec fn uses_only_owned(plan: Plan) -> Bool {
-  plan.shelves.count(shelf => shelf.span is :full) <= plan.shop.full_shelves
-    and plan.shelves.count(shelf => shelf.span is not :full) <= plan.shop.half_shelves
-    and every height: Length {
-      plan.shelves.sum(shelf => shelf.post_count(height)) <= (plan.shop.posts.get(height) else 0)
-    }
 }
 
 pub fn check_stock(plan: Plan) {

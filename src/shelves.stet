@@ -1,5 +1,6 @@
 // Shelves, and the posts under them. A list of shelves is in the order that they go into the kiln,
 // so each stands on the latest one before it that covers the same side.
+import ./rules
 import ./solids { Level, Offset, Solid, are_apart, squared_length }
 import ./workshop { Length, Workshop, max_length }
 
@@ -85,12 +86,16 @@ pub fn Shelf.post(self, shop: Workshop, column: Column) -> Solid? {
 }
 
 pub fn Shelf.post_count(self, height: Length) -> Int {
+  claim result == rules.posts_under(self, height)
+
   left = if @left is some(leg) { @span.left_legs * leg.post_count(height) } else { 0 }
   right = if @right is some(leg) { @span.right_legs * leg.post_count(height) } else { 0 }
   left + right
 }
 
 pub fn posts_used(shelves: [Shelf], height: Length) -> Int {
+  claim result == shelves.sum(shelf => rules.posts_under(shelf, height))
+
   shelves.sum(shelf => shelf.post_count(height))
 }
 
