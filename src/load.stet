@@ -1,7 +1,7 @@
 // A Load is a plan that's safe to fire. Whatever proposes a change, this module decides.
 import ./plan { Plan, Pot }
-import ./rules { uses_only_owned }
-import ./shelves { Column, Shelf, is_held_up, posts_used }
+import ./rules { lies_over, shelves_stand, uses_only_owned }
+import ./shelves { Column, Shelf, Side, is_held_up, posts_used }
 import ./solids { Solid, are_apart, never_near }
 import ./workshop { Length }
 
@@ -51,14 +51,6 @@ pub fn check_stock(plan: Plan) {
     if posts_used(plan.shelves, height) > plan.shop.posts_owned(height) {
       fail Problem.too_few_posts(height)
     }
-  }
-}
-
-pub spec fn shelves_stand(plan: Plan) -> Bool {
-  every index, shelf in plan.shelves {
-    is_held_up(plan.shop, plan.shelves[..index], shelf, :left)
-      and is_held_up(plan.shop, plan.shelves[..index], shelf, :right)
-      and shelf.top <= plan.shop.kiln_height
   }
 }
 
@@ -125,6 +117,29 @@ fn check_pot(plan: Plan, index: Size) {
 }
 
 // The lemmas below say what the rules are for, in terms of the space that things take up.
+
+// Of two shelves at one side, the later is wholly above the earlier, and so are its posts.
+pub proof fn no_shelf_runs_into_another(load: Load, earlier: Size, later: Size, side: Side) {
+  require earlier < later < load.plan.shelves.size
+
+  spec lower = load.plan.shelves[earlier]
+  spec upper = load.plan.shelves[later]
+  claim if lies_over(lower.span, side) and lies_over(upper.span, side) {
+    (if side is :left { upper.left } else { upper.right }) is some(leg)
+      and lower.top <= leg.base < upper.top - load.plan.shop.shelf_thickness
+  }
+
+  stacks_only_rise(load.plan, earlier, later, side)
+}
+
+proof fn stacks_only_rise(plan: Plan, earlier: Size, count: Size, side: Side) {
+  require shelves_stand(plan), earlier < count <= plan.shelves.size
+  claim if lies_over(plan.shelves[earlier].span, side) {
+    plan.shelves[earlier].top <= rules.last_top(plan.shelves[..count], side)
+  }
+
+  if earlier < count - 1 { stacks_only_rise(plan, earlier, count - 1, side) }
+}
 
 pub proof fn no_pot_nears_another(load: Load, first: Size, second: Size) {
   require first < load.plan.pots.size, second < load.plan.pots.size, first != second

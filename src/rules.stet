@@ -2,8 +2,8 @@
 // or reads its tables, and it has to stay that way: a slip in one of those would then change the
 // check and the rule together, and the proofs would still pass.
 import ./plan { Plan }
-import ./shelves { Leg, Shelf, Span }
-import ./workshop { Length }
+import ./shelves { Leg, Shelf, Side, Span }
+import ./workshop { Length, Workshop }
 
 // The plan never calls for a shelf or a post that the workshop doesn't own.
 pub spec fn uses_only_owned(plan: Plan) -> Bool {
@@ -27,4 +27,37 @@ pub spec fn posts_under(shelf: Shelf, height: Int) -> Int {
 pub spec fn posts_in(leg: Leg?) -> [Int] {
   Leg { lower, upper, .. } = leg else return []
   if upper is some(stacked) { [Int(lower), Int(stacked)] } else { [Int(lower)] }
+}
+
+// Every shelf stands level on its posts, below the lid.
+pub spec fn shelves_stand(plan: Plan) -> Bool {
+  every index, shelf in plan.shelves {
+    is_level(plan.shop, plan.shelves[..index], shelf, :left)
+      and is_level(plan.shop, plan.shelves[..index], shelf, :right)
+      and shelf.top <= plan.shop.kiln_height
+  }
+}
+
+// A shelf has legs at just the sides that it covers. They start on what's below, and end exactly at
+// its underside.
+pub spec fn is_level(shop: Workshop, below: [Shelf], shelf: Shelf, side: Side) -> Bool {
+  leg = (if side is :left { shelf.left } else { shelf.right })
+    else return not lies_over(shelf.span, side)
+  lies_over(shelf.span, side)
+    and leg.base == last_top(below, side)
+    and leg.base + posts_in(leg).sum() == shelf.top - shop.shelf_thickness
+}
+
+pub spec fn lies_over(span: Span, side: Side) -> Bool {
+  match span {
+    :full => true
+    :left_half => side is :left
+    :right_half => side is :right
+  }
+}
+
+// The top of the last shelf to go in at this side, or else the floor.
+pub spec fn last_top(shelves: [Shelf], side: Side) -> Int {
+  last = shelves.last() else return 0
+  if lies_over(last.span, side) { last.top } else { last_top(shelves[..shelves.size - 1], side) }
 }

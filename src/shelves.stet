@@ -101,11 +101,15 @@ pub fn posts_used(shelves: [Shelf], height: Length) -> Int {
 
 // The level of the last shelf that covers this side, or of the floor.
 pub fn surface(shelves: [Shelf], side: Side) -> Level {
+  claim result == rules.last_top(shelves, side)
+
   shelves.last_where(shelf => shelf.span.covers(side))?.top else 0
 }
 
 // Whether the shelf's legs at this side reach exactly from what's below it to its underside.
 pub fn is_held_up(shop: Workshop, below: [Shelf], shelf: Shelf, side: Side) -> Bool {
+  claim result == rules.is_level(shop, below, shelf, side)
+
   leg = shelf.leg(side) else return not shelf.span.covers(side)
   shelf.span.covers(side)
     and leg.base == surface(below, side)
