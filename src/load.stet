@@ -1,6 +1,6 @@
 // A Load is a plan that's safe to fire. Whatever proposes a change, this module decides.
 import ./plan { Plan, Pot }
-import ./rules { lies_over, shelves_stand, uses_only_owned }
+import ./rules { lies_over, pots_are_on_shelves, shelves_stand, uses_only_owned }
 import ./shelves { Column, Shelf, Side, is_held_up, posts_used }
 import ./solids { Solid, are_apart, never_near }
 import ./workshop { Length }
@@ -24,6 +24,7 @@ pub type Problem =
 pub type Load { pub readonly plan: Plan }
   claim uses_only_owned(@plan)
   claim shelves_stand(@plan)
+  claim pots_are_on_shelves(@plan)
   claim pots_fit(@plan)
 
 pub fn Load.of(take plan: Plan) -> Load {
@@ -68,6 +69,8 @@ fn check_shelves(plan: Plan) {
   }
 }
 
+// Just what the check asks of the pots. This calls the check's own functions, so it's the lemmas
+// below that show that it keeps the gap.
 pub spec fn pots_fit(plan: Plan) -> Bool {
   every index in 0..plan.pots.size { pot_fits(plan, index) }
 }
@@ -185,5 +188,12 @@ pub proof fn no_pot_nears_a_shelf(load: Load, pot: Size, shelf: Size, level: Int
         or level + shop.gap <= higher.top - shop.shelf_thickness
         or (higher.span is :left_half and solid.x - radius >= shop.gap)
         or (higher.span is :right_half and solid.x + radius <= -shop.gap))
+  }
+
+  prove pot_fits(load.plan, pot)
+
+  // The check goes by the pot's widest slice.
+  if load.plan.solid(load.plan.pots[pot]) is some(solid) {
+    solids.no_slice_is_wider_than_radius(solid, level, radius)
   }
 }

@@ -1,5 +1,6 @@
 // Everything that's known about a firing. Nothing here is checked: see load.stet for that.
 import json { Json }
+import ./rules
 import ./shelves { Shelf }
 import ./solids { Offset, Solid }
 import ./workshop { Length, Workshop }
@@ -57,6 +58,8 @@ pub fn Plan.starter() -> Plan {
 
 // The space that a pot takes up in the kiln, if it's on a shelf.
 pub fn Plan.solid(self, pot: Pot) -> Solid? {
+  claim result == rules.space_of(self, pot)
+
   spot = try pot.spot
   pot.solid_at(spot, try @shelves.get(spot.shelf))
 }

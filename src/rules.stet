@@ -1,8 +1,9 @@
 // The rules in NOTES.md, in terms that claims can use. Nothing here calls the program's functions
 // or reads its tables, and it has to stay that way: a slip in one of those would then change the
 // check and the rule together, and the proofs would still pass.
-import ./plan { Plan }
+import ./plan { Plan, Pot, Spot }
 import ./shelves { Leg, Shelf, Side, Span }
+import ./solids { Solid, has_slice }
 import ./workshop { Length, Workshop }
 
 // The plan never calls for a shelf or a post that the workshop doesn't own.
@@ -60,4 +61,37 @@ pub spec fn lies_over(span: Span, side: Side) -> Bool {
 pub spec fn last_top(shelves: [Shelf], side: Side) -> Int {
   last = shelves.last() else return 0
   if lies_over(last.span, side) { last.top } else { last_top(shelves[..shelves.size - 1], side) }
+}
+
+// The space that a pot takes up, if it's on a shelf.
+pub spec fn space_of(plan: Plan, pot: Pot) -> Solid? {
+  Spot { shelf, x, y } = try pot.spot
+  base = (try plan.shelves.get(shelf)).top
+  Solid { x, y, base, height: pot.height, foot: pot.foot, rim: pot.rim }
+}
+
+// Every pot that has a spot is wholly on a shelf that exists.
+pub spec fn pots_are_on_shelves(plan: Plan) -> Bool {
+  every pot in plan.pots {
+    if pot.spot is some(spot) {
+      space_of(plan, pot) is some(solid)
+        and is_wholly_on(plan.shop, plan.shelves[spot.shelf].span, solid)
+    }
+  }
+}
+
+pub spec fn is_wholly_on(shop: Workshop, span: Span, pot: Solid) -> Bool {
+  every level: Int, radius: Int {
+    if has_slice(pot, level, radius) { is_circle_on(shop, span, pot.x, pot.y, radius) }
+  }
+}
+
+// A circle is inside the shelf's round edge, and a gap in from a half shelf's straight one.
+pub spec fn is_circle_on(shop: Workshop, span: Span, x: Int, y: Int, radius: Int) -> Bool {
+  room = shop.shelf_diameter / 2 - radius
+  room >= 0 and x * x + y * y <= room * room and match span {
+    :full => true
+    :left_half => x + radius <= -shop.gap
+    :right_half => x - radius >= shop.gap
+  }
 }

@@ -1,7 +1,7 @@
 // Shelves, and the posts under them. A list of shelves is in the order that they go into the kiln,
 // so each stands on the latest one before it that covers the same side.
 import ./rules
-import ./solids { Level, Offset, Solid, are_apart, squared_length }
+import ./solids { Level, Offset, Solid, are_apart, has_slice, squared_length }
 import ./workshop { Length, Workshop, max_length }
 
 pub type Side = left | right
@@ -134,6 +134,22 @@ pub fn Span.shadows(self, shop: Workshop, pot: Solid) -> Bool {
 // No rim hangs over an edge. A pot on a half shelf also keeps the gap from the straight edge, so
 // that the other side can be stacked to any height.
 pub fn Span.holds(self, shop: Workshop, pot: Solid) -> Bool {
+  claim result == rules.is_wholly_on(shop, self, pot)
+
+  // The widest slice, at the foot or the rim, decides for all the others.
+  prove has_slice(pot, if pot.rim > pot.foot { pot.top() } else { pot.base }, pot.radius())
+  prove every level: Int, radius: Int {
+    if has_slice(pot, level, radius)
+        and rules.is_circle_on(shop, self, pot.x, pot.y, pot.radius()) {
+      rules.is_circle_on(shop, self, pot.x, pot.y, radius)
+    }
+  } by {
+    if has_slice(pot, level, radius) and pot.radius() <= shop.radius() {
+      solids.no_slice_is_wider_than_radius(pot, level, radius)
+      solids.square_grows(shop.radius() - pot.radius(), shop.radius() - radius)
+    }
+  }
+
   room = shop.radius() - pot.radius()
   room >= 0 and squared_length(pot.x, pot.y) <= room * room and match self {
     :full => true

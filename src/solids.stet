@@ -93,6 +93,10 @@ pub proof fn apart_solids_are_never_near(a: Solid, b: Solid, gap: Gap) {
   }
 }
 
+pub proof fn no_slice_is_wider_than_radius(solid: Solid, level: Int, radius: Int) {
+  claim if has_slice(solid, level, radius) { radius <= solid.radius() }
+}
+
 proof fn reach_covers(solid: Solid, level: Int, radius: Int, limit: Int) {
   require has_slice(solid, level, radius), level <= limit <= 3 * max_length
   claim radius <= solid.reach(limit)
