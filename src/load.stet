@@ -163,7 +163,7 @@ pub proof fn no_pot_nears_a_post(load: Load, pot: Size, shelf: Size, column: Col
   require pot < load.plan.pots.size, shelf < load.plan.shelves.size
   claim if load.plan.solid(load.plan.pots[pot]) is some(solid)
       and load.plan.shelves[shelf].post(load.plan.shop, column) is some(post)
-      and post.top() > solid.base {
+      and post.base + post.height > solid.base {
     never_near(solid, post, load.plan.shop.gap)
   }
 

@@ -2,7 +2,7 @@
 // or reads its tables, and it has to stay that way: a slip in one of those would then change the
 // check and the rule together, and the proofs would still pass.
 import ./plan { Plan, Pot, Spot }
-import ./shelves { Leg, Shelf, Side, Span }
+import ./shelves { Column, Leg, Shelf, Side, Span }
 import ./solids { Solid, has_slice }
 import ./workshop { Length, Workshop }
 
@@ -94,4 +94,30 @@ pub spec fn is_circle_on(shop: Workshop, span: Span, x: Int, y: Int, radius: Int
     :left_half => x + radius <= -shop.gap
     :right_half => x - radius >= shop.gap
   }
+}
+
+// The shelf's leg in one of the six columns. A full shelf leaves out two of those.
+pub spec fn leg_in(shelf: Shelf, column: Column) -> Leg? {
+  match (shelf.span, column) {
+    (:full, :left_back | :left_outer) => shelf.left
+    (:full, :right_outer | :right_front) => shelf.right
+    (:left_half, :left_back | :left_outer | :left_front) => shelf.left
+    (:right_half, :right_back | :right_outer | :right_front) => shelf.right
+    else => none
+  }
+}
+
+// Whether this is the space that the leg takes up, wherever it stands.
+pub spec fn is_space_of_leg(shop: Workshop, leg: Leg, solid: Solid) -> Bool {
+  solid.base == leg.base
+    and solid.height == posts_in(leg).sum()
+    and solid.foot == shop.post_width
+    and solid.rim == shop.post_width
+}
+
+// A post at this place is wholly under the half shelf at its column's side.
+pub spec fn is_under_its_half(shop: Workshop, column: Column, x: Int, y: Int) -> Bool {
+  room = shop.shelf_diameter - shop.post_width
+  inward = if column is :left_back | :left_outer | :left_front { -x } else { x }
+  4 * (x * x + y * y) <= room * room and 2 * inward >= shop.post_width
 }

@@ -37,6 +37,8 @@ pub fn Span.stands_on(self, column: Column) -> Bool {
 const post_margin = 5
 
 pub fn Column.position(self, shop: Workshop) -> (Offset, Offset) {
+  claim rules.is_under_its_half(shop, self, result.0, result.1)
+
   inset = shop.post_width.ceil_div(2) + post_margin
   outer = shop.radius() - inset
   depth = (outer * outer - inset * inset).isqrt()
@@ -48,6 +50,12 @@ pub fn Column.position(self, shop: Workshop) -> (Offset, Offset) {
     :right_outer => (outer, 0)
     :right_front => (inset, depth)
   }
+}
+
+pub proof fn posts_never_overlap(shop: Workshop, first: Column, second: Column) {
+  spec across = first.position(shop).0 - second.position(shop).0
+  spec along = first.position(shop).1 - second.position(shop).1
+  claim first == second or across * across + along * along >= shop.post_width * shop.post_width
 }
 
 // One post, or one on top of another, standing at the level `base`.
@@ -81,6 +89,11 @@ pub fn Shelf.leg(self, side: Side) -> Leg? {
 }
 
 pub fn Shelf.post(self, shop: Workshop, column: Column) -> Solid? {
+  claim (result is none) == (rules.leg_in(self, column) is none)
+  claim if result is some(post) and rules.leg_in(self, column) is some(leg) {
+    rules.is_space_of_leg(shop, leg, post) and (post.x, post.y) == column.position(shop)
+  }
+
   if not @span.stands_on(column) { return none }
   (try @leg(column.side)).solid(shop, column)
 }
