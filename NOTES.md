@@ -32,7 +32,10 @@
 - A shelf that's been raised stays at least that high until it's let down or the kiln is emptied.
 - No rim hangs over a shelf's edge. On a half shelf, a pot also keeps the gap from the straight edge.
 - Zones belong to the kiln and not to a shelf. It has three tiers, which start at each third of its
-  height, rounded down, and each is an 8 by 8 grid of cool, even or hot squares.
+  height, rounded down, and each is an 8 by 8 grid of cool, even or hot squares. The squares'
+  edges are at each eighth of a shelf's width, rounded to whole millimetres toward the left and the
+  back.
+- A shelf's radius is rounded down to a whole millimetre, and a pot's is rounded up.
 - A glaze's range runs from one of those heats to another. For zones, a pot counts as its widest all
   the way up, and every square that it reaches into has to be in range.
 - A suggestion may raise a shelf into another tier, but never adds a shelf, or gives a placed pot

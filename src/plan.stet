@@ -66,6 +66,8 @@ pub fn Plan.solid(self, pot: Pot) -> Solid? {
 
 // A waiting pot is never out of range.
 pub fn Plan.is_in_range(self, pot: Pot) -> Bool {
+  claim result == rules.is_in_range(self, pot)
+
   solid = @solid(pot) else return true
   @zones.suit(@shop, solid, @glazes[pot.glaze].range)
 }

@@ -5,6 +5,7 @@ import ./plan { Plan, Pot, Spot }
 import ./shelves { Column, Leg, Shelf, Side, Span }
 import ./solids { Solid, has_slice }
 import ./workshop { Length, Workshop }
+import ./zones { Cell, Heat, HeatRange, Zones }
 
 // The plan never calls for a shelf or a post that the workshop doesn't own.
 pub spec fn uses_only_owned(plan: Plan) -> Bool {
@@ -120,4 +121,48 @@ pub spec fn is_under_its_half(shop: Workshop, column: Column, x: Int, y: Int) ->
   room = shop.shelf_diameter - shop.post_width
   inward = if column is :left_back | :left_outer | :left_front { -x } else { x }
   4 * (x * x + y * y) <= room * room and 2 * inward >= shop.post_width
+}
+
+// No part of the pot is in a zone outside its glaze's range. A waiting pot is in no zone.
+pub spec fn is_in_range(plan: Plan, pot: Pot) -> Bool {
+  solid = space_of(plan, pot) else return true
+  plan.glazes.get(pot.glaze) is some(glaze)
+    and is_all_in_range(plan.zones, plan.shop, solid, glaze.range)
+}
+
+pub spec fn is_all_in_range(zones: Zones, shop: Workshop, pot: Solid, range: HeatRange) -> Bool {
+  every cell: Cell, x: Int, y: Int, level: Int {
+    if pot_holds(pot, x, y, level) and cell_holds(shop, cell, x, y, level) {
+      allows(range, zones.tiers[Int(cell.tier)][cell.row][cell.column])
+    }
+  }
+}
+
+pub spec fn allows(range: HeatRange, heat: Heat) -> Bool {
+  match heat {
+    :cool => range is :any_heat | :cool_only | :cool_to_even
+    :even => range is :any_heat | :cool_to_even | :even_only | :even_to_hot
+    :hot => range is :any_heat | :even_to_hot | :hot_only
+  }
+}
+
+// For zones, a pot counts as its widest all the way up.
+pub spec fn pot_holds(pot: Solid, x: Int, y: Int, level: Int) -> Bool {
+  radius = (max(pot.foot, pot.rim) + 1) / 2
+  (x - pot.x) * (x - pot.x) + (y - pot.y) * (y - pot.y) < radius * radius
+    and pot.base <= level < pot.base + pot.height
+}
+
+// A point on the edge between two squares is in both.
+pub spec fn cell_holds(shop: Workshop, cell: Cell, x: Int, y: Int, level: Int) -> Bool {
+  tier = Int(cell.tier)
+  edge(shop, cell.column) <= x <= edge(shop, cell.column + 1)
+    and edge(shop, cell.row) <= y <= edge(shop, cell.row + 1)
+    and tier * shop.kiln_height / 3 <= level < (tier + 1) * shop.kiln_height / 3
+}
+
+// So many eighths of the way across a shelf, from the left or the back, rounded down.
+pub spec fn edge(shop: Workshop, eighths: Int) -> Int {
+  radius = shop.shelf_diameter / 2
+  eighths * radius / 4 - radius
 }

@@ -4,6 +4,7 @@ import cores
 import ./load { Load }
 import ./plan { Plan, Pot, Spot }
 import ./posts
+import ./rules
 import ./shelves { Column, Leg, Shelf, Span }
 import ./solids { Level, are_apart }
 import ./zones { Heat, Tier }
@@ -36,13 +37,9 @@ pub proof fn harmless_changes_keep_pots_in_range(before: Load, after: Load, inde
 
   spec range = before.plan.glazes[was.glaze].range
   claim if does_no_harm(before.plan, after.plan)
-      and (was.spot is none or before.plan.is_in_range(was))
+      and (was.spot is none or rules.is_in_range(before.plan, was))
       and after.plan.solid(after.plan.pots[index]) is some(solid) {
-    zones.is_all_in_range(after.plan.zones, after.plan.shop, solid, range)
-  }
-
-  if after.plan.solid(after.plan.pots[index]) is some(solid) {
-    zones.suited_pots_are_in_range(after.plan.zones, after.plan.shop, solid, range)
+    rules.is_all_in_range(after.plan.zones, after.plan.shop, solid, range)
   }
 }
 

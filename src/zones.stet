@@ -1,5 +1,6 @@
 // Where the kiln runs hot or cool. Heat belongs to the kiln and not to a shelf, so its space is cut
 // into three tiers, each a grid of cells, and a shelf that's raised moves through them.
+import ./rules { cell_holds, is_all_in_range, pot_holds }
 import ./solids { Solid, squared_length }
 import ./workshop { Workshop }
 
@@ -49,6 +50,8 @@ pub fn Zones.paint_tier(edit self, tier: Tier, heat: Heat) {
 
 // Where the line before a row or a column is, as an x or a y.
 pub fn grid_line(shop: Workshop, line: GridLine) -> Int {
+  claim result == rules.edge(shop, line)
+
   line * 2 * shop.radius() / grid_size - shop.radius()
 }
 
@@ -96,6 +99,35 @@ fn reaches_square(shop: Workshop, pot: Solid, row: GridIndex, column: GridIndex)
 }
 
 fn Zones.suit_in_tier(self, shop: Workshop, pot: Solid, range: HeatRange, tier: Tier) -> Bool {
+  claim if is_all_in_range(self, shop, pot, range) { result }
+  claim every cell: Cell, x: Int, y: Int, level: Int {
+    if result
+        and cell.tier == tier
+        and pot_holds(pot, x, y, level)
+        and cell_holds(shop, cell, x, y, level) {
+      rules.allows(range, @tiers[Int(cell.tier)][cell.row][cell.column])
+    }
+  }
+
+  // A pot reaches into just the cells that it shares a point with.
+  prove every cell: Cell, x: Int, y: Int, level: Int {
+    if pot_holds(pot, x, y, level) and cell_holds(shop, cell, x, y, level) {
+      reaches_square(shop, pot, cell.row, cell.column)
+    }
+  } by {
+    shared_point_is_reached(shop, pot, cell, x, y, level)
+  }
+
+  prove every row: GridIndex, column: GridIndex {
+    if is_all_in_range(self, shop, pot, range)
+        and reaches_tier(shop, pot, tier)
+        and reaches_square(shop, pot, row, column) {
+      range.has(@heat(Cell { tier, row, column }))
+    }
+  } by {
+    reached_cell_is_in_range(self, shop, pot, range, Cell { tier, row, column })
+  }
+
   not reaches_tier(shop, pot, tier) or every row in 0..grid_size {
     every column in 0..grid_size {
       range.has(@heat(Cell { tier, row, column })) or not reaches_square(shop, pot, row, column)
@@ -106,45 +138,11 @@ fn Zones.suit_in_tier(self, shop: Workshop, pot: Solid, range: HeatRange, tier: 
 // Whether every cell that the pot reaches into is in `range`. The pot counts as its widest all the
 // way from its foot to its rim.
 pub fn Zones.suit(self, shop: Workshop, pot: Solid, range: HeatRange) -> Bool {
+  claim result == is_all_in_range(self, shop, pot, range)
+
   @suit_in_tier(shop, pot, range, :bottom)
     and @suit_in_tier(shop, pot, range, :middle)
     and @suit_in_tier(shop, pot, range, :top)
-}
-
-spec fn cell_holds(shop: Workshop, cell: Cell, x: Int, y: Int, level: Int) -> Bool {
-  grid_line(shop, cell.column) <= x <= grid_line(shop, cell.column + 1)
-    and grid_line(shop, cell.row) <= y <= grid_line(shop, cell.row + 1)
-    and cell.tier.start(shop) <= level < cell.tier.end(shop)
-}
-
-spec fn pot_holds(pot: Solid, x: Int, y: Int, level: Int) -> Bool {
-  (x - pot.x) * (x - pot.x) + (y - pot.y) * (y - pot.y) < pot.radius() * pot.radius()
-    and pot.base <= level < pot.top()
-}
-
-// No point of the pot is in a cell that's too hot or too cool for it.
-pub spec fn is_all_in_range(zones: Zones, shop: Workshop, pot: Solid, range: HeatRange) -> Bool {
-  every cell: Cell, x: Int, y: Int, level: Int {
-    if pot_holds(pot, x, y, level) and cell_holds(shop, cell, x, y, level) {
-      Int(range.coolest) <= Int(zones.heat(cell)) <= Int(range.hottest)
-    }
-  }
-}
-
-pub proof fn suited_pots_are_in_range(zones: Zones, shop: Workshop, pot: Solid, range: HeatRange) {
-  claim if zones.suit(shop, pot, range) { is_all_in_range(zones, shop, pot, range) }
-
-  prove every cell: Cell, x: Int, y: Int, level: Int {
-    if zones.suit(shop, pot, range)
-        and pot_holds(pot, x, y, level)
-        and cell_holds(shop, cell, x, y, level) {
-      range.has(zones.heat(cell))
-    }
-  } by {
-    if pot_holds(pot, x, y, level) and cell_holds(shop, cell, x, y, level) {
-      shared_point_is_reached(shop, pot, cell, x, y, level)
-    }
-  }
 }
 
 proof fn shared_point_is_reached(
@@ -160,4 +158,37 @@ proof fn shared_point_is_reached(
 
   solids.square_grows(distance_to_strip(shop, pot.x, cell.column), (x - pot.x).abs())
   solids.square_grows(distance_to_strip(shop, pot.y, cell.row), (y - pot.y).abs())
+}
+
+proof fn reached_cell_is_in_range(
+  zones: Zones,
+  shop: Workshop,
+  pot: Solid,
+  range: HeatRange,
+  cell: Cell,
+) {
+  spec is_reached =
+    reaches_tier(shop, pot, cell.tier) and reaches_square(shop, pot, cell.row, cell.column)
+  claim if is_reached and is_all_in_range(zones, shop, pot, range) { range.has(zones.heat(cell)) }
+
+  // The pot has the point of the cell that's nearest to the middle of its foot.
+  spec x = min(max(Int(pot.x), rules.edge(shop, cell.column)), rules.edge(shop, cell.column + 1))
+  spec y = min(max(Int(pot.y), rules.edge(shop, cell.row)), rules.edge(shop, cell.row + 1))
+  spec level = max(Int(pot.base), cell.tier.start(shop))
+  prove (x - pot.x).abs() == distance_to_strip(shop, pot.x, cell.column)
+  prove (y - pot.y).abs() == distance_to_strip(shop, pot.y, cell.row)
+  prove if is_reached {
+    pot_holds(pot, x, y, level) and cell_holds(shop, cell, x, y, level)
+  }
+}
+
+// No part of a pot can escape the rule by lying between the cells.
+pub proof fn cells_fill_the_kiln(shop: Workshop, x: Int, y: Int, level: Int) {
+  require 2 * x.abs() <= shop.shelf_diameter, 2 * y.abs() <= shop.shelf_diameter
+  require 0 <= level < shop.kiln_height
+  claim any cell: Cell { cell_holds(shop, cell, x, y, level) }
+
+  // It's the cell that the screen draws there.
+  spec cell = Cell { tier: tier_at(shop, level), row: strip_at(shop, y), column: strip_at(shop, x) }
+  prove cell_holds(shop, cell, x, y, level)
 }
