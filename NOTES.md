@@ -41,7 +41,7 @@
 - A suggestion may raise a shelf into another tier, but never adds a shelf, or gives a placed pot
   another spot. There's at most one for each shelf.
 - A change by hand may leave a pot out of range, as by lifting its shelf or painting under it. It's
-  then marked.
+  then marked, and no suggestion lifts or lowers it unless that brings all of it into range.
 - Removing a shelf sends its pots back to wait. A glaze can't be deleted while a pot has it.
 - Undo goes back as far as the start of the run.
 - If a save fails, or someone else has changed the file, the screen says so. If that's still so at

@@ -166,3 +166,18 @@ pub spec fn edge(shop: Workshop, eighths: Int) -> Int {
   radius = shop.shelf_diameter / 2
   eighths * radius / 4 - radius
 }
+
+// Only the shelves and the spots of waiting pots differ, and every pot that has been placed, lifted
+// or lowered is wholly in its glaze's range.
+pub spec fn may_be_suggested(before: Plan, after: Plan) -> Bool {
+  before.shop == after.shop
+    and before.zones == after.zones
+    and before.glazes == after.glazes
+    and before.pots.size == after.pots.size
+    and every index, was in before.pots {
+      now = after.pots[index]
+      was == Pot { ..now, spot: was.spot }
+        and (was.spot is none or now.spot == was.spot)
+        and (space_of(after, now) == space_of(before, was) or is_in_range(after, now))
+    }
+}

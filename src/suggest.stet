@@ -4,7 +4,7 @@ import cores
 import ./load { Load }
 import ./plan { Plan, Pot, Spot }
 import ./posts
-import ./rules
+import ./rules { may_be_suggested }
 import ./shelves { Column, Leg, Shelf, Span }
 import ./solids { Level, are_apart }
 import ./zones { Heat, Tier }
@@ -12,9 +12,12 @@ import ./zones { Heat, Tier }
 // Spots are tried on a grid with about this many steps from the middle of a shelf to its edge.
 const steps_to_edge = 50
 
-// Nothing has changed but the shelves and the spots of waiting pots, and no pot has left its
-// glaze's range. A waiting pot counts as in range, so one that has been given a spot has to be.
+// Nothing has changed but the shelves and the spots of waiting pots, and every pot that has been
+// placed or moved is in its glaze's range. So one that was left out of range by hand either stays
+// where it is or comes into range.
 pub fn does_no_harm(before: Plan, after: Plan) -> Bool {
+  claim result == may_be_suggested(before, after)
+
   before.shop == after.shop
     and before.zones == after.zones
     and before.glazes == after.glazes
@@ -23,30 +26,22 @@ pub fn does_no_harm(before: Plan, after: Plan) -> Bool {
       was = before.pots[index]
       now = after.pots[index]
       now == Pot { ..was, spot: was.spot else now.spot }
-        and (not before.is_in_range(was) or after.is_in_range(now))
+        and (after.solid(now) == before.solid(was) or after.is_in_range(now))
     }
 }
 
 // A pot that was waiting, or in range, ends up with no point outside its glaze's range.
-pub proof fn harmless_changes_keep_pots_in_range(before: Load, after: Load, index: Size) {
-  require index < before.plan.pots.size, index < after.plan.pots.size
-
-  spec was = before.plan.pots[index]
-
-  require was.glaze < before.plan.glazes.size
-
-  spec range = before.plan.glazes[was.glaze].range
-  claim if does_no_harm(before.plan, after.plan)
-      and (was.spot is none or rules.is_in_range(before.plan, was))
-      and after.plan.solid(after.plan.pots[index]) is some(solid) {
-    rules.is_all_in_range(after.plan.zones, after.plan.shop, solid, range)
+pub proof fn suggestions_keep_pots_in_range(before: Plan, after: Plan, index: Size) {
+  require may_be_suggested(before, after), index < before.pots.size
+  claim if rules.is_in_range(before, before.pots[index]) {
+    rules.is_in_range(after, after.pots[index])
   }
 }
 
 // Returns the load with this waiting pot in it, once for each shelf that has a spot, best first.
 pub fn for_pot(load: Load, index: Size) -> List<Load> {
   require index < load.plan.pots.size and load.plan.pots[index].spot is none
-  claim every after in result { does_no_harm(load.plan, after.plan) }
+  claim every after in result { may_be_suggested(load.plan, after.plan) }
 
   var no_posts = DeadEnds()
   find_on_each_shelf(load.plan, index, edit no_posts)
@@ -65,7 +60,7 @@ type Start = shelf_by_shelf | raising_empty_shelves | pot_by_pot
 // Places as many of the waiting pots as it can. No one way of packing is always best, so it tries
 // several.
 pub fn for_all(load: Load) -> Load {
-  claim does_no_harm(load.plan, result.plan)
+  claim may_be_suggested(load.plan, result.plan)
 
   var packings = List<Packing>()
   for start in Start.all {

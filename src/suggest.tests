@@ -44,6 +44,20 @@ test "a spot isn't offered if it would lift another pot out of its range" {
   expect spots(with_tier(load, :middle, :hot), 1).map(spot => spot.shelf) == [1]
 }
 
+test "a pot that's a little out of range isn't lifted into a tier that's wrong for all of it" {
+  placed = Pot { ..jar(copper), spot: Spot { shelf: 1, x: 0, y: 0 } }
+  tall = Pot { ..jar(), height: 180 }
+  var zones = Zones.all_even()
+  zones.paint(Cell { tier: :bottom, row: 4, column: 4 }, :hot)
+  load = changes.set_zones(load_of([:full, :full], [placed, tall]), zones)
+  expect not load.plan.is_in_range(placed)
+
+  // It may be lifted into its range, or stay where it is.
+  expect spots(load, 1).map(spot => spot.shelf).sorted() == [0, 1]
+  expect spots(with_tier(load, :middle, :hot), 1).map(spot => spot.shelf) == [1]
+  expect tops(for_all(with_tier(load, :middle, :hot))) == [30, 60]
+}
+
 test "a dish is tucked under a rim that covers the whole shelf" {
   platter = Pot { ..bowl(), rim: 520, spot: Spot { shelf: 0, x: 0, y: 0 } }
   load = load_of([:full], [platter, dish(), jar()])
