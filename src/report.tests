@@ -1,5 +1,8 @@
+import random
 import ./changes
+import ./drawn { draw_load }
 import ./plan { Pot, Spot }
+import ./printed { Place, Printed, read_plan }
 import ./samples { blue, bowl, dish, jar, load_of }
 import ./shelves { Span }
 
@@ -60,6 +63,72 @@ test "each pot is printed once, under its own shelf" (spans: [Span; 3], shelves:
       expect title.contains(": {shelf.span.title}, its top {shelf.top} mm")
     } else {
       expect title == "Still waiting"
+    }
+  }
+}
+
+fn draw_and_print(seed: u64) -> (Plan, Printed) {
+  var rng = random.new(seed)
+  load = draw_load(edit rng, 8)
+  (load.plan, read_plan(lines(load)))
+}
+
+test "the posts to fetch are just those under the shelves, and all of it is owned" (seed: u64) {
+  (plan, printed) = draw_and_print(seed)
+  var listed = Map<Int, Int>()
+  for shelf in printed.shelves {
+    expect shelf.legs.sum(legs => legs.places.size) == if shelf.kind == "full" { 4 } else { 3 }
+    for legs in shelf.legs {
+      for height in legs.heights { listed.get_or_insert(height, 0) += legs.places.size }
+    }
+  }
+
+  expect printed.to_fetch == listed.keys().sorted().map(height => (listed[height], height))
+  for (count, height) in printed.to_fetch { expect count <= plan.shop.posts[height] }
+
+  full = printed.shelves.count(shelf => shelf.kind == "full")
+  half = printed.shelves.size - full
+  expect printed.summary.contains(", {full} full and {half} half shelves.")
+  expect full <= plan.shop.full_shelves and half <= plan.shop.half_shelves
+}
+
+test "loaded in the printed order, each shelf's posts stand on what's last at their side" (
+  seed: u64,
+) {
+  (plan, printed) = draw_and_print(seed)
+  expect printed.shelves.size == plan.shelves.size
+  expect printed.shelves.map(shelf => shelf.top).is_sorted()
+  for at, shelf in printed.shelves {
+    for legs in shelf.legs {
+      for place in legs.places {
+        side = if place.x < 0 { "left" } else { "right" }
+        expect shelf.kind == "full" or shelf.kind == side
+
+        below = printed.shelves[..at].find_last_where(it => it.kind == "full" or it.kind == side)
+        base = below.map(index => printed.shelves[index].top) else 0
+        expect legs.support == (below else -1) + 1
+        expect base + legs.heights.sum() + plan.shop.shelf_thickness == shelf.top
+      }
+    }
+  }
+}
+
+test "every pot is printed once, with its own glaze, size, shelf and place" (seed: u64) {
+  (plan, printed) = draw_and_print(seed)
+  placed = printed.shelves.flat_map(shelf => shelf.pots)
+  expect printed.summary.starts_with("{placed.size} pot")
+  expect (placed + printed.waiting).map(piece => piece.number).sorted() == [1, 2, 3, 4, 5, 6, 7, 8]
+  for piece in placed + printed.waiting {
+    pot = plan.pots[piece.number - 1]
+    expect piece.glaze == plan.glazes[pot.glaze].name
+    expect piece.foot == pot.foot and piece.rim == pot.rim and piece.height == pot.height
+    expect piece.place == pot.spot.map(spot => Place { x: spot.x, y: spot.y })
+  }
+
+  for shelf in printed.shelves {
+    for piece in shelf.pots {
+      own = plan.shelves[plan.pots[piece.number - 1].spot?.shelf else panic("it's waiting")]
+      expect own.top == shelf.top and own.span.name.starts_with(shelf.kind)
     }
   }
 }
