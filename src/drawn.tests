@@ -75,7 +75,20 @@ fn place(edit rng: Rng, load: Load, index: Size) -> Load {
   shelf = rng.below(load.plan.shelves.size)
   for _ in 0..8 {
     spot = Spot { shelf, x: rng.between(-reach, reach), y: rng.between(-reach, reach) }
-    return changes.move_pot(load, index, spot) catch _ { continue }
+    placed = changes.move_pot(load, index, spot) catch _ { continue }
+    return if rng.chance(0.5) { push(edit rng, placed, index) } else { placed }
+  }
+
+  load
+}
+
+// Moves the pot up against whatever stops it, since that's where a slip would show.
+fn push(edit rng: Rng, take load: Load, index: Size) -> Load {
+  (across, along) = one_of(edit rng, [(1, 0), (-1, 0), (0, 1), (0, -1)])
+  for step in [128, 64, 32, 16, 8, 4, 2, 1] {
+    spot = load.plan.pots[index].spot else panic("it's on a shelf")
+    further = Spot { ..spot, x: spot.x + across * step, y: spot.y + along * step }
+    load = changes.move_pot(load, index, further) catch _ { continue }
   }
 
   load

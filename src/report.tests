@@ -1,6 +1,7 @@
 import random
 import ./changes
 import ./drawn { draw_load }
+import ./measure
 import ./plan { Pot, Spot }
 import ./printed { Place, Printed, read_plan }
 import ./samples { blue, bowl, dish, jar, load_of }
@@ -131,4 +132,22 @@ test "every pot is printed once, with its own glaze, size, shelf and place" (see
       expect own.top == shelf.top and own.span.name.starts_with(shelf.kind)
     }
   }
+}
+
+test "just the pots that are outside their glaze's range are marked" (seed: u64) {
+  (plan, printed) = draw_and_print(seed)
+  expect not printed.waiting.any(piece => piece.is_marked)
+  for shelf in printed.shelves {
+    for piece in shelf.pots {
+      pot = measure.body_of(shelf, piece)
+      expect piece.is_marked == measure.is_out_of_range(plan.shop, plan.zones, pot, piece.glaze)
+    }
+  }
+}
+
+test "pots that are put where the plan says are on their shelves, and keep the gap" (seed: u64) {
+  (plan, printed) = draw_and_print(seed)
+  expect printed.summary.ends_with("Keep a gap of {plan.shop.gap} mm.")
+  measure.expect_pots_on_shelves(plan.shop, printed)
+  measure.expect_gaps_kept(plan.shop, printed)
 }
