@@ -106,3 +106,23 @@ pub fn expect_gaps_kept(shop: Workshop, printed: Printed) {
     }
   }
 }
+
+fn Printed.body(self, number: Int) -> Body? {
+  for shelf in @shelves {
+    if shelf.pots.first_where(pot => pot.number == number) is some(pot) {
+      return body_of(shelf, pot)
+    }
+  }
+
+  none
+}
+
+// Every pot that's somewhere new, even if it was only lifted, is in its glaze's range.
+pub fn expect_moved_pots_in_range(shop: Workshop, zones: Zones, before: Printed, after: Printed) {
+  for shelf in after.shelves {
+    for piece in shelf.pots {
+      pot = body_of(shelf, piece)
+      expect before.body(piece.number) == pot or not is_out_of_range(shop, zones, pot, piece.glaze)
+    }
+  }
+}

@@ -1,4 +1,6 @@
+import random
 import ./changes
+import ./drawn { draw_load }
 import ./samples { blue, bowl, copper, dish, jar, load_of, tops }
 import ./zones { Cell, Zones }
 
@@ -147,5 +149,28 @@ test "no point on the wall of a suggested pot is too hot or too cool" (
         expect pot.glaze != copper or heat is not :hot
       }
     }
+  }
+}
+
+// A search that offered nothing would keep every rule.
+test "a shelf is offered if a spot on the grid would do without moving any shelf" (seed: u64) {
+  set_time_limit(120s)
+  var rng = random.new(seed)
+  load = draw_load(edit rng, 5)
+  index = load.plan.waiting().first() else return
+  offered = spots(load, index).map(spot => spot.shelf)
+  step = load.plan.shop.radius() / steps_to_edge
+  for _ in 0..40 {
+    shelf = rng.below(load.plan.shelves.size)
+    var plan = load.plan
+    plan.pots[index].spot = Spot {
+      shelf,
+      x: step * rng.between(-45, 45),
+      y: step * rng.between(-45, 45),
+    }
+
+    if not plan.is_in_range(plan.pots[index]) { continue }
+    _ = Load.of(plan) catch _ { continue }
+    expect offered.has(shelf)
   }
 }

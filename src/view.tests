@@ -1,8 +1,12 @@
 // A Session runs the view with no terminal.
 import json
+import random
 import ./changes
+import ./drawn { draw_load }
 import ./load { Load }
+import ./measure
 import ./plan { Pot, Spot }
+import ./printed { read_plan }
 import ./samples { blue, bowl, dish, jar, load_of, tops }
 import ./solids
 import ./store
@@ -158,6 +162,81 @@ test "suggestions are shown one by one, and only in the glaze's range" {
   expect potter.press("\r").contains("#2 Dish") and potter.app.load.plan == shown
   _ = potter.press("s{escape}")
   expect potter.app.load.plan == shown
+}
+
+// Checks all that NOTES.md says of a suggestion, measuring it in the plan that would be printed.
+fn expect_fair_suggestion(before: Plan, after: Plan) {
+  expect after.shop == before.shop and after.zones == before.zones and after.glazes == before.glazes
+  expect after.shelves.map(shelf => shelf.span) == before.shelves.map(shelf => shelf.span)
+  for index, shelf in before.shelves { expect after.shelves[index].top >= shelf.raised_to }
+  for index, pot in before.pots {
+    expect pot.spot is none or after.pots[index].spot == pot.spot
+  }
+
+  was = read_plan(report.lines(Load.of(before)))
+  now = read_plan(report.lines(Load.of(after)))
+  measure.expect_moved_pots_in_range(before.shop, before.zones, was, now)
+  measure.expect_pots_on_shelves(before.shop, now)
+  measure.expect_gaps_kept(before.shop, now)
+}
+
+test "in any kiln that's partly loaded, s offers only fair spots, and Enter takes the one shown" (
+  seed: u64,
+) {
+  set_time_limit(120s)
+  var rng = random.new(seed)
+  var potter = Potter(draw_load(edit rng, 6))
+  for index in potter.app.load.plan.waiting() {
+    before = copy potter.app.load.plan
+    _ = potter.press("{up.repeat(6)}{down.repeat(index)}s")
+    :choosing_spot(offered) = copy potter.app.mode else {
+      expect potter.press("").contains("Found no spot") and potter.app.load.plan == before
+      continue
+    }
+
+    var shelves = Set<Size>()
+    for _ in offered.options {
+      shown = copy potter.app.shown_plan()
+      expect_fair_suggestion(before, shown)
+      expect shown.waiting() == before.waiting().filter(other => other != index)
+      shelves.add(shown.pots[index].spot?.shelf else panic("it isn't waiting"))
+      _ = potter.press("s")
+    }
+
+    expect shelves.size == offered.options.size and potter.app.load.plan == before
+    _ = potter.press("s".repeat(rng.below(shelves.size)))
+    chosen = copy potter.app.shown_plan()
+    _ = potter.press("\r")
+    expect potter.app.load.plan == chosen and potter.app.mode is :browsing
+  }
+}
+
+test "in any kiln that's partly loaded, S is fair too, and the list marks just the strays" (
+  seed: u64,
+) {
+  set_time_limit(120s)
+  var rng = random.new(seed)
+  before = draw_load(edit rng, 5)
+  var potter = Potter(before)
+  _ = potter.press("S")
+  potter.session.advance(1s)
+  screen = potter.press("")
+  plan = copy potter.app.load.plan
+  expect_fair_suggestion(before.plan, plan)
+
+  for number, shelf in read_plan(report.lines(potter.app.load.value)).shelves {
+    for piece in shelf.pots {
+      pot = measure.body_of(shelf, piece)
+      mark = if measure.is_out_of_range(plan.shop, plan.zones, pot, piece.glaze) {
+        "!"
+      } else {
+        " "
+      }
+
+      row = screen.lines().first_where(line => line.contains(" {piece.number} ● Pot "))
+      expect row is some(text) and text.contains("{mark}s{number + 1}")
+    }
+  }
 }
 
 test "it says so when there's nothing to suggest" {
