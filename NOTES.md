@@ -26,7 +26,9 @@
 - A full shelf stands on four legs and a half shelf on three, in fixed columns near the edge, so
   that the weight goes straight down. The legs at one side of a shelf are alike.
 - A leg is one post, or two stacked. From the bottom up, each shelf gets the shortest single posts
-  that clear its pots, or else stacked ones, so long as the shelves above can still stand.
+  that clear its pots, or else stacked ones, so long as the shelves above can still stand. Between
+  a left and a right half, the one that was added first picks first. A full shelf is stacked at one
+  side rather than at both.
 - Posts are picked again whenever the pots, the shelves or the workshop change. The search gives up
   after 50,000 tries, and the change is then refused unless the present posts will do.
 - A shelf that's been raised stays at least that high until it's let down or the kiln is emptied.

@@ -1,6 +1,10 @@
+import random { Rng }
+import ./changes
+import ./drawn { draw_load }
 import ./load { Load }
 import ./plan { Pot, Spot }
 import ./solids { Offset }
+import ./suggest
 
 fn jar(shelf: Size, x: Offset, height: Length) -> Pot {
   Pot { name: "Jar", foot: 80, rim: 80, height, glaze: 0, spot: Spot { shelf, x, y: 0 } }
@@ -56,13 +60,8 @@ test "it says whether height or posts ran out" {
   expect pick(plan) fails :no_posts_found
 }
 
-// Whether any legs at all make the plan a Load, from shelf `index` up.
-fn can_stand(take plan: Plan, index: Size) -> Bool {
-  if index == plan.shelves.size {
-    _ = Load.of(plan) catch _ { return false }
-    return true
-  }
-
+// Every way to stand shelf `index` level on the shelves before it, as high as it's been raised.
+fn ways_to_stand(plan: Plan, index: Size) -> List<Shelf> {
   var legs = List<Leg?>()
   for lower in plan.shop.posts.keys() {
     legs.push(Leg { base: 0, lower })
@@ -73,9 +72,10 @@ fn can_stand(take plan: Plan, index: Size) -> Bool {
 
   span = plan.shelves[index].span
   absent: List<Leg?> = [none]
+  var ways = List<Shelf>()
   for left in if span.covers(:left) { legs } else { absent } {
     for right in if span.covers(:right) { legs } else { absent } {
-      var shelf = Shelf { span, left, right }, ends = Set<Int>()
+      var shelf = Shelf { ..plan.shelves[index], left, right }, ends = Set<Int>()
       if edit shelf.left is some(leg) { leg.base = surface(plan.shelves[..index], :left) }
       if edit shelf.right is some(leg) { leg.base = surface(plan.shelves[..index], :right) }
       for side in Side.all {
@@ -83,13 +83,48 @@ fn can_stand(take plan: Plan, index: Size) -> Bool {
       }
 
       [end] = ends.keys() else continue
-      shelf.top = end + 15
-      plan.shelves[index] = shelf
-      if can_stand(plan, index + 1) { return true }
+      shelf.top = end + plan.shop.shelf_thickness
+      if shelf.top >= shelf.raised_to { ways.push(shelf) }
     }
   }
 
+  ways
+}
+
+// Whether any legs at all make the plan a Load, from shelf `index` up.
+fn can_stand(take plan: Plan, index: Size) -> Bool {
+  pots = plan.pots.filter(pot => pot.spot is some(spot) and spot.shelf < index)
+  _ = Load.of(Plan { ..plan, shelves: plan.shelves[..index], pots }) catch _ { return false }
+  if index == plan.shelves.size { return true }
+
+  for shelf in ways_to_stand(plan, index) {
+    plan.shelves[index] = shelf
+    if can_stand(plan, index + 1) { return true }
+  }
+
   false
+}
+
+// Single posts come before stacked ones, and then short ones before tall.
+fn is_better(shelf: Shelf, other: Shelf) -> Bool {
+  (stacked, other_stacked) = (upper_posts(shelf).size, upper_posts(other).size)
+  stacked < other_stacked or (stacked == other_stacked and shelf.top < other.top)
+}
+
+fn upper_posts(shelf: Shelf) -> List<Length> {
+  [shelf.left, shelf.right].filter_map(leg => leg?.upper)
+}
+
+// No shelf could have had better posts and left a way for the later ones to stand.
+fn expect_best_posts(plan: Plan) {
+  for index, picked in plan.shelves {
+    expect picked.top >= picked.raised_to
+    for shelf in ways_to_stand(plan, index).filter(way => is_better(way, picked)) {
+      var other = plan
+      other.shelves[index] = shelf
+      expect not can_stand(other, index + 1)
+    }
+  }
 }
 
 type Owned = Int where 2 <= it <= 9
@@ -116,5 +151,69 @@ test "posts are found for a small stack whenever any would do" (
     return
   }
 
-  _ = Load.of(Plan { ..plan, shelves })
+  expect_best_posts(Load.of(Plan { ..plan, shelves }).plan)
+}
+
+test "with a shelf held at any level, the best posts are found whenever any would do" (seed: u64) {
+  set_time_limit(120s)
+  var rng = random.new(seed)
+  var plan = draw_load(edit rng, 5).plan
+  plan.shelves[rng.below(plan.shelves.size)].raised_to = rng.below(plan.shop.kiln_height * 2 / 3)
+
+  shelves = pick(plan) catch _ {
+    expect not can_stand(plan, 0)
+    return
+  }
+
+  expect_best_posts(Load.of(Plan { ..plan, shelves }).plan)
+}
+
+type Change =
+  | raise
+  | let_down
+  | add_shelf
+  | remove_shelf
+  | resize_pot
+  | take_off
+  | delete_pot
+  | suggest
+  | restock
+  | unload
+  | fire
+
+// `shelf` and `pot` are the ones that the potter has chosen.
+fn make(edit rng: Rng, load: Load, change: Change, shelf: Size, pot: Size) -> Load {
+  match change {
+    :raise => changes.raise_shelf(load, shelf)
+    :let_down => changes.hold_shelf_at(load, shelf, 0)
+    :add_shelf => changes.add_shelf(load, Span.all[rng.below(3)])
+    :remove_shelf => changes.remove_shelf(load, shelf)
+    :resize_pot =>
+      changes.replace_pot(load, pot, Pot { ..load.plan.pots[pot], height: rng.between(5, 180) })
+    :take_off => changes.move_pot(load, pot, none)
+    :delete_pot => changes.remove_pot(load, pot)
+    :suggest => {
+      options = suggest.for_pot(load, load.plan.waiting().first() else return load)
+      rng.choice(options) else load
+    }
+    :restock => {
+      var shop = load.plan.shop
+      shop.posts[shop.posts.keys()[rng.below(shop.posts.size)]] = rng.between(0, 18)
+      changes.set_workshop(load, shop)
+    }
+    :unload => changes.unload(load)
+    :fire => changes.finish_firing(load)
+  }
+}
+
+test "after every change, each shelf has the best posts" (seed: u64, steps: [Change; 6]) {
+  set_time_limit(120s)
+  var rng = random.new(seed)
+  var load = draw_load(edit rng, 6)
+  for change in steps {
+    if load.plan.shelves.is_empty() or load.plan.pots.is_empty() { return }
+    (shelf, pot) = (rng.below(load.plan.shelves.size), rng.below(load.plan.pots.size))
+    load = make(edit rng, load, change, shelf, pot) catch _ { continue }
+    expect_best_posts(load.plan)
+  }
 }
