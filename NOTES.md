@@ -32,6 +32,7 @@
 - Posts are picked again whenever the pots, the shelves or the workshop change. The search gives up
   after 50,000 tries, and the change is then refused unless the present posts will do.
 - A shelf that's been raised stays at least that high until it's let down or the kiln is emptied.
+  If a suggestion raised it, that height is the start of the tier that it was raised into.
 - No rim hangs over a shelf's edge. On a half shelf, a pot also keeps the gap from the straight edge.
 - Zones belong to the kiln and not to a shelf. It has three tiers, which start at each third of its
   height, rounded down, and each is an 8 by 8 grid of cool, even or hot squares. The squares'

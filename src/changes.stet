@@ -85,8 +85,12 @@ pub fn remove_shelf(load: Load, index: Size) -> Load {
   settle(plan)
 }
 
+// The shelf is held at the level that it comes to, which is the one that the potter sees.
 pub fn raise_shelf(load: Load, index: Size) -> Load {
-  hold_shelf_at(load, index, Level.of(load.plan.shelves[index].top + 1) else fail Problem.too_tall)
+  higher = Level.of(load.plan.shelves[index].top + 1) else fail Problem.too_tall
+  var plan = hold_shelf_at(load, index, higher).plan
+  plan.shelves[index].raised_to = plan.shelves[index].top
+  Load.of(plan)
 }
 
 // A level of 0 lets the shelf sit as low as the pots allow.

@@ -37,6 +37,14 @@ test "a shelf is raised one post at a time, and stays up until it's let down" {
   expect hold_shelf_at(raised, 0, 500) fails :no_posts_found
 }
 
+test "a raised shelf doesn't sink when the one below it rises" {
+  raised = raise_shelf(load_of([:full, :full], [Pot { ..jar(), spot: at(0, 0) }]), 1)
+  expect tops(raised) == [30, 245]
+
+  // Posts of 150 mm would still clear the jar, but bring the shelf down into the bottom tier.
+  expect tops(raise_shelf(raised, 0)) == [40, 255]
+}
+
 test "a wider gap is refused until the pots are moved apart" {
   load = load_of([:full], [Pot { ..jar(), spot: at(0, 0) }, Pot { ..jar(), spot: at(0, 110) }])
   wider = Workshop { ..load.plan.shop, gap: 11 }

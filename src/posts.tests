@@ -217,3 +217,24 @@ test "after every change, each shelf has the best posts" (seed: u64, steps: [Cha
     expect_best_posts(load.plan)
   }
 }
+
+test "a shelf stays as high as it was raised, until it's let down or the kiln is emptied" (
+  seed: u64,
+  steps: [Change; 8],
+) {
+  set_time_limit(120s)
+  var rng = random.new(seed)
+  var load = draw_load(edit rng, 6)
+  held = rng.below(load.plan.shelves.size)
+  load = changes.raise_shelf(load, held) catch _ { return }
+  level = load.plan.shelves[held].top
+
+  for change in steps {
+    if load.plan.pots.is_empty() { return }
+    (shelf, pot) = (rng.below(load.plan.shelves.size), rng.below(load.plan.pots.size))
+    if change is :unload | :fire or (change is :let_down and shelf == held) { continue }
+    if change is :remove_shelf and shelf <= held { continue }
+    load = make(edit rng, load, change, shelf, pot) catch _ { continue }
+    expect load.plan.shelves[held].top >= level
+  }
+}
