@@ -72,6 +72,9 @@ fn nearest_position(position: Size?, count: Size) -> Size? {
 
 // Every change to the load comes through here, so that it can be undone.
 pub fn App.commit(edit self, take load: Load) {
+  claim @load.plan == (old load).plan
+  claim if @load.plan != (old @load).plan { identical(@past, old @past + [old @load]) }
+
   if load.plan == @load.plan { return }
   has_strayed = strays(load.plan) > strays(@load.plan)
   deleted = @load.plan.pots.size - load.plan.pots.size
@@ -88,6 +91,8 @@ fn strays(plan: Plan) -> Int { plan.pots.count(pot => not plan.is_in_range(pot))
 
 // Makes a change, or says why it's refused and returns false.
 pub fn App.attempt(edit self, change: fn(Load) -> Load fails Problem) -> Bool {
+  claim result or identical(self, App { ..old self, notice: @notice })
+
   load = change(@load.value) catch problem {
     @warn(report.problem_text(@load.plan, problem))
     return false
@@ -98,6 +103,8 @@ pub fn App.attempt(edit self, change: fn(Load) -> Load fails Problem) -> Bool {
 }
 
 pub fn App.undo(edit self) {
+  claim if (old @past).size > 0 { identical(@past + [@load], old @past) }
+
   @load = @past.pop() else return @warn("There's nothing to undo.")
   @keep_choices_valid()
   @tell("Undone.")

@@ -2,6 +2,7 @@
 //
 // Plans how to load a kiln. The plan is saved in FILE as it changes.
 import cli
+import file_changes { Snapshot }
 import io
 import screen_io { ScreenIo }
 import terminal
@@ -11,6 +12,14 @@ import ./load { Load }
 import ./report
 import ./store { Store }
 import ./view
+
+// The file is read once, and only replaced by the call that first compares it with what was seen.
+// Reading it again would pass off someone else's work as ours.
+claim never uses files except [file_changes.snapshot, Snapshot.replace_if_unchanged]
+claim before file_changes.snapshot(_, _) { not file_changes.snapshot called }
+
+// A file that can't be read as a safe plan is never replaced.
+claim before Snapshot.replace_if_unchanged(_, _, _) { Store.open returned _ }
 
 // Plans how to load a kiln, and keeps the plan in FILE, which is kiln.json unless you name another.
 data Options {
