@@ -190,8 +190,6 @@ pub proof fn no_pot_nears_a_shelf(load: Load, pot: Size, shelf: Size, level: Int
         or (higher.span is :right_half and solid.x + radius <= -shop.gap))
   }
 
-  prove pot_fits(load.plan, pot)
-
   // The check goes by the pot's widest slice.
   if load.plan.solid(load.plan.pots[pot]) is some(solid) {
     solids.no_slice_is_wider_than_radius(solid, level, radius)

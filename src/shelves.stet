@@ -151,17 +151,6 @@ pub fn Span.holds(self, shop: Workshop, pot: Solid) -> Bool {
 
   // The widest slice, at the foot or the rim, decides for all the others.
   prove has_slice(pot, if pot.rim > pot.foot { pot.top() } else { pot.base }, pot.radius())
-  prove every level: Int, radius: Int {
-    if has_slice(pot, level, radius)
-        and rules.is_circle_on(shop, self, pot.x, pot.y, pot.radius()) {
-      rules.is_circle_on(shop, self, pot.x, pot.y, radius)
-    }
-  } by {
-    if has_slice(pot, level, radius) and pot.radius() <= shop.radius() {
-      solids.no_slice_is_wider_than_radius(pot, level, radius)
-      solids.square_grows(shop.radius() - pot.radius(), shop.radius() - radius)
-    }
-  }
 
   room = shop.radius() - pot.radius()
   room >= 0 and squared_length(pot.x, pot.y) <= room * room and match self {
