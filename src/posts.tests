@@ -39,6 +39,14 @@ test "a full shelf is levelled over a half shelf and a tall pot" {
   expect tops(plan) == [30, 145, 260]
 }
 
+test "a full shelf is stacked at one side rather than both, even if that's higher" {
+  var plan = stack([:left_half, :full], [jar(0, -100, 30)])
+  plan.shop.posts = Map.of_pairs([(15, 3), (20, 4), (35, 4), (100, 2)])
+  expect tops(plan) == [30, 115]
+  plan.shop.posts[100] = 0
+  expect tops(plan) == [30, 85]
+}
+
 test "a raised shelf goes up to the next posts" {
   var plan = stack([:full], [])
   plan.shelves[0].raised_to = 41
