@@ -30,24 +30,43 @@ A new file starts with a typical studio kiln, so press `w` first and enter your 
 Placing 400 pots at once takes about four seconds, and 999 in a three-metre kiln about a minute.
 
 ## What's proved
-Every change, and every file that's opened, is checked, and refused if it fails. It's proved that in
-a plan that passes the check:
-- Each pot keeps the chosen gap from the other pots, the posts, the shelves above it and the lid.
-  That's measured in whole millimetres, with a straight wall from foot to rim.
-- No more full shelves, half shelves or posts of any height are used than the workshop owns.
-- Each shelf's posts reach exactly from what's below to its underside, and each pot is wholly on its
-  shelf.
+Every change, and every file that's opened, is checked at run time, and refused if it fails. It's
+proved that in a plan that passes the check:
+- Each pot keeps the chosen gap from the other pots, the posts that rise above its shelf, the
+  shelves above it and the lid. That's measured in whole millimetres, with a straight wall from foot
+  to rim.
+- No more full shelves, half shelves or posts of any height are used than the workshop owns,
+  counting four legs for a full shelf, three for a half shelf, and both posts of a stacked leg.
+- Each shelf's posts reach exactly from what's below to its underside, so no shelf runs into
+  another at its side. A shelf's posts stand wholly under it, and clear of each other.
+- Each pot is wholly on its shelf, rim and all.
 
-Every suggestion is checked too, before it's offered. It's proved that one that passes leaves no
-point of the suggested pot in a zone outside its glaze's range, nor of any pot that was in range
-before.
+Every suggestion is checked at run time too, before it's offered. It's proved that one that passes
+leaves no point of a pot in a zone outside its glaze's range, if it placed, lifted or lowered that
+pot. It also gives no placed pot another spot, and changes no glaze, zone or stock.
 
-The order in which shelves are printed is proved to have each shelf once, lowest first.
+These are proved as well:
+- A pot counts as out of range just when some point of it, taken at its widest, is in a wrong zone.
+  Every point over a shelf, from floor to lid, is in some zone.
+- The order in which shelves are printed has each shelf once, lowest first.
+- A change that the check refuses leaves the plan and the undo history as they were. One that's
+  accepted keeps the plan before it, and undo brings back the last that was kept.
+- The file is read once, and isn't replaced unless it was missing or held a safe plan. The only way
+  that it's written is by the library's call that first looks for someone else's changes.
+
+The rules that the proofs go by are in src/rules.stet, with the gap's in src/solids.stet and at the
+end of src/load.stet. The proofs stop at the plan in memory, and say nothing of what's typed, drawn
+or printed.
 
 ## What's only tested
-- That posts and spots are found. Both searches can miss an arrangement that exists.
-- Where a shelf's posts stand and how many it takes, and where the zones' edges lie. The proofs take
-  those as given.
-- The text of the printed plan, with each pot once under its own shelf. test/full_kiln.py also
-  measures the gaps and the zones in a printed plan of 400 pots, with geometry of its own.
-- The screens, the forms, undo, and saving, even with crashes and with two copies on one file.
+- That posts and spots are found. Both searches can miss an arrangement that exists. On drawn
+  stacks of up to six shelves, the posts are compared with every other way to stand them, to see
+  that they're the shortest, and that a raised shelf stays up.
+- The text of the printed plan. For drawn workshops and loads, it's read back and measured with
+  separate geometry: each pot is there once, the posts to fetch add up, the gaps are kept, and just
+  the pots that are out of range are marked. test/full_kiln.py measures the gaps, the stock and the
+  zones in a printed plan of 400 pots.
+- That `s`, Enter and `S` take the suggestion that was checked, and add no shelf. That's tried on
+  partly placed loads, in drawn kilns from 200 to 700 mm across.
+- That each change does what its key says, the screens and the forms, and that the file has the
+  latest plan, even with crashes and with two copies on one file.
