@@ -49,8 +49,9 @@ These are proved as well:
 - A pot counts as out of range just when some point of it, taken at its widest, is in a wrong zone.
   Every point over a shelf, from floor to lid, is in some zone.
 - The order in which shelves are printed has each shelf once, lowest first.
-- A change that the check refuses leaves the plan and the undo history as they were. One that's
-  accepted keeps the plan before it, and undo brings back the last that was kept.
+- The step that tries a change leaves the plan and the undo history as they were if it's refused.
+  The step that accepts one keeps the plan before it, and undo brings back the last that was kept.
+  That every key goes through those steps is only tested.
 - The file is read once, and isn't replaced unless it was missing or held a safe plan. The only way
   that it's written is by the library's call that first looks for someone else's changes.
 
