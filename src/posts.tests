@@ -68,6 +68,14 @@ test "it says whether height or posts ran out" {
   expect pick(plan) fails :no_posts_found
 }
 
+// With 15 mm posts under the first half shelf, no later posts can bring the two sides level.
+test "a full shelf is levelled over a long run of half shelves" {
+  halves: List<Span> = [:left_half, :right_half, :left_half, :right_half, :left_half, :right_half]
+  var plan = stack([Span.full] + halves + [Span.full], [])
+  plan.shop.half_shelves = 6
+  expect tops(plan) == [30, 70, 70, 135, 135, 225, 225, 255]
+}
+
 // Every way to stand shelf `index` level on the shelves before it, as high as it's been raised.
 fn ways_to_stand(plan: Plan, index: Size) -> List<Shelf> {
   var legs = List<Leg?>()
