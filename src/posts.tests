@@ -3,8 +3,10 @@ import ./changes
 import ./drawn { draw_load }
 import ./load { Load }
 import ./plan { Pot, Spot }
+import ./shelves { posts_used }
 import ./solids { Offset }
 import ./suggest
+import ./workshop { Count }
 
 fn jar(shelf: Size, x: Offset, height: Length) -> Pot {
   Pot { name: "Jar", foot: 80, rim: 80, height, glaze: 0, spot: Spot { shelf, x, y: 0 } }
@@ -253,4 +255,68 @@ test "a shelf stays as high as it was raised, until it's let down or the kiln is
     load = make(edit rng, load, change, shelf, pot) catch _ { continue }
     expect load.plan.shelves[held].top >= level
   }
+}
+
+// Posts as they're sold, in steps of 25 mm or of an inch, with a short one for the lowest shelf.
+const post_sets: List<List<Length>> = [
+  [15, 25, 50, 75, 100, 150, 200],
+  [10, 20, 50, 100, 150, 200],
+  [13, 25, 51, 76, 102, 127, 152, 203],
+]
+
+// Adds a shelf on single posts, and often a pot under it that it clears.
+fn build_up(edit rng: Rng, edit plan: Plan, span: Span, height: Length) {
+  var shelf = Shelf { span }
+  for side in Side.all.filter(side => span.covers(side)) {
+    leg = Leg { base: surface(plan.shelves, side), lower: height }
+    if side is :left { shelf.left = leg } else { shelf.right = leg }
+    shelf.top = leg.base + height + plan.shop.shelf_thickness
+
+    below = plan.shelves.find_last_where(other => other.span.covers(side)) else continue
+    if height > 20 and rng.chance(0.6) {
+      x = if side is :left { -100 } else { 100 }
+      plan.pots.push(jar(below, x, rng.between(10, height - plan.shop.gap)))
+    }
+  }
+
+  plan.shelves.push(shelf)
+}
+
+// Up to twelve shelves that are known to stand: runs of half shelves, between full ones. The
+// workshop has the posts for that, and a few more.
+fn draw_tall_stack(edit rng: Rng) -> Load {
+  heights = post_sets[rng.below(post_sets.size)]
+  var plan = stack([], [])
+  plan.shop = Workshop { ..plan.shop, kiln_height: 3000, full_shelves: 4, half_shelves: 8 }
+  build_up(edit rng, edit plan, :full, heights[0])
+  for pairs in [rng.between(1, 3), rng.between(0, 1), 0] {
+    var legs = List.filled_by(pairs, _ => heights[rng.below(heights.size)])
+    for span in [Span.left_half, Span.right_half] {
+      rng.shuffle(edit legs)
+      for height in legs { build_up(edit rng, edit plan, span, height) }
+    }
+
+    build_up(edit rng, edit plan, :full, heights[rng.below(heights.size)])
+  }
+
+  plan.shop.kiln_height = surface(plan.shelves, :left) + rng.between(20, 200)
+  plan.shop.posts = Map.of(heights, height => {
+    (height, Count(max(posts_used(plan.shelves, height), 4) + rng.between(0, 4)))
+  })
+
+  Load.of(plan)
+}
+
+// These are too tall to try every leg. The seed is fixed, since the search may still give up on a
+// rare one.
+test "posts are found for tall stacks that are known to stand" {
+  set_time_limit(120s)
+  var rng = random.new(1)
+  loads = List.filled_by(500, _ => draw_tall_stack(edit rng))
+  refused = loads.count(load => {
+    _ = Load.of(Plan { ..load.plan, shelves: pick(load.plan) }) catch _ { return true }
+    false
+  })
+
+  expect refused == 0
 }
