@@ -9,6 +9,10 @@ import ./workshop { Length, Workshop, max_length }
 // legs.
 const max_tries = 50_000
 
+// Finding out whether the shelves that remain can stand at all takes about as long as this many
+// tries, so the search only asks once it has spent that many on them.
+const tries_before_doubt = 100
+
 // The pots on shelf `below` need this much room.
 data Need { below: Size, room: Int }
 
@@ -35,18 +39,21 @@ type Search {
 // Returns the plan's shelves on new posts. From the bottom up, each shelf gets the shortest single
 // posts that clear its pots, or else stacked ones, so long as the shelves above can still stand.
 pub fn pick(plan: Plan) -> List<Shelf> {
+  var search = Search.new(plan)
+  if not search.may_fit_under_lid() { fail Problem.too_tall }
+  if not search.finish() { fail Problem.no_posts_found }
+  search.chosen
+}
+
+fn Search.new(plan: Plan) -> Search {
   legs = possible_legs(plan.shop)
-  var search = Search {
+  Search {
     shop: plan.shop,
     legs,
     demands: List.filled_by(plan.shelves.size, index => demand(plan, index, legs)),
     lid_needs: needs_under(plan, :full, plan.shelves.size),
     spare: Map.of_pairs(plan.shop.posts.map((height, count) => (height, Int(count)))),
   }
-
-  if not search.may_fit_under_lid() { fail Problem.too_tall }
-  if not search.finish() { fail Problem.no_posts_found }
-  search.chosen
 }
 
 fn possible_legs(shop: Workshop) -> Map<Int, List<Leg>> {
@@ -127,11 +134,81 @@ fn Search.may_fit_under_lid(self) -> Bool {
   max(max(left, right), clearing_level(@lid_needs, tops)) <= @shop.kiln_height
 }
 
+// Whether the shelves that remain could stand level under the lid, if each had its pick of all the
+// spare posts. It follows every level that each side could come to.
+fn Search.may_stand_level(self) -> Bool {
+  full_legs = @spare_legs(Span.full.left_legs)
+  half_legs = @spare_legs(Span.left_half.left_legs)
+  var tops = @chosen.map(shelf => Int(shelf.top))
+  var left: List<Int> = [surface(@chosen, :left)], right: List<Int> = [surface(@chosen, :right)]
+  for wanted in @demands[@chosen.size..] {
+    span = wanted.shelf.span
+    legs = if span is :full { full_legs } else { half_legs }
+    lowest = max(clearing_level(wanted.needs, tops) + @shop.shelf_thickness, wanted.shelf.raised_to)
+    if span.covers(:left) {
+      left = @levels_over(left, legs.filter(leg => leg >= wanted.least_left), lowest)
+    }
+
+    if span.covers(:right) {
+      right = @levels_over(right, legs.filter(leg => leg >= wanted.least_right), lowest)
+    }
+
+    if span is :full {
+      at_right = Set.of(right)
+      left.retain(level => at_right.has(level))
+      right = left
+    }
+
+    tops.push((if span.covers(:left) { left.min() } else { right.min() }) else return false)
+  }
+
+  clearing_level(@lid_needs, tops) <= @shop.kiln_height
+}
+
+// The heights at which the spare posts can make `count` legs that are alike.
+fn Search.spare_legs(self, count: Int) -> List<Int> {
+  var heights = List<Int>()
+  for height, legs in @legs {
+    if legs.any(leg => @can_make(leg, count)) { heights.push(height) }
+  }
+
+  heights
+}
+
+fn Search.can_make(self, leg: Leg, count: Int) -> Bool {
+  [leg.lower, leg.upper else leg.lower].all(post => @spare[post] >= count * leg.post_count(post))
+}
+
+// The levels, from `lowest` to the lid, that a shelf comes to on any of these bases and legs.
+fn Search.levels_over(self, bases: [Int], legs: [Int], lowest: Int) -> List<Int> {
+  var is_reached = List.filled(@shop.kiln_height + 1, false), levels = List<Int>()
+  for base in bases {
+    for leg in legs {
+      top = base + leg + @shop.shelf_thickness
+      if lowest <= top <= @shop.kiln_height and not is_reached[top] {
+        is_reached[top] = true
+        levels.push(top)
+      }
+    }
+  }
+
+  levels
+}
+
 // Chooses legs for the shelves that remain. If it can't, it leaves `chosen` as it was.
 fn Search.finish(edit self) -> Bool {
   if @chosen.size == @demands.size { return true }
+  start = @tries
+  var has_doubted = false
   for shelf in @choices() {
     if @tries > max_tries { return false }
+
+    // A lower shelf may have taken the only posts that could level the two sides.
+    if not has_doubted and @tries - start > tries_before_doubt {
+      has_doubted = true
+      if not @may_stand_level() { return false }
+    }
+
     @tries += 1
     @chosen.push(shelf)
     has_posts = @adjust_spare(shelf, -1)
