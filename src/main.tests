@@ -58,3 +58,25 @@ test "work that can't be saved is printed at the end" {
   Stdin.after(2s, "q")
   expect main() == 1 and Stdout.out.contains("Not saved") and Stdout.out.contains(`"name": "Bowl"`)
 }
+
+// The save's last step is to sync the folder, so it can fail with the new file already in place.
+test "a change that's undone after its save failed isn't left in the file" {
+  run_as_written()
+  Stdin.after(1s, "b\rq")
+  expect main() == 0
+
+  Fs.failing_changes = [each(0..8)]
+  Stdin.after(1s, "d")
+  Stdin.after(2s, "u")
+  Stdin.after(3s, "q")
+  expect main() == 0 and Store.open("kiln.json").load.plan.pots.size == 1
+}
+
+test "after a save that failed, the program doesn't take its own work for someone else's" {
+  run_as_written()
+  Fs.failing_changes = [each(0..8)]
+  Stdin.after(1s, "b\r")
+  Stdin.after(2s, "j\r")
+  Stdin.after(3s, "q")
+  expect main() == 0 and Store.open("kiln.json").load.plan.pots.size == 2
+}
