@@ -1,3 +1,4 @@
+import system { FakeDisk }
 import ./plan { Pot, Spot }
 import ./samples { bowl, jar, load_of }
 import ./suggest
@@ -25,4 +26,36 @@ test "a file that has been edited into an unsafe plan is refused" {
 test "all but one of the pots in sample.json find a spot" {
   load = decode(sample_file)
   expect load.plan.waiting().size == 22 and suggest.for_all(load).plan.waiting().size == 1
+}
+
+type Version = Int where 0 <= it <= 2
+type DiskStep = Int where 0 <= it <= 7
+
+// The disk fails at that step of a save, if the save has so many.
+type Event = save(Version, failing_at: DiskStep?) | save_by_other
+
+fn version(pots: Version) -> Load { load_of([], List.filled(pots, bowl())) }
+
+test "a save that returns has saved, and only a disk or another writer makes one fail" (
+  events: [Event; 8],
+) with Fs, Disk, FileInfo, FileControl = FakeDisk.new() {
+  Fs.files["kiln.json"] = encode(version(0)).into_bytes()
+  var store = Store.open("kiln.json"), is_ours = true
+  for event in events {
+    :save(pots, failing_at) = event else {
+      Fs.files["kiln.json"] = copy sample_file
+      is_ours = false
+      continue
+    }
+
+    Fs.failing_changes = if failing_at is some(step) { [step] } else { [] }
+    var has_saved = true
+    store.save("kiln.json", Frozen.of(version(pots))) catch _ { has_saved = false }
+    if is_ours {
+      expect has_saved or failing_at is not none
+      expect not has_saved or decode(Fs.files["kiln.json"]).plan == version(pots).plan
+    } else {
+      expect Fs.files["kiln.json"] == sample_file
+    }
+  }
 }
