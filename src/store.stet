@@ -1,5 +1,6 @@
 // Keeps a load in a file.
 import file_changes { Snapshot }
+import io
 import json
 import ./load { Load }
 import ./plan { Plan }
@@ -8,8 +9,10 @@ import ./report
 pub data Unreadable { message: LogLine }
 
 pub type Store {
-  // What this program last read or wrote. Anything else in the file is someone else's work.
+  // What this program last read or wrote.
   seen: Frozen<Snapshot>,
+  // What it has failed to save since then. A save can fail with its file already in place.
+  attempts: List<Frozen<Snapshot>> = [],
   // With no file yet, it's the starter, which isn't worth saving.
   pub readonly load: Frozen<Load>,
 }
@@ -22,12 +25,27 @@ pub fn Store.open(path: Path) -> Store {
 
 pub fn Store.has_file(self) -> Bool { @seen.bytes is not none }
 
-// It does nothing if the file has this load already.
+// It does nothing if the file is known to have this load already.
 pub fn Store.save(edit self, path: Path, load: Frozen<Load>) {
-  if load.plan == @load.plan { return }
+  if load.plan == @load.plan and @attempts.is_empty() { return }
   bytes = encode(load.value).into_bytes()
-  @seen.replace_if_unchanged(path, bytes)
-  self = Store { seen: Frozen.of(Snapshot { bytes }), load }
+  written = Frozen.of(Snapshot { bytes })
+  @replace_own_work(path, bytes) catch e {
+    if e.reason is not :changed { @attempts.push_unique(written) }
+    fail e
+  }
+
+  self = Store { seen: written, load }
+}
+
+// Anything else in the file is someone else's work.
+fn Store.replace_own_work(self, path: Path, bytes: [u8]) {
+  for own in [@seen] + @attempts {
+    own.replace_if_unchanged(path, bytes) catch io.Error { reason: :changed, .. } { continue }
+    return
+  }
+
+  fail io.error(path, :changed)
 }
 
 pub fn encode(load: Load) -> Text { "{json.pretty(json.encode(load.plan))}\n" }
