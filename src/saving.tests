@@ -56,3 +56,13 @@ test "whatever fails during a save, the file has the old plan or the new one" wi
     expect code != 0 or saved_plan().contains("#2 Jar")
   })
 }
+
+// Nothing is saved while the pots are being placed, which can take a minute.
+test "what was typed just before S is in the file when the placing starts" with scenarios {
+  scenarios.run(main.main, autostart: false, () => {
+    potter = start_potter("fj\rS")
+    wait(5ms)
+    potter.signal(:kill)
+    expect saved_plan().contains("1 full and 0 half shelves") and saved_plan().contains("#1 Jar")
+  })
+}
