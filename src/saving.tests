@@ -2,15 +2,15 @@
 import server/scenarios { HostProcess, run_command, start_command, wait }
 import ./main
 
-fn start_potter(keys: Str) -> HostProcess {
-  potter = start_command("glost.json", has_terminal: true)
+fn start_potter(keys: Str, file: Str = "glost.json") -> HostProcess {
+  potter = start_command(file, has_terminal: true)
   wait(1s)
   potter.type_text(keys)
   potter
 }
 
-fn saved_plan() -> Text {
-  printed = run_command("glost.json --print")
+fn saved_plan(file: Str = "glost.json") -> Text {
+  printed = run_command("{file} --print")
   expect printed.exit_code == 0
   printed.stdout
 }
@@ -64,5 +64,18 @@ test "what was typed just before S is in the file when the placing starts" with 
     wait(5ms)
     potter.signal(:kill)
     expect saved_plan().contains("1 full and 0 half shelves") and saved_plan().contains("#1 Jar")
+  })
+}
+
+const changes: List<Text> = ["f", "j\r", "s\r", "+", "b\r", "Su", "w0\r", "u", "x", "d", "X"]
+
+test "a kill right after any change leaves the same plan as quitting would" with scenarios {
+  keys = changes[..each(1..=changes.size)].join("")
+  scenarios.run(main.main, autostart: false, () => {
+    expect start_potter("{keys}q", "quit.json").wait_for_exit(1m) == 0
+    potter = start_potter(keys)
+    wait(5ms)
+    potter.signal(:kill)
+    expect saved_plan() == saved_plan("quit.json")
   })
 }
