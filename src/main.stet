@@ -31,13 +31,17 @@ Options is cli.Cli { file as "FILE" }
 
 // How long the program has to finish after a signal such as SIGTERM.
 const time_to_stop = 5s
-const save_interval = 250ms
+const retry_interval = 250ms
 
 type State { app: App, store: Store }
 
-// A save that fails is tried again, and the potter can go on meanwhile.
+// Each change is saved before the next key, which may start a long search. A save that fails is
+// tried again, and the potter can go on meanwhile.
 fn autosave(path: Path, edit state: State) {
-  if not ui.every("save", save_interval) { return }
+  has_changed = ui.has_changed("changes", "{state.app.past.size}")
+  should_retry = state.app.save_error is not none and ui.every("retry", retry_interval)
+  if not has_changed and not should_retry { return }
+
   state.app.save_error = none
   state.store.save(path, state.app.load) catch e { state.app.save_error = "Not saved: {e}" }
 }

@@ -1,5 +1,6 @@
 // These tests run whole copies of the program on one simulated disk.
-import server/scenarios { HostProcess, run_command, start_command, wait }
+import sim
+import server/scenarios { HostProcess, main_host, run_command, start_command, wait }
 import ./main
 
 fn start_potter(keys: Str, file: Str = "glost.json") -> HostProcess {
@@ -59,9 +60,10 @@ test "whatever fails during a save, the file has the old plan or the new one" wi
 
 // Nothing is saved while the pots are being placed, which can take a minute.
 test "what was typed just before S is in the file when the placing starts" with scenarios {
+  sim.set_max_delay(0ms)  // The kill has to come before the timer that starts the placing.
   scenarios.run(main.main, autostart: false, () => {
     potter = start_potter("fj\rS")
-    wait(5ms)
+    wait(10ms)
     potter.signal(:kill)
     expect saved_plan().contains("1 full and 0 half shelves") and saved_plan().contains("#1 Jar")
   })
@@ -70,12 +72,36 @@ test "what was typed just before S is in the file when the placing starts" with 
 const changes: List<Text> = ["f", "j\r", "s\r", "+", "b\r", "Su", "w0\r", "u", "x", "d", "X"]
 
 test "a kill right after any change leaves the same plan as quitting would" with scenarios {
+  sim.set_max_delay(0ms)
   keys = changes[..each(1..=changes.size)].join("")
   scenarios.run(main.main, autostart: false, () => {
     expect start_potter("{keys}q", "quit.json").wait_for_exit(1m) == 0
     potter = start_potter(keys)
-    wait(5ms)
+    wait(50ms)  // A save takes about 4 ms on this disk.
     potter.signal(:kill)
     expect saved_plan() == saved_plan("quit.json")
+  })
+}
+
+test "a signal in the middle of a save loses nothing" with scenarios {
+  scenarios.run(main.main, autostart: false, () => {
+    potter = start_potter("f")
+    wait(1ms * each(2..40))
+    potter.signal(:term)
+    _ = potter.wait_for_exit(1m)
+    expect saved_plan().contains("1 full") and not potter.terminal_output().contains("can't save")
+  })
+}
+
+test "a save that failed is tried again, without a key" with scenarios {
+  scenarios.run(main.main, autostart: false, () => {
+    main_host().edit_disk(disk => disk.free_bytes = 0)
+    potter = start_potter("f")
+    wait(1s)
+    expect potter.terminal_output().contains("Not saved")
+
+    main_host().edit_disk(disk => disk.free_bytes = 1_000_000)
+    wait(1s)
+    expect saved_plan().contains("1 full")
   })
 }
