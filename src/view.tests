@@ -65,6 +65,18 @@ test "raising a shelf warns of the pots that it lifts out of range" {
   expect not potter.press("-").contains("!") and tops(potter.app.load.value) == [30]
 }
 
+test "taking off a marked pot warns of another that then sinks out of range" {
+  tall = Pot { ..jar(blue), height: 180 }
+  load = load_of([:full, :full], [placed(tall, 0, 0), placed(jar(blue), 1, 0)])
+  var painted = copy load.plan.zones
+  painted.paint_tier(:middle, :hot)
+  var potter = Potter(changes.set_zones(load, painted))
+  expect potter.press("").contains("!s1") and not potter.press("").contains("!s2")
+
+  screen = potter.press(each("x", "d"))
+  expect screen.contains("!s2") and screen.contains("Pots marked ! are outside")
+}
+
 test "choosing a pot shows its shelf" {
   var potter = Potter(load_of([:full, :full], [bowl(), placed(jar(), 1, -40)]))
   expect potter.press("").contains("#1 Bowl, 80/260/90 mm, Clear (any heat): waiting")
