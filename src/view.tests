@@ -251,6 +251,41 @@ test "in any kiln that's partly loaded, S is fair too, and the list marks just t
   }
 }
 
+// The names of the pots that are out of range, as measured in the printed plan.
+fn stray_names(load: Load) -> Set<Text> {
+  var names = Set<Text>()
+  for shelf in read_plan(report.lines(load)).shelves {
+    for piece in shelf.pots {
+      pot = measure.body_of(shelf, piece)
+      if measure.is_out_of_range(load.plan.shop, load.plan.zones, pot, piece.glaze) {
+        names.add(load.plan.pots[piece.number - 1].name)
+      }
+    }
+  }
+
+  names
+}
+
+test "a change warns just when it puts out of range a pot that wasn't" (seed: u64) {
+  set_time_limit(120s)
+  var rng = random.new(seed)
+  var plan = draw_load(edit rng, 8).plan
+
+  // Deleting a pot renumbers the others, so each is known by a letter.
+  for index, edit pot in plan.pots { pot.name = "{Char(u8(65 + index))}" }
+
+  var potter = Potter(Load.of(plan))
+  for _ in 0..8 {
+    before = stray_names(potter.app.load.value)
+    _ = potter.press("{up.repeat(8)}{down.repeat(rng.below(8))}")
+    keys = ["x", "d", "+", "+", "-", "X", "zH", "zC", "zE", "z]H", "z]C"]
+    screen = potter.press(keys[rng.below(keys.size)])
+    has_new_stray = not before.has_all(stray_names(potter.app.load.value))
+    expect screen.contains("Pots marked ! are outside") == has_new_stray
+    _ = potter.press(escape)
+  }
+}
+
 test "it says so when there's nothing to suggest" {
   var potter = Potter(load_of([:full], [jar(blue), placed(dish(), 0, 0)]))
   expect potter.press("s").contains("Found no spot")
