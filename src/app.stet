@@ -76,7 +76,7 @@ pub fn App.commit(edit self, take load: Load) {
   claim if @load.plan != (old @load).plan { identical(@past, old @past + [old @load]) }
 
   if load.plan == @load.plan { return }
-  has_strayed = strays(load.plan) > strays(@load.plan)
+  has_strayed = has_new_stray(@load.plan, load.plan)
   deleted = @load.plan.pots.size - load.plan.pots.size
   if deleted > 0 {
     @tell("Deleted {deleted.with_noun("pot", "pots")}. Press u to undo that.")
@@ -87,7 +87,16 @@ pub fn App.commit(edit self, take load: Load) {
   if has_strayed { @warn("Pots marked ! are outside their glaze's range.") }
 }
 
-fn strays(plan: Plan) -> Int { plan.pots.count(pot => not plan.is_in_range(pot)) }
+// Whether a pot is out of range that wasn't before, whatever has become of the others.
+fn has_new_stray(before: Plan, after: Plan) -> Bool {
+  for index, pot in after.pots {
+    // Adding or deleting pots renumbers the others, but changes nothing else about them.
+    was = if before.pots.size == after.pots.size { before.pots[index] } else { pot }
+    if before.is_in_range(was) and not after.is_in_range(pot) { return true }
+  }
+
+  false
+}
 
 // Makes a change, or says why it's refused and returns false.
 pub fn App.attempt(edit self, change: fn(Load) -> Load fails Problem) -> Bool {
