@@ -25,3 +25,9 @@ test "posts are listed by count and height" {
     each("25", "8x25 4x100", "8x25, 2x25", "x25", "8x0", "-1x25", "1000x25")
   ) fails Invalid { .. }
 }
+
+// Pasted text often has one of these, and the last can't be seen.
+test "a name with a tab or a direction mark in it isn't called missing" {
+  form = PotForm { ..PotForm.of(bowl()), name: each("Tea\tbowl", "Tea bowl\u{200e}") }
+  expect form.pot().name == "Tea bowl"
+}
