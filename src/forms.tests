@@ -31,3 +31,10 @@ test "a name with a tab or a direction mark in it isn't called missing" {
   form = PotForm { ..PotForm.of(bowl()), name: each("Tea\tbowl", "Tea bowl\u{200e}") }
   expect form.pot().name == "Tea bowl"
 }
+
+test "whatever is typed around a word, it's read as a name with that word" (
+  before: Text,
+  after: Text,
+) {
+  expect read_name("{before}bowl{after}").contains("bowl")
+}
