@@ -7,8 +7,18 @@ import ./zones { HeatRange }
 // Why a form can't be accepted.
 pub data Invalid { message: Text }
 
+// Pasted text may have tabs, which become spaces, and marks that can't be seen, which are dropped.
 fn read_name(text: Str) -> Name {
-  Name.of("{unicode.trim(text)}") else fail Invalid { message: "Give it a name." }
+  var name = ""
+  for char in text.chars {
+    if not char.is_unsafe_to_print() {
+      name.push_char(char)
+    } else if char.is_space() {
+      name.push(' ')
+    }
+  }
+
+  Name.of("{unicode.trim(name)}") else fail Invalid { message: "Give it a name." }
 }
 
 fn read_number(label: Str, text: Str, low: Int, high: Int) -> Int {
