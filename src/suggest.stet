@@ -58,16 +58,17 @@ type Order = tallest | widest | fussiest | shortest
 type Start = shelf_by_shelf | raising_empty_shelves | pot_by_pot
 
 // Places as many of the waiting pots as it can. No one way of packing is always best, so it tries
-// several.
+// several, until one leaves no pot waiting.
 pub fn for_all(load: Load) -> Load {
   claim may_be_suggested(load.plan, result.plan)
 
-  var packings = List<Packing>()
+  var packed = List<Load>()
   for start in Start.all {
-    for order in Order.all { packings.push(Packing { order, start, load }) }
+    packings = Order.all.map(order => Packing { order, start, load })
+    packed.append(cores.map(packings[..], packing => (copy packing).finish()))
+    if packed.any(after => after.plan.waiting().is_empty()) { break }
   }
 
-  packed = cores.map(packings, packing => (copy packing).finish())
   best = packed.min_by(after => after.plan.waiting().size) else panic("there are orders")
   if not does_no_harm(load.plan, best.plan) { panic("packing put a pot out of its range") }
   best
@@ -224,11 +225,17 @@ fn free_spots(plan: Plan, pot: Pot, shelf: Size) -> Map<Area, List<Spot>> {
   steps = shop.radius() / step
   var areas = Map<Area, List<Spot>>()
   for row in -steps..=steps {
+    // A pot that clears this one straight behind it, or in front, clears it all along the row.
+    in_the_way = neighbors.filter(other => {
+      abreast = Spot { shelf, x: other.x, y: row * step }
+      not are_apart(pot.solid_at(abreast, plan.shelves[shelf]), other, shop.gap)
+    })
+
     for column in -steps..=steps {
       spot = Spot { shelf, x: column * step, y: row * step }
       solid = pot.solid_at(spot, plan.shelves[shelf])
       if not plan.shelves[shelf].span.holds(shop, solid) { continue }
-      if not neighbors.all(other => are_apart(solid, other, shop.gap)) { continue }
+      if not in_the_way.all(other => are_apart(solid, other, shop.gap)) { continue }
 
       area = Area {
         under_left_half: has_left_half and Span.left_half.shadows(shop, solid),
