@@ -18,6 +18,12 @@ pub type Store {
 }
 
 pub fn Store.open(path: Path) -> Store {
+  // The file is missing or holds a safe plan, since it's going to be replaced.
+  claim if succeeds {
+    last file_changes.snapshot returned found
+      and if found.bytes is some(bytes) { decode(bytes) returned _ }
+  }
+
   seen = file_changes.snapshot(path) catch e { fail Unreadable { message: "can't read {e}" } }
   load = if seen.bytes is some(bytes) { decode(bytes) } else { Load.of(Plan.starter()) }
   Store { seen: Frozen.of(seen), load: Frozen.of(load) }
@@ -52,6 +58,10 @@ pub fn encode(load: Load) -> Text { "{json.pretty(json.encode(load.plan))}\n" }
 
 // A file may have been edited by hand, so it passes the same checks as any other change.
 fn decode(bytes: [u8]) -> Load {
+  claim if succeeds {
+    last json.decode_saved<Plan> returned plan and identical(result.plan, plan)
+  }
+
   plan = json.decode_saved<Plan>(bytes) catch e {
     fail Unreadable { message: "that file isn't a kiln plan: {e}" }
   }
