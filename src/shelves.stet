@@ -194,3 +194,20 @@ test "posts stand apart, each wholly under its own half" (shop: Workshop, a: Col
   (other_x, other_y) = b.position(shop)
   expect a == b or squared_length(x - other_x, y - other_y) >= shop.post_width.pow(2)
 }
+
+// A half shelf's weight is at 4/(3 pi) of its radius from the straight edge.
+test "a shelf's own weight falls between its legs, so it can't tip" (shop: Workshop) {
+  span = each(Span.all)
+  middle = match span {
+    :full => 0
+    :left_half => -shop.radius() * 424 / 1000
+    :right_half => shop.radius() * 424 / 1000
+  }
+
+  // Whichever way it might tip, there's a leg at that side of the weight.
+  legs = Column.all.filter(column => span.stands_on(column)).map(column => column.position(shop))
+  for degrees in 0..360 {
+    angle = F64(degrees).to_radians()
+    expect legs.any(((x, y)) => F64(x - middle) * angle.cos() + F64(y) * angle.sin() > 1.0)
+  }
+}
