@@ -8,6 +8,12 @@
   cover its left or its right side.
 - **May the potter put a pot outside its glaze's range?** The spec only forbids suggesting that. So
   it's allowed by hand, and the pot is marked on the screen and in the printed plan.
+- **How level is level?** The two sides of a full shelf have to match to the millimetre, with no
+  wadding. So with inch posts and 16 mm shelves, a full shelf can't go over a single half shelf.
+- **Should the potter be able to ask for stacked posts?** Single posts are preferred, even where two
+  shorter ones would keep a shelf's pots in a lower tier. A shelf can be held up, but not down.
+- **Where should work go that can't be saved?** It's printed at the end, and the program writes no
+  second file. So it's lost if the terminal is closed while the screen says "Not saved".
 
 ## Rules that must always hold
 1. My pots keep the gap that I chose from each other, the posts, the shelves above and the lid.
@@ -30,10 +36,12 @@
   a left and a right half, the one that was added first picks first. A full shelf is stacked at one
   side rather than at both.
 - Posts are picked again whenever the pots, the shelves or the workshop change. The search gives up
-  after 50,000 tries, and the change is then refused unless the present posts will do.
+  after 50,000 tries, and the change is then refused unless the present posts will do. They never
+  do for raising a shelf or letting it down.
 - A shelf that's been raised stays at least that high until it's let down or the kiln is emptied.
   If a suggestion raised it, that height is the start of the tier that it was raised into.
-- No rim hangs over a shelf's edge. On a half shelf, a pot also keeps the gap from the straight edge.
+- No rim hangs over a shelf's edge. On a half shelf, a pot also keeps the gap from the straight
+  edge.
 - Zones belong to the kiln and not to a shelf. It has three tiers, which start at each third of its
   height, rounded down, and each is an 8 by 8 grid of cool, even or hot squares. The squares'
   edges are at each eighth of a shelf's width, rounded to whole millimetres toward the left and the
@@ -44,8 +52,12 @@
 - A suggestion may raise a shelf into another tier, but never adds a shelf, or gives a placed pot
   another spot. There's at most one for each shelf.
 - A change by hand may leave a pot out of range, as by lifting its shelf or painting under it. It's
-  then marked, and no suggestion lifts or lowers it unless that brings all of it into range.
+  then marked, with a warning, and no suggestion lifts or lowers it unless that brings all of it
+  into range.
+- A tab in a name becomes a space, and a control character or a direction mark is dropped.
 - Removing a shelf sends its pots back to wait. A glaze can't be deleted while a pot has it.
 - Undo goes back as far as the start of the run.
-- If a save fails, or someone else has changed the file, the screen says so. If that's still so at
-  the end, the program prints what it would have saved, and exits with 1.
+- Each change is saved at once. If that fails, or finds that someone else has changed the file, the
+  screen says so, and it's tried again. After a disk error, even undoing the change needs a save
+  that works. If none has by the end, the program prints what it would have saved, and exits with 1.
+- Someone else's change to the file is only noticed by a save, and isn't read until the next run.

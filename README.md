@@ -27,7 +27,8 @@ A new file starts with a typical studio kiln, so press `w` first and enter your 
 | `Enter` `s` `S` | move the chosen pot by hand; suggest spots for it; place all the waiting pots |
 | `p` `u` `?` | read the plan; undo; list every key |
 
-Placing 400 pots at once takes about four seconds, and 999 in a three-metre kiln about a minute.
+Placing 400 pots at once takes about four seconds. With 999 pots, or twenty shelves and too few
+posts, it can take a minute or so, and keys wait until it's done, even Ctrl-C.
 
 ## What's proved
 Every change, and every file that's opened, is checked at run time, and refused if it fails. It's
@@ -60,14 +61,19 @@ end of src/load.stet. The proofs stop at the plan in memory, and say nothing of 
 or printed.
 
 ## What's only tested
-- That posts and spots are found. Both searches can miss an arrangement that exists. On drawn
-  stacks of up to six shelves, the posts are compared with every other way to stand them, to see
-  that they're the shortest, and that a raised shelf stays up.
+- That posts are found. On drawn stacks of up to six shelves, they're compared with every other way
+  to stand them, to see that they're the shortest, and that a raised shelf stays up. The search can
+  give up on a stack that would stand. It does on about 3 in 1,000 drawn stacks of up to twelve
+  shelves with few posts to spare, all of them with ten shelves or more.
+- That spots are found. They're tried on a grid, about a hundredth of a shelf's width apart, so a
+  pot that only just fits may have to be placed by hand.
+- That a shelf's legs are spread so that it can't tip under its own weight. Pots aren't weighed.
 - The text of the printed plan. For drawn workshops and loads, it's read back and measured with
   separate geometry: each pot is there once, the posts to fetch add up, the gaps are kept, and just
   the pots that are out of range are marked. test/full_kiln.py measures the gaps, the stock and the
   zones in a printed plan of 400 pots.
 - That `s`, Enter and `S` take the suggestion that was checked, and add no shelf. That's tried on
   partly placed loads, in drawn kilns from 200 to 700 mm across.
-- That each change does what its key says, the screens and the forms, and that the file has the
-  latest plan, even with crashes and with two copies on one file.
+- That each change does what its key says, and warns if it puts a pot out of range.
+- The screens and the forms.
+- That the file has the latest plan, even with crashes, a failing disk or two copies on one file.
