@@ -1,24 +1,14 @@
 # Notes
 
 ## Open questions
-- **What shape is a pot between its foot and its rim?** The spec gives three measures, so the wall
-  is taken to be straight. A pot that bulges past that line needs a wider foot entered, or it gets
-  less than the gap.
-- **What shape is the kiln?** It's taken to be round, with round shelves, and half shelves that
-  cover its left or its right side.
-- **May the potter put a pot outside its glaze's range?** The spec only forbids suggesting that. So
-  it's allowed by hand, and the pot is marked on the screen and in the printed plan.
-- **How level is level?** The two sides of a full shelf have to match to the millimetre, with no
-  wadding. So with inch posts and 16 mm shelves, a full shelf can't go over a single half shelf.
-- **Should the potter be able to ask for stacked posts?** Single posts are preferred, even where two
-  shorter ones would keep a shelf's pots in a lower tier. A shelf can be held up, but not down.
-- **Where should work go that can't be saved?** It's printed at the end, and the program writes no
-  second file. So it's lost if the terminal is closed while the screen says "Not saved".
+None.
 
 ## Rules that must always hold
-1. My pots keep the gap that I chose from each other, the posts, the shelves above and the lid.
+1. My pots keep the gap that I chose from each other, the posts and their pads of wadding, the
+   shelves above and the lid.
 2. The plan never calls for a shelf or a post that I don't own.
-3. Every shelf stands level on its posts, and every pot is wholly on its shelf.
+3. Every shelf stands exactly level on its posts and pads, no pad is thicker than I allowed, and
+   every pot is wholly on its shelf.
 4. A suggestion never puts any part of a pot in a zone outside its glaze's range, not even by
    lifting another pot's shelf.
 5. The printed plan runs from the bottom shelf up, and has every pot exactly once.
@@ -28,6 +18,9 @@
 ## Other rules
 - Lengths are whole millimetres, from 1 to 3000. The gap is 1 to 100, a shelf is at least 200
   across, a post is 10 to 60 across, and a count is at most 999.
+- The kiln is round, with round shelves, and half shelves that cover its left or its right side.
+- A pot's wall is straight from foot to rim. One that bulges past that line needs a wider foot
+  entered, or it gets less than the gap.
 - A new shelf goes on top of its side of the stack. Even the lowest stands on posts.
 - A full shelf stands on four legs and a half shelf on three, in fixed columns near the edge, so
   that the weight goes straight down. The legs at one side of a shelf are alike.
@@ -35,9 +28,20 @@
   that clear its pots, or else stacked ones, so long as the shelves above can still stand. Between
   a left and a right half, the one that was added first picks first. A full shelf is stacked at one
   side rather than at both.
+- There's no way to ask for stacked posts, even where they'd keep a shelf's pots in a lower tier. A
+  shelf can be held up, but not down.
+- Under a full shelf, the legs at one side may each have the same pad of wadding on top, as wide as
+  the post. The other side has none, and a half shelf never has any. A pad is whole millimetres, up
+  to the workshop's "Wadding up to", which is 0 to 10, and is 0 in a new file or one that lacks it.
+- Wadding is a last resort, by hand or in a suggestion. If posts are found that stand the whole
+  stack with none, they're used. Otherwise they're picked by the same rules with pads allowed, and
+  of two ways that bring a shelf to one height with as many sides stacked, the thinner pad wins.
+- The printed plan gives a pad on its side's line, as in "Posts of 51 mm and 3 mm of wadding on
+  shelf 1", and the screen gives the chosen shelf's.
 - Posts are picked again whenever the pots, the shelves or the workshop change. The search gives up
-  after 50,000 tries, and the change is then refused unless the present posts will do. They never
-  do for raising a shelf or letting it down.
+  after 50,000 tries, and as many again with pads. The change is then refused unless the present
+  posts and pads will do. They never do for raising a shelf or letting it down.
+- Keys wait until `S` is done.
 - A shelf that's been raised stays at least that high until it's let down or the kiln is emptied.
   If a suggestion raised it, that height is the start of the tier that it was raised into.
 - No rim hangs over a shelf's edge. On a half shelf, a pot also keeps the gap from the straight
@@ -51,13 +55,15 @@
   the way up, and every square that it reaches into has to be in range.
 - A suggestion may raise a shelf into another tier, but never adds a shelf, or gives a placed pot
   another spot. There's at most one for each shelf.
-- A change by hand may leave a pot out of range, as by lifting its shelf or painting under it. It's
-  then marked, with a warning, and no suggestion lifts or lowers it unless that brings all of it
-  into range.
+- A change by hand may leave a pot out of range, as by putting it there, lifting its shelf or
+  painting under it. It's then marked on the screen and in the printed plan, with a warning. No
+  suggestion lifts or lowers it unless that brings all of it into range, so it may block one.
 - A tab in a name becomes a space, and a control character or a direction mark is dropped.
 - Removing a shelf sends its pots back to wait. A glaze can't be deleted while a pot has it.
 - Undo goes back as far as the start of the run.
 - Each change is saved at once. If that fails, or finds that someone else has changed the file, the
   screen says so, and it's tried again. After a disk error, even undoing the change needs a save
   that works. If none has by the end, the program prints what it would have saved, and exits with 1.
+- Work that can't be saved goes to no second file, so it's lost if the terminal is closed while the
+  screen says "Not saved".
 - Someone else's change to the file is only noticed by a save, and isn't read until the next run.
