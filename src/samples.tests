@@ -3,6 +3,7 @@ import ./load { Load }
 import ./changes
 import ./plan { Glaze, Plan, Pot }
 import ./shelves { Shelf, Span }
+import ./workshop { Length, Workshop }
 
 // Positions in a sample load's glazes.
 pub const clear = 0
@@ -19,6 +20,34 @@ pub fn dish() -> Pot {
 
 pub fn jar(glaze: Size = clear) -> Pot {
   Pot { name: "Jar", foot: 100, rim: 100, height: 130, glaze }
+}
+
+pub fn plate(rim: Length) -> Pot {
+  Pot { name: "Plate", foot: 150, rim, height: 25, glaze: clear }
+}
+
+// A 21 inch kiln, with posts that are sold by the inch.
+pub fn inch_workshop() -> Workshop {
+  Workshop {
+    ..Workshop.typical(),
+    shelf_diameter: 533,
+    shelf_thickness: 16,
+    kiln_height: 686,
+    posts: Map.of_pairs([
+      (13, 8),
+      (25, 8),
+      (51, 8),
+      (76, 8),
+      (102, 8),
+      (127, 8),
+      (152, 8),
+      (203, 8),
+    ]),
+  }
+}
+
+pub fn empty_kiln(take shop: Workshop, take pots: List<Pot> = []) -> Load {
+  Load.of(Plan { ..Plan.starter(), shop, pots })
 }
 
 pub fn load_of(spans: [Span], take pots: List<Pot>) -> Load {

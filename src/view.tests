@@ -7,9 +7,10 @@ import ./load { Load }
 import ./measure
 import ./plan { Pot, Spot }
 import ./printed { read_plan }
-import ./samples { blue, bowl, dish, jar, load_of, tops }
+import ./samples { blue, bowl, dish, empty_kiln, inch_workshop, jar, load_of, plate, tops }
 import ./solids
 import ./store
+import ./workshop { Workshop }
 import ./zones
 
 const up = "\x1b[A"
@@ -290,6 +291,29 @@ test "it says so when there's nothing to suggest" {
   var potter = Potter(load_of([:full], [jar(blue), placed(dish(), 0, 0)]))
   expect potter.press("s").contains("Found no spot")
   expect potter.press("{down}s").contains("has a spot already")
+}
+
+test "S puts a dinner plate on each half shelf of a 21 inch kiln" {
+  var potter = Potter(empty_kiln(inch_workshop(), [plate(254), plate(254)]))
+  _ = potter.press("lrS")
+  potter.session.advance(1s)
+  expect potter.press("").contains("Placed 2 pots.")
+  expect potter.spots().filter_map(spot => spot?.shelf).sorted() == [0, 1]
+}
+
+test "s offers a plate its only spot, and nothing to one that's a millimetre wider" {
+  var potter = Potter(empty_kiln(inch_workshop(), [plate(256), plate(257)]))
+  expect potter.press("l{down}s").contains("Found no spot")
+  _ = potter.press("{up}s\r")
+  expect potter.spots() == [Spot { shelf: 0, x: -138, y: 0 }, none]
+}
+
+test "S finds a plate's only spot in the usual kiln" {
+  var potter = Potter(empty_kiln(Workshop { ..Workshop.typical(), gap: 8 }, [plate(252)]))
+  _ = potter.press("lS")
+  potter.session.advance(1s)
+  expect potter.press("").contains("Placed 1 pot.")
+  expect potter.spots() == [Spot { shelf: 0, x: -134, y: 0 }]
 }
 
 test "placing all the pots is one change" {
