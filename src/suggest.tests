@@ -1,4 +1,4 @@
-import random
+import random { Rng }
 import ./changes
 import ./drawn { draw_load }
 import ./samples { blue, bowl, copper, dish, jar, load_of, tops }
@@ -75,6 +75,13 @@ test "a tall pot goes beside a half shelf rather than lifting it" {
 test "a pot on the top shelf leaves room for another shelf's posts" {
   best = for_pot(load_of([:full], [jar()]), 0)[0]
   _ = changes.add_shelf(best, each(Span.all))
+}
+
+test "an empty shelf is offered if new posts would bring the pot into range" {
+  var plan = changes.hold_shelf_at(load_of([:full], [jar(blue)]), 0, 200).plan
+  plan.shelves[0].raised_to = 0
+  load = with_tier(Load.of(plan), :bottom, :hot)
+  expect tops(load) == [215] and for_pot(load, 0).map(tops) == [[30]]
 }
 
 test "harm is noticed" {
@@ -172,5 +179,82 @@ test "a shelf is offered if a spot on the grid would do without moving any shelf
     if not plan.is_in_range(plan.pots[index]) { continue }
     _ = Load.of(plan) catch _ { continue }
     expect offered.has(shelf)
+  }
+}
+
+// The load with this waiting pot put down by hand, if that's a change that may be suggested.
+fn by_hand(load: Load, index: Size, spot: Spot) -> Load? {
+  after = changes.move_pot(load, index, spot) catch _ { return none }
+  if does_no_harm(load.plan, after.plan) { after } else { none }
+}
+
+// Widens a waiting pot for as long as it can be nudged to a spot on the shelf by hand. That leaves
+// it only a few, wedged among edges, posts and zones, and one of those is returned.
+fn wedge(edit rng: Rng, edit load: Load, index: Size, shelf: Size) -> Spot? {
+  middle = Spot { shelf, x: 0, y: 0 }
+  starts = List.filled_by(40, _ => nudged(edit rng, middle, load.plan.shop.radius()))
+  var spot = try starts.first_where(start => by_hand(load, index, start) is not none)
+  for step in [32, 16, 8, 4, 2, 1] {
+    var misses = 0
+    while misses < 30 {
+      var plan = load.plan
+      edit pot = plan.pots[index]
+      if pot.rim > pot.foot { pot.rim += step } else { pot.foot += step }
+      (wider, near) = (Load.of(plan), nudged(edit rng, spot, 2 * step))
+      misses += 1
+      if by_hand(wider, index, near) is not none { (load, spot, misses) = (wider, near, 0) }
+    }
+  }
+
+  spot
+}
+
+fn nudged(edit rng: Rng, spot: Spot, most: Int) -> Spot {
+  Spot { ..spot, x: spot.x + rng.between(-most, most), y: spot.y + rng.between(-most, most) }
+}
+
+fn holds_a_pot(load: Load, shelf: Size) -> Bool {
+  load.plan.pots.any(pot => pot.spot?.shelf == shelf)
+}
+
+// A file may have any posts that stand, and not just those that would be picked.
+fn with_odd_posts(load: Load) -> Load {
+  shelves = load.plan.shelves.map(shelf => Shelf { ..shelf, raised_to: 0 })
+  Load.of(Plan { ..load.plan, shelves })
+}
+
+test "s offers an empty shelf to any pot that can be put on it by hand, however tightly" (
+  seed: u64,
+  has_odd_posts: Bool,
+) {
+  set_time_limit(120s)
+  var rng = random.new(seed)
+  var drawn = draw_load(edit rng, 4)
+  if has_odd_posts { drawn = with_odd_posts(drawn) }
+
+  for pot in drawn.plan.pots {
+    for shelf in 0..drawn.plan.shelves.size {
+      if holds_a_pot(drawn, shelf) { continue }
+      var load = changes.add_pots(drawn, [Pot { ..pot, spot: none }])
+      _ = wedge(edit rng, edit load, 4, shelf) else continue
+      expect spots(load, 4).any(spot => spot.shelf == shelf)
+    }
+  }
+}
+
+test "S never ends with a shelf empty, and a pot waiting that can be put on it by hand" (
+  seed: u64,
+) {
+  set_time_limit(120s)
+  var rng = random.new(seed)
+  var load = changes.unload(draw_load(edit rng, 4))
+  wedged = List.filled_by(4, index => {
+    wedge(edit rng, edit load, index, rng.below(load.plan.shelves.size))
+  })
+
+  packed = for_all(load)
+  for index in packed.plan.waiting() {
+    spot = wedged[index] else continue
+    expect holds_a_pot(packed, spot.shelf) or by_hand(packed, index, spot) is none
   }
 }
