@@ -1,7 +1,9 @@
 # Notes
 
 ## Open questions
-None.
+- **When is `S` judged to have left a shelf that would take a pot?** It's taken to be in the load
+  that it ends with. A shelf that would have taken the pot at the start may stay empty, if the pots
+  that were placed have used up the height or the posts that it needed.
 
 ## Rules that must always hold
 1. My pots keep the gap that I chose from each other, the posts and their pads of wadding, the
@@ -14,6 +16,9 @@ None.
 5. The printed plan runs from the bottom shelf up, and has every pot exactly once.
 6. I don't lose my work: a refused change alters nothing, and a file that can't be read, or that
    someone else has changed, isn't overwritten.
+7. I'm never told that there's no spot for a pot that an empty shelf would take. If I could put it
+   down there by hand, in a way that a suggestion is allowed to, then `s` offers that shelf, and `S`
+   doesn't end with that pot waiting and that shelf empty.
 
 ## Other rules
 - Lengths are whole millimetres, from 1 to 3000. The gap is 1 to 100, a shelf is at least 200
@@ -55,6 +60,8 @@ None.
   the way up, and every square that it reaches into has to be in range.
 - A suggestion may raise a shelf into another tier, but never adds a shelf, or gives a placed pot
   another spot. There's at most one for each shelf.
+- `S` looks for very tight spots last, on the shelves that are still empty. So other pots may take
+  the shelf that a large plate needs, unless the plate is placed first with `s`.
 - A change by hand may leave a pot out of range, as by putting it there, lifting its shelf or
   painting under it. It's then marked on the screen and in the printed plan, with a warning. No
   suggestion lifts or lowers it unless that brings all of it into range, so it may block one.

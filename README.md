@@ -65,8 +65,11 @@ or printed.
   to stand them, to see that they're the shortest, and that a raised shelf stays up. The search can
   give up on a stack that would stand. It does on about 3 in 1,000 drawn stacks of up to twelve
   shelves with few posts to spare, all of them with ten shelves or more.
-- That spots are found. They're tried on a grid, about a hundredth of a shelf's width apart, so a
-  pot that only just fits may have to be placed by hand.
+- That spots are found. An empty shelf is searched to the millimetre, so `s` offers it to any pot
+  that could be put there by hand in a way that a suggestion is allowed to, and `S` doesn't end with
+  such a pot waiting. That's tried with drawn pots that are widened until they barely fit. On a
+  shelf that already has pots, spots are tried on a grid, about a hundredth of a shelf's width
+  apart, so a very tight spot may be missed, and the pot has to be placed by hand.
 - That a shelf's legs are spread so that it can't tip under its own weight. Pots aren't weighed.
 - The text of the printed plan. For drawn workshops and loads, it's read back and measured with
   separate geometry: each pot is there once, the posts to fetch add up, the gaps are kept, and just

@@ -26,11 +26,15 @@ pub fn Solid.reach(self, level: Int) -> Int {
   (@foot * @height + (@rim - @foot) * risen).ceil_div(2 * @height)
 }
 
-// Each solid counts only up to a gap above the other's top, which lets a low piece stand under a
-// flaring rim.
+// How far apart their middles have to be. Each solid counts only up to a gap above the other's top,
+// which lets a low piece stand under a flaring rim.
+pub fn distance_needed(a: Solid, b: Solid, gap: Gap) -> Int {
+  if a.top() + gap <= b.base or b.top() + gap <= a.base { return 0 }
+  a.reach(b.top() + gap) + b.reach(a.top() + gap) + gap
+}
+
 pub fn are_apart(a: Solid, b: Solid, gap: Gap) -> Bool {
-  if a.top() + gap <= b.base or b.top() + gap <= a.base { return true }
-  needed = a.reach(b.top() + gap) + b.reach(a.top() + gap) + gap
+  needed = distance_needed(a, b, gap)
   squared_length(a.x - b.x, a.y - b.y) >= needed * needed
 }
 

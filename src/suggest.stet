@@ -6,7 +6,9 @@ import ./plan { Plan, Pot, Spot }
 import ./posts
 import ./rules { may_be_suggested }
 import ./shelves { Column, Leg, Shelf, Span }
-import ./solids { Level, are_apart }
+import ./solids { Level, Solid, are_apart }
+import ./sweep
+import ./workshop { Length, Workshop }
 import ./zones { Heat, Tier }
 
 // Spots are tried on a grid with about this many steps from the middle of a shelf to its edge.
@@ -43,8 +45,14 @@ pub fn for_pot(load: Load, index: Size) -> List<Load> {
   require index < load.plan.pots.size and load.plan.pots[index].spot is none
   claim every after in result { may_be_suggested(load.plan, after.plan) }
 
-  var no_posts = DeadEnds()
-  find_on_each_shelf(load.plan, index, edit no_posts)
+  var no_posts = DeadEnds(), picks = Picks()
+  var all = find_on_each_shelf(load.plan, index, edit no_posts)
+  for shelf in 0..load.plan.shelves.size {
+    if not is_empty(load.plan, shelf) or all.any(found => found.spot.shelf == shelf) { continue }
+    if find_on_empty_shelf(load.plan, index, shelf, edit picks) is some(found) { all.push(found) }
+  }
+
+  all
     .sorted_by(found => found.cost())
     .map(found => found.load)
     .filter(after => does_no_harm(load.plan, after.plan))
@@ -69,10 +77,30 @@ pub fn for_all(load: Load) -> Load {
     if packed.any(after => after.plan.waiting().is_empty()) { break }
   }
 
-  best = packed.min_by(after => after.plan.waiting().size) else panic("there are orders")
+  var best = packed.min_by(after => after.plan.waiting().size) else panic("there are orders")
+  while find_overlooked(best.plan) is some(found) {
+    // Other pots may fit beside that one, or suit a shelf that it has lifted.
+    best = Packing { order: :tallest, start: :pot_by_pot, load: found.load }.finish()
+  }
+
   if not does_no_harm(load.plan, best.plan) { panic("packing put a pot out of its range") }
   best
 }
+
+// Finds a waiting pot that an empty shelf would take after all.
+fn find_overlooked(plan: Plan) -> Found? {
+  var picks = Picks()
+  for shelf in 0..plan.shelves.size {
+    if not is_empty(plan, shelf) { continue }
+    for index in plan.waiting() {
+      if find_on_empty_shelf(plan, index, shelf, edit picks) is some(found) { return found }
+    }
+  }
+
+  none
+}
+
+fn is_empty(plan: Plan, shelf: Size) -> Bool { not plan.pots.any(pot => pot.spot?.shelf == shelf) }
 
 // One way of packing, and how far it has got.
 data Packing { order: Order, start: Start, load: Load, no_posts: DeadEnds = Map() }
@@ -90,8 +118,7 @@ fn Packing.finish(take self) -> Load {
 fn Packing.fill_each_shelf(edit self) {
   for shelf in 0..@load.plan.shelves.size {
     @fill_shelf(shelf, may_raise: false)
-    if @start is :raising_empty_shelves
-        and not @load.plan.pots.any(pot => pot.spot?.shelf == shelf) {
+    if @start is :raising_empty_shelves and is_empty(@load.plan, shelf) {
       @fill_shelf(shelf, may_raise: true)
     }
   }
@@ -141,6 +168,22 @@ data Found {
   blocks_posts: Bool,
 }
 
+// Puts the pot on this spot in `plan`, which has the posts for it, unless that's unsafe or harmful.
+fn Found.of(before: Plan, take plan: Plan, index: Size, spot: Spot) -> Found? {
+  plan.pots[index].spot = spot
+  if not does_no_harm(before, plan) { return none }
+
+  (pot, shelf) = (plan.pots[index], plan.shelves[spot.shelf])
+  solid = pot.solid_at(spot, shelf)
+  Found {
+    spot,
+    is_raised: shelf.raised_to != before.shelves[spot.shelf].raised_to,
+    blocks_posts: not future_posts(plan, pot, spot.shelf)
+      .all(post => are_apart(solid, post, plan.shop.gap)),
+    load: Load.of(plan) catch _ { return none },
+  }
+}
+
 // The best spot leaves the most room for what comes later.
 fn Found.cost(self) -> (Bool, Bool, Int, Int, Int, Int) {
   plan = @load.plan
@@ -168,20 +211,11 @@ fn find_on_shelf(
 ) -> Found? {
   areas = free_spots(plan, plan.pots[index], shelf)
   for level in levels_to_try(plan, plan.pots[index], plan.shelves[shelf]) {
-    is_raised = level != plan.shelves[shelf].raised_to
-    if is_raised and not may_raise { break }
+    if level != plan.shelves[shelf].raised_to and not may_raise { break }
 
-    var all = List<Found>()
-    for area, spots in areas {
-      load = first_fit(plan, index, area, spots, level, edit no_posts) else continue
-      all.push(Found {
-        load,
-        spot: load.plan.pots[index].spot else panic("it was given a spot"),
-        is_raised,
-        blocks_posts: area.blocks_posts,
-      })
-    }
-
+    all = areas.filter_map(
+      (area, spots) => first_fit(plan, index, area, spots, level, edit no_posts)
+    )
     if all.min_by(found => found.cost()) is some(best) { return best }
   }
 
@@ -199,27 +233,50 @@ fn levels_to_try(plan: Plan, pot: Pot, shelf: Shelf) -> List<Level> {
   levels
 }
 
+// The sides at which a half shelf is over something.
+data Cover { left: Bool, right: Bool }
+
+fn cover_of_shelf(plan: Plan, shelf: Size) -> Cover {
+  above = plan.shelves[shelf + 1..]
+  Cover {
+    left: above.any(other => other.span is :left_half),
+    right: above.any(other => other.span is :right_half),
+  }
+}
+
+// The part of a shelf's cover that has to clear this pot.
+fn Cover.over(self, shop: Workshop, pot: Solid) -> Cover {
+  Cover {
+    left: @left and Span.left_half.shadows(shop, pot),
+    right: @right and Span.right_half.shadows(shop, pot),
+  }
+}
+
 // Wherever a pot stands in one area, the same shelves have to clear it, so posts are picked once.
-data Area { under_left_half: Bool, under_right_half: Bool, blocks_posts: Bool }
+data Area { cover: Cover, blocks_posts: Bool }
 
 // The lowest pot for which no posts were found, by shelf, area and `raised_to`. Packing only adds
 // to what the posts have to clear, so there's no point in searching again for a pot as tall.
 type DeadEnds = Map<(Size, Area, Level), Int>
 
-// The spots that are clear of the shelf's other pots, from back to front. That doesn't depend on
-// the posts.
+// Where a further shelf's posts would stand beside the pot.
+fn future_posts(plan: Plan, pot: Pot, shelf: Size) -> List<Solid> {
+  above = plan.shelves[shelf + 1..]
+  Column.all
+    .filter(column => not above.any(other => other.span.covers(column.side)))
+    .map(
+      column => Leg { base: plan.shelves[shelf].top, lower: pot.height }.solid(plan.shop, column)
+    )
+}
+
+// The spots on the grid that are clear of the shelf's other pots, from back to front. That doesn't
+// depend on the posts.
 fn free_spots(plan: Plan, pot: Pot, shelf: Size) -> Map<Area, List<Spot>> {
   shop = plan.shop
-  above = plan.shelves[shelf + 1..]
-  has_left_half = above.any(other => other.span is :left_half)
-  has_right_half = above.any(other => other.span is :right_half)
+  cover = cover_of_shelf(plan, shelf)
   neighbors =
     plan.pots.filter(other => other.spot?.shelf == shelf).filter_map(other => plan.solid(other))
-  future_posts = Column.all
-    .filter(column => not above.any(other => other.span.covers(column.side)))
-    .map(column => {
-      Leg { base: plan.shelves[shelf].top, lower: pot.height }.solid(shop, column)
-    })
+  further = future_posts(plan, pot, shelf)
 
   step = shop.radius() / steps_to_edge
   steps = shop.radius() / step
@@ -238,9 +295,8 @@ fn free_spots(plan: Plan, pot: Pot, shelf: Size) -> Map<Area, List<Spot>> {
       if not in_the_way.all(other => are_apart(solid, other, shop.gap)) { continue }
 
       area = Area {
-        under_left_half: has_left_half and Span.left_half.shadows(shop, solid),
-        under_right_half: has_right_half and Span.right_half.shadows(shop, solid),
-        blocks_posts: not future_posts.all(post => are_apart(solid, post, shop.gap)),
+        cover: cover.over(shop, solid),
+        blocks_posts: not further.all(post => are_apart(solid, post, shop.gap)),
       }
 
       areas.get_or_insert(area, []).push(spot)
@@ -258,7 +314,7 @@ fn first_fit(
   spots: [Spot],
   raised_to: Level,
   edit no_posts: DeadEnds,
-) -> Load? {
+) -> Found? {
   pot = before.pots[index]
   shelf = spots[0].shelf
   var plan = before
@@ -273,14 +329,63 @@ fn first_fit(
     }
   }
 
-  plan.pots[index].spot = try spots.first_where(spot => {
+  spot = try spots.first_where(spot => {
     solid = pot.solid_at(spot, plan.shelves[shelf])
     plan.zones.suit(plan.shop, solid, plan.glazes[pot.glaze].range)
       and plan.shelves.all(other => other.has_posts_clear_of(plan.shop, solid))
   })
 
-  if not does_no_harm(before, plan) { return none }
-  Load.of(plan) catch _ { none }
+  Found.of(before, plan, index, spot)
+}
+
+// The posts for one more pot in one plan, by shelf, cover, `raised_to` and the pot's height. Unlike
+// DeadEnds it's exact, since the search can give up for one pot and not for a taller one.
+type Picks = Map<(Size, Cover, Level, Length), List<Shelf>?>
+
+// Finds a spot whenever one would do by hand. So it looks between the grid's lines, and it keeps
+// the present posts only if it can pick none, as changes.settle does.
+fn find_on_empty_shelf(before: Plan, index: Size, shelf: Size, edit picks: Picks) -> Found? {
+  pot = before.pots[index]
+  strips = strips_by_cover(before, pot, shelf)
+  for level in levels_to_try(before, pot, before.shelves[shelf]) {
+    var all = List<Found>()
+    for cover, (leftmost, rightmost) in strips {
+      var plan = before
+      plan.shelves[shelf].raised_to = level
+      plan.pots[index].spot = leftmost
+      picked = picks.get_or_insert_by(
+        (shelf, cover, level, pot.height),
+        () => posts.pick(plan) catch _ { none },
+      )
+      if picked is some(shelves) {
+        plan.shelves = shelves
+      } else if not has_headroom(plan, pot, leftmost) {
+        continue
+      }
+
+      spot = sweep.first_spot(plan, pot, leftmost, rightmost) else continue
+      if Found.of(before, plan, index, spot) is some(found) { all.push(found) }
+    }
+
+    if all.min_by(found => found.cost()) is some(best) { return best }
+  }
+
+  none
+}
+
+// The leftmost and the rightmost spot with each cover, in the middle row, where a shelf is widest.
+fn strips_by_cover(plan: Plan, pot: Pot, shelf: Size) -> Map<Cover, (Spot, Spot)> {
+  cover = cover_of_shelf(plan, shelf)
+  var ends = Map<Cover, (Spot, Spot)>()
+  for x in -plan.shop.radius()..=plan.shop.radius() {
+    spot = Spot { shelf, x, y: 0 }
+    solid = pot.solid_at(spot, plan.shelves[shelf])
+    if plan.shelves[shelf].span.holds(plan.shop, solid) {
+      ends.get_or_insert(cover.over(plan.shop, solid), (spot, spot)).1 = spot
+    }
+  }
+
+  ends
 }
 
 // Whether the posts can stay as they are.

@@ -2,6 +2,7 @@ import random { Rng }
 import ./changes
 import ./drawn { draw_load }
 import ./samples { blue, bowl, copper, dish, jar, load_of, tops }
+import ./shelves { surface }
 import ./zones { Cell, Zones }
 
 fn with_tier(load: Load, tier: Tier, heat: Heat) -> Load {
@@ -257,4 +258,46 @@ test "S never ends with a shelf empty, and a pot waiting that can be put on it b
     spot = wedged[index] else continue
     expect holds_a_pot(packed, spot.shelf) or by_hand(packed, index, spot) is none
   }
+}
+
+// Ten shelves that stand, with so few posts to spare that the search gives up on them.
+fn short_of_posts(take waiting: List<Pot>) -> Load {
+  var plan = Plan { ..Plan.starter(), pots: waiting }
+  plan.shop = Workshop {
+    ..plan.shop,
+    kiln_height: 542,
+    full_shelves: 4,
+    half_shelves: 6,
+    posts: Map.of_pairs([(10, 8), (20, 13), (50, 4), (100, 8), (150, 12), (200, 6)]),
+  }
+
+  spans = [Span.full]
+    + List.filled(3, Span.left_half)
+    + List.filled(3, Span.right_half)
+    + List.filled(3, Span.full)
+  for at, lower in [10, 20, 150, 150, 20, 150, 150, 20, 10, 50] {
+    (span, is_right) = (spans[at], spans[at] is :right_half)
+    leg = Leg { base: surface(plan.shelves, if is_right { :right } else { :left }), lower }
+    plan.shelves.push(Shelf {
+      span,
+      top: leg.base + lower + plan.shop.shelf_thickness,
+      left: if span.covers(:left) { leg } else { none },
+      right: if span.covers(:right) { leg } else { none },
+    })
+  }
+
+  plan.pots.push(Pot { ..dish(), height: 105, spot: Spot { shelf: 4, x: 100, y: 0 } })
+  plan.pots.push(Pot { ..dish(), height: 15, spot: Spot { shelf: 8, x: -100, y: 0 } })
+  Load.of(plan)
+}
+
+test "an empty shelf takes a tall pot though the search for posts gave up on a lower one" {
+  set_time_limit(120s)
+  load = short_of_posts([Pot { ..dish(), height: 80 }, Pot { ..dish(), height: 120 }])
+  spot = Spot { shelf: 7, x: 0, y: 0 }
+  expect by_hand(load, 0, spot) is none and by_hand(load, 1, spot) is not none
+
+  var picks = Picks()
+  expect find_on_empty_shelf(load.plan, 0, 7, edit picks) is none
+  expect find_on_empty_shelf(load.plan, 1, 7, edit picks) is not none
 }

@@ -88,7 +88,7 @@ fn distance_to_strip(shop: Workshop, offset: Int, strip: GridIndex) -> Int {
   max(max(grid_line(shop, strip) - offset, offset - grid_line(shop, strip + 1)), 0)
 }
 
-fn reaches_tier(shop: Workshop, pot: Solid, tier: Tier) -> Bool {
+pub fn reaches_tier(shop: Workshop, pot: Solid, tier: Tier) -> Bool {
   pot.base < tier.end(shop) and tier.start(shop) < pot.top()
 }
 
