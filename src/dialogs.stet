@@ -55,6 +55,7 @@ fn workshop_dialog(edit form: WorkshopForm) -> Answer? {
     field("Half shelves", edit form.half_shelves)
     field("Post across", edit form.post_width, "mm")
     field("Posts", edit form.posts)
+    field("Wadding up to", edit form.max_wadding, "mm")
   })
 }
 

@@ -91,6 +91,7 @@ pub data WorkshopForm {
   post_width: Text,
   // As in "8x25, 4x100".
   posts: Text,
+  max_wadding: Text,
 }
 
 pub fn WorkshopForm.of(shop: Workshop) -> WorkshopForm {
@@ -104,6 +105,7 @@ pub fn WorkshopForm.of(shop: Workshop) -> WorkshopForm {
     half_shelves: "{shop.half_shelves}",
     post_width: "{shop.post_width}",
     posts: posts.join(", "),
+    max_wadding: "{shop.max_wadding}",
   }
 }
 
@@ -117,6 +119,7 @@ pub fn WorkshopForm.workshop(self) -> Workshop {
     half_shelves: read_count("The number of half shelves", @half_shelves),
     post_width: read_number("A post's width", @post_width, 10, 60),
     posts: read_posts(@posts),
+    max_wadding: read_number("The wadding", @max_wadding, 0, 10),
   }
 }
 

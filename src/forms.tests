@@ -18,6 +18,17 @@ test "a workshop's form reads back as that workshop" (shop: Workshop) {
   expect WorkshopForm.of(shop).workshop() == shop
 }
 
+test "wadding goes up to 10 mm" {
+  form = WorkshopForm {
+    ..WorkshopForm.of(Workshop.typical()),
+    max_wadding: each("", "-1", "11", "2.5"),
+  }
+
+  expect form.workshop() fails Invalid {
+    message: "The wadding must be a whole number from 0 to 10.",
+  }
+}
+
 test "posts are listed by count and height" {
   expect read_posts(" 8 x 25,4x100, ") == Map.of_pairs([(25, 8), (100, 4)])
   expect read_posts("").is_empty()

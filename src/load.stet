@@ -11,6 +11,7 @@ pub type Problem =
   | too_few_half_shelves
   | too_few_posts(height: Length)
   | not_level(shelf: Size)
+  | wrong_wadding(shelf: Size)
   | too_tall
   | no_posts_found
   | unknown_glaze(pot: Size)
@@ -65,6 +66,7 @@ fn check_shelves(plan: Plan) {
       fail Problem.not_level(index)
     }
 
+    if not shelf.has_allowed_pads(plan.shop) { fail Problem.wrong_wadding(index) }
     if shelf.top > plan.shop.kiln_height { fail Problem.too_tall }
   }
 }

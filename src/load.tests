@@ -53,6 +53,36 @@ test "a full shelf over one half shelf needs longer legs at the other side" {
   expect Load.of(plan) fails :not_level(1)
 }
 
+// The full shelf's right legs have 65 mm to make up, and do it with 60 mm posts.
+fn wadded() -> Plan {
+  var plan = stacked([shelf(:left_half, 0, 25), shelf(:full, 40, 25)])
+  plan.shelves[1].right = Leg { base: 0, lower: 60, pad: 5 }
+  plan.shop.posts[60] = 2
+  plan.shop.max_wadding = 5
+  plan
+}
+
+test "posts and pad reach the underside exactly, and no pad is thicker than allowed" {
+  var plan = wadded()
+  _ = Load.of(plan)
+  plan.shop.max_wadding = each(0, 4)
+  expect Load.of(plan) fails :wrong_wadding(1)
+
+  plan.shop.max_wadding = 10
+  plan.shelves[1].right = Leg { base: 0, lower: 60, pad: each(0, 4, 6) }
+  expect Load.of(plan) fails :not_level(1)
+}
+
+test "there's no wadding under a half shelf, or at both sides of a full one" {
+  var plan = stacked([shelf(each(Span.all), 0, 25)])
+  plan.shop.max_wadding = 10
+  edit only = plan.shelves[0]
+  only.top += 1
+  if edit only.left is some(leg) { leg.pad = 1 }
+  if edit only.right is some(leg) { leg.pad = 1 }
+  expect Load.of(plan) fails :wrong_wadding(0)
+}
+
 test "a shelf is below the lid" {
   var plan = stacked([shelf(:full, 0, 200)])
   plan.shop.kiln_height = 214
@@ -88,6 +118,18 @@ test "a pot keeps the gap from the posts beside it, but may stand over those und
   var plan = Plan { ..stacked(two), pots: [jar(1, 210, 0)] }
   plan.shop.gap = 50
   _ = Load.of(plan)
+}
+
+test "a flaring rim keeps the gap from a pad, as from its post" {
+  var plan = stacked([shelf(:full, 0, 25), shelf(:full, 40, 25)])
+  plan.shelves[1].right = Leg { base: 40, lower: 15, pad: 10 }
+  (plan.shop.max_wadding, plan.shop.gap) = (10, 1)
+
+  // Without the pad, it could stand 40 mm closer.
+  plan.pots = [Pot { ..jar(0, 84, 0, 24), foot: 20, rim: 260 }]
+  _ = Load.of(plan)
+  plan.pots[0].spot = Spot { shelf: 0, x: 85, y: 0 }
+  expect Load.of(plan) fails :near_post(0)
 }
 
 test "a tall pot may rise past a half shelf" {

@@ -72,7 +72,8 @@ fn shelf_lines(plan: Plan, index: Size) -> List<Text> {
       .map(post => position_text(post.x, post.y))
     support = plan.shelves[..index].find_last_where(below => below.span.covers(side))
     base = if support is some(below) { "shelf {shelf_number(plan, below)}" } else { "the floor" }
-    out.push("  Posts of {leg_text(leg)} mm on {base}: {places.join("; ")}")
+    wadding = if leg.pad > 0 { " and {leg.pad} mm of wadding" } else { "" }
+    out.push("  Posts of {leg_text(leg)} mm{wadding} on {base}: {places.join("; ")}")
   }
 
   for number, pot in plan.pots {
@@ -118,6 +119,7 @@ pub fn problem_text(plan: Plan, problem: Problem) -> Text {
     :too_few_half_shelves => "That takes more half shelves than the workshop owns."
     :too_few_posts(height) => "That takes more {height} mm posts than the workshop owns."
     :not_level(_) => "A shelf doesn't stand level on its posts."
+    :wrong_wadding(_) => "A shelf has wadding that isn't allowed."
     :too_tall => "The stack would be too tall for the kiln."
     :no_posts_found => "Found no way to stand every shelf on the workshop's posts."
     :unknown_glaze(pot) => "{pot_title(plan, pot)} has a glaze that isn't listed."

@@ -5,7 +5,7 @@ import ./measure
 import ./plan { Pot, Spot }
 import ./printed { Place, Printed, read_plan }
 import ./samples { blue, bowl, dish, jar, load_of }
-import ./shelves { Span }
+import ./shelves { Shelf, Span }
 
 test "the plan runs from the bottom shelf up, whatever order the shelves were added in" {
   load = load_of(
@@ -43,6 +43,25 @@ test "the plan runs from the bottom shelf up, whatever order the shelves were ad
 
     Still waiting
       #2 Bowl, Clear, 80/260/90
+    """
+}
+
+test "a side's wadding is printed with its posts, and isn't a post to fetch" {
+  var plan = load_of([:full], []).plan
+  plan.shop.max_wadding = 10
+  plan.shelves[0] = Shelf {
+    span: :full,
+    top: 40,
+    left: Leg { base: 0, lower: 15, pad: 10 },
+    right: Leg { base: 0, lower: 25 },
+  }
+
+  expect lines(Load.of(plan))[4..].join("\n") == """
+    Posts to fetch: 2 x 15, 2 x 25 mm
+
+    Shelf 1: full shelf, its top 40 mm above the floor
+      Posts of 15 mm and 10 mm of wadding on the floor: 25 left, 233 back; 235 left
+      Posts of 25 mm on the floor: 235 right; 25 right, 233 front
     """
 }
 

@@ -31,11 +31,18 @@ pub spec fn posts_in(leg: Leg?) -> [Int] {
   if upper is some(stacked) { [Int(lower), Int(stacked)] } else { [Int(lower)] }
 }
 
-// Every shelf stands level on its posts, below the lid.
+// The thickness of the wadding on top of a leg's posts.
+pub spec fn pad_on(leg: Leg?) -> Int {
+  Leg { pad, .. } = leg else return 0
+  pad
+}
+
+// Every shelf stands level on its posts and pads, below the lid.
 pub spec fn shelves_stand(plan: Plan) -> Bool {
   every index, shelf in plan.shelves {
     is_level(plan.shop, plan.shelves[..index], shelf, :left)
       and is_level(plan.shop, plan.shelves[..index], shelf, :right)
+      and is_wadding_allowed(plan.shop, shelf)
       and shelf.top <= plan.shop.kiln_height
   }
 }
@@ -47,7 +54,16 @@ pub spec fn is_level(shop: Workshop, below: [Shelf], shelf: Shelf, side: Side) -
     else return not lies_over(shelf.span, side)
   lies_over(shelf.span, side)
     and leg.base == last_top(below, side)
-    and leg.base + posts_in(leg).sum() == shelf.top - shop.shelf_thickness
+    and leg.base + posts_in(leg).sum() + leg.pad == shelf.top - shop.shelf_thickness
+}
+
+// A pad is no thicker than the potter allows. It's under a full shelf, whose other side has none.
+pub spec fn is_wadding_allowed(shop: Workshop, shelf: Shelf) -> Bool {
+  (left, right) = (pad_on(shelf.left), pad_on(shelf.right))
+  left <= shop.max_wadding
+    and right <= shop.max_wadding
+    and (left == 0 or (shelf.span is :full and right == 0))
+    and (right == 0 or (shelf.span is :full and left == 0))
 }
 
 pub spec fn lies_over(span: Span, side: Side) -> Bool {
@@ -108,10 +124,10 @@ pub spec fn leg_in(shelf: Shelf, column: Column) -> Leg? {
   }
 }
 
-// Whether this is the space that the leg takes up, wherever it stands.
+// Whether this is the space that the leg takes up, pad and all, wherever it stands.
 pub spec fn is_space_of_leg(shop: Workshop, leg: Leg, solid: Solid) -> Bool {
   solid.base == leg.base
-    and solid.height == posts_in(leg).sum()
+    and solid.height == posts_in(leg).sum() + leg.pad
     and solid.foot == shop.post_width
     and solid.rim == shop.post_width
 }

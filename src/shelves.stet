@@ -2,7 +2,7 @@
 // so each stands on the latest one before it that covers the same side.
 import ./rules
 import ./solids { Level, Offset, Solid, are_apart, has_slice, squared_length }
-import ./workshop { Length, Workshop, max_length }
+import ./workshop { Length, Wadding, Workshop, max_length }
 
 pub type Side = left | right
 
@@ -58,11 +58,12 @@ pub proof fn posts_never_overlap(shop: Workshop, first: Column, second: Column) 
   claim first == second or across * across + along * along >= shop.post_width * shop.post_width
 }
 
-// One post, or one on top of another, standing at the level `base`.
-pub data Leg { base: Level, lower: Length, upper: Length? = none }
-  where lower + (upper else 0) <= max_length
+// One post, or one on top of another, standing at the level `base`. Any pad of wadding goes on top,
+// and is as wide as the posts.
+pub data Leg { base: Level, lower: Length, upper: Length? = none, pad: Wadding = 0 }
+  where lower + (upper else 0) + pad <= max_length
 
-pub fn Leg.height(self) -> Length { @lower + (@upper else 0) }
+pub fn Leg.height(self) -> Length { @lower + (@upper else 0) + @pad }
 
 pub fn Leg.post_count(self, height: Length) -> Int {
   (if @lower == height { 1 } else { 0 }) + (if @upper == height { 1 } else { 0 })
@@ -86,6 +87,16 @@ pub data Shelf {
 
 pub fn Shelf.leg(self, side: Side) -> Leg? {
   if side is :left { @left } else { @right }
+}
+
+pub fn Shelf.pad(self, side: Side) -> Wadding { @leg(side)?.pad else 0 }
+
+// Only a full shelf may have pads, and only at one side.
+pub fn Shelf.has_allowed_pads(self, shop: Workshop) -> Bool {
+  claim result == rules.is_wadding_allowed(shop, self)
+
+  (left, right) = (@pad(:left), @pad(:right))
+  min(left, right) == 0 and max(left, right) <= if @span is :full { shop.max_wadding } else { 0 }
 }
 
 pub fn Shelf.post(self, shop: Workshop, column: Column) -> Solid? {

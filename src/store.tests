@@ -23,6 +23,12 @@ test "a file that has been edited into an unsafe plan is refused" {
   expect decode(encode(sample()).replace(was, now)) fails Unreadable { .. }
 }
 
+test "a file from before there was wadding opens with none allowed" {
+  older = json.encode(sample().plan).replace(`,"pad":0`, "").replace(`,"max_wadding":0`, "")
+  expect not older.contains("pad") and not older.contains("wadding")
+  expect decode(older).plan == sample().plan and decode(older).plan.shop.max_wadding == 0
+}
+
 test "all but one of the pots in sample.json find a spot" {
   load = decode(sample_file)
   expect load.plan.waiting().size == 22 and suggest.for_all(load).plan.waiting().size == 1

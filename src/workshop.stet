@@ -8,6 +8,9 @@ pub type Length = Int where 1 <= it <= max_length
 pub type Count = Int where 0 <= it <= max_count
 pub type Gap = Int where 1 <= it <= 100
 
+// The thickness of a pad of wadding, or 0 for none.
+pub type Wadding = Int where 0 <= it <= 10
+
 // The widest posts still have room to stand apart under the smallest shelf.
 pub type ShelfDiameter = Int where 200 <= it <= max_length
 pub type PostWidth = Int where 10 <= it <= 60
@@ -23,6 +26,7 @@ pub data Workshop {
   post_width: PostWidth,
   // How many posts there are of each height.
   posts: Map<Length, Count>,
+  max_wadding: Wadding = 0,
 }
 
 // A common size of studio kiln, for the potter to correct.
