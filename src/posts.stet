@@ -3,7 +3,7 @@ import ./load { Problem }
 import ./plan { Plan }
 import ./shelves { Leg, Shelf, Side, Span, surface }
 import ./solids { Level }
-import ./workshop { Length, Workshop, max_length }
+import ./workshop { Length, Wadding, Workshop, max_length }
 
 // Sharing out scarce posts can take exponential time, so the search gives up after trying this many
 // legs.
@@ -25,10 +25,14 @@ data Demand {
   least_right: Int,
 }
 
+// The legs that the workshop's posts can make, by height.
+type Legs = Map<Int, List<Leg>>
+
 type Search {
   shop: Workshop,
-  // The legs that the workshop's posts can make, by height.
-  legs: Map<Int, List<Leg>>,
+  half_legs: Legs,
+  // Only these may have pads.
+  full_legs: Legs,
   demands: List<Demand>,
   lid_needs: List<Need>,
   chosen: List<Shelf> = [],
@@ -38,27 +42,39 @@ type Search {
 
 // Returns the plan's shelves on new posts. From the bottom up, each shelf gets the shortest single
 // posts that clear its pots, or else stacked ones, so long as the shelves above can still stand.
+// Wadding is only tried once no way is found to stand the whole stack without it.
 pub fn pick(plan: Plan) -> List<Shelf> {
-  var search = Search.new(plan)
+  pick_with(plan, max_pad: 0) catch problem {
+    if plan.shop.max_wadding == 0 { fail problem }
+    pick_with(plan, plan.shop.max_wadding)
+  }
+}
+
+fn pick_with(plan: Plan, max_pad: Wadding) -> List<Shelf> {
+  var search = Search.new(plan, max_pad)
   if not search.may_fit_under_lid() { fail Problem.too_tall }
   if not search.finish() { fail Problem.no_posts_found }
   search.chosen
 }
 
-fn Search.new(plan: Plan) -> Search {
-  legs = possible_legs(plan.shop)
+fn Search.new(plan: Plan, max_pad: Wadding) -> Search {
+  half_legs = possible_legs(plan.shop)
+  full_legs = with_pads(half_legs, max_pad)
   Search {
     shop: plan.shop,
-    legs,
-    demands: List.filled_by(plan.shelves.size, index => demand(plan, index, legs)),
+    half_legs,
+    full_legs,
+    demands: List.filled_by(plan.shelves.size, index => {
+      demand(plan, index, if plan.shelves[index].span is :full { full_legs } else { half_legs })
+    }),
     lid_needs: needs_under(plan, :full, plan.shelves.size),
     spare: Map.of_pairs(plan.shop.posts.map((height, count) => (height, Int(count)))),
   }
 }
 
-fn possible_legs(shop: Workshop) -> Map<Int, List<Leg>> {
+fn possible_legs(shop: Workshop) -> Legs {
   heights = shop.posts.keys().filter(height => shop.posts_owned(height) > 0).sorted()
-  var legs = Map<Int, List<Leg>>()
+  var legs = Legs()
   for index, lower in heights {
     legs.get_or_insert(lower, []).push(Leg { base: 0, lower })
     for upper in heights[..index + 1] {
@@ -68,6 +84,19 @@ fn possible_legs(shop: Workshop) -> Map<Int, List<Leg>> {
   }
 
   legs
+}
+
+// These legs, bare and with each pad.
+fn with_pads(bare: Legs, max_pad: Wadding) -> Legs {
+  var padded = Legs()
+  for pad in 0..=max_pad {
+    for height, legs in bare {
+      if height + pad > max_length { continue }
+      padded.get_or_insert(height + pad, []).append(legs.map(leg => Leg { ..leg, pad }))
+    }
+  }
+
+  padded
 }
 
 // The room that pots on the first `count` shelves need under a later shelf with this span.
@@ -85,7 +114,7 @@ fn needs_under(plan: Plan, span: Span, count: Size) -> List<Need> {
   rooms.map((below, room) => Need { below, room })
 }
 
-fn demand(plan: Plan, index: Size, legs: Map<Int, List<Leg>>) -> Demand {
+fn demand(plan: Plan, index: Size, legs: Legs) -> Demand {
   shelf = plan.shelves[index]
   needs = needs_under(plan, shelf.span, index)
   Demand {
@@ -96,13 +125,7 @@ fn demand(plan: Plan, index: Size, legs: Map<Int, List<Leg>>) -> Demand {
   }
 }
 
-fn least_leg(
-  below: [Shelf],
-  needs: [Need],
-  span: Span,
-  side: Side,
-  legs: Map<Int, List<Leg>>,
-) -> Int {
+fn least_leg(below: [Shelf], needs: [Need], span: Span, side: Side, legs: Legs) -> Int {
   if not span.covers(side) { return 0 }
   support = below.find_last_where(shelf => shelf.span.covers(side))
   room = needs.first_where(need => need.below == support)?.room else 0
@@ -135,10 +158,10 @@ fn Search.may_fit_under_lid(self) -> Bool {
 }
 
 // Whether the shelves that remain could stand level under the lid, if each had its pick of all the
-// spare posts. It follows every level that each side could come to.
+// spare posts, and of pads at both sides. It follows every level that each side could come to.
 fn Search.may_stand_level(self) -> Bool {
-  full_legs = @spare_legs(Span.full.left_legs)
-  half_legs = @spare_legs(Span.left_half.left_legs)
+  full_legs = @spare_legs(@full_legs, Span.full.left_legs)
+  half_legs = @spare_legs(@half_legs, Span.left_half.left_legs)
   var tops = @chosen.map(shelf => Int(shelf.top))
   var left: List<Int> = [surface(@chosen, :left)], right: List<Int> = [surface(@chosen, :right)]
   for wanted in @demands[@chosen.size..] {
@@ -166,9 +189,9 @@ fn Search.may_stand_level(self) -> Bool {
 }
 
 // The heights at which the spare posts can make `count` legs that are alike.
-fn Search.spare_legs(self, count: Int) -> List<Int> {
+fn Search.spare_legs(self, possible: Legs, count: Int) -> List<Int> {
   var heights = List<Int>()
-  for height, legs in @legs {
+  for height, legs in possible {
     if legs.any(leg => @can_make(leg, count)) { heights.push(height) }
   }
 
@@ -244,7 +267,7 @@ fn Search.choices(self) -> List<Shelf> {
   clear = clearing_level(wanted.needs, @chosen.map(shelf => Int(shelf.top)))
 
   var choices = List<Shelf>()
-  for height, legs in @legs {
+  for height, legs in if wanted.shelf.span is :full { @full_legs } else { @half_legs } {
     underside = base + height
     top = Level.of(underside + @shop.shelf_thickness) else continue
     if underside < clear or top < wanted.shelf.raised_to or top > @shop.kiln_height { continue }
@@ -255,14 +278,15 @@ fn Search.choices(self) -> List<Shelf> {
       match shelf.span {
         :left_half => choices.push(Shelf { ..shelf, left: standing })
         :right_half => choices.push(Shelf { ..shelf, right: standing })
-        :full => for other in @legs.get(underside - right_base) else continue {
+        :full => for other in @full_legs.get(underside - right_base) else continue {
+          if leg.pad > 0 and other.pad > 0 { continue }
           choices.push(Shelf { ..shelf, left: standing, right: Leg { ..other, base: right_base } })
         }
       }
     }
   }
 
-  choices.sort_by(shelf => (stacked_sides(shelf), shelf.top))
+  choices.sort_by(shelf => (stacked_sides(shelf), shelf.top, shelf.pad(:left) + shelf.pad(:right)))
   choices
 }
 

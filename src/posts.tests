@@ -329,7 +329,7 @@ test "the search never turns back from the lower shelves of a stack that stands"
   set_time_limit(120s)
   var rng = random.new(seed)
   plan = (if is_tall { draw_tall_stack(edit rng) } else { draw_load(edit rng, 6) }).plan
-  var search = Search.new(plan)
+  var search = Search.new(plan, plan.shop.max_wadding)
   for shelf in plan.shelves {
     expect search.may_fit_under_lid() and search.may_stand_level()
     search.chosen.push(shelf)

@@ -1,7 +1,10 @@
 import system { FakeDisk }
+import ./changes
 import ./plan { Pot, Spot }
-import ./samples { bowl, jar, load_of }
+import ./samples { bowl, empty_kiln, inch_workshop, jar, load_of }
+import ./shelves { Span }
 import ./suggest
+import ./workshop { Workshop }
 
 const sample_file: [u8] = embed "../sample.json"
 
@@ -21,6 +24,14 @@ test "a file that has been edited into an unsafe plan is refused" {
     (`"glaze": 0`, `"glaze": 3`),
   )
   expect decode(encode(sample()).replace(was, now)) fails Unreadable { .. }
+}
+
+test "pads and their limit are saved, and a file with a pad over its limit is refused" {
+  var load = empty_kiln(Workshop { ..inch_workshop(), max_wadding: 3 })
+  for span in [Span.full, Span.left_half, Span.full] { load = changes.add_shelf(load, span) }
+  saved = encode(load)
+  expect decode(saved).plan == load.plan and report.lines(decode(saved)) == report.lines(load)
+  expect decode(saved.replace(`"max_wadding": 3`, `"max_wadding": 2`)) fails Unreadable { .. }
 }
 
 test "a file from before there was wadding opens with none allowed" {

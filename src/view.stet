@@ -120,6 +120,11 @@ fn shelf_panel(plan: Plan, current: Size?, focus: Focus?) {
       align: :center,
     )
     ui.label("on {posts_text(shelf)} mm posts", align: :center)
+    for side in Side.all {
+      if shelf.pad(side) > 0 {
+        ui.label("{shelf.pad(side)} mm of wadding at the {side}", align: :center)
+      }
+    }
   })
 }
 
