@@ -163,7 +163,7 @@ fn Search.may_stand_level(self) -> Bool {
   full_legs = @spare_legs(@full_legs, Span.full.left_legs)
   half_legs = @spare_legs(@half_legs, Span.left_half.left_legs)
   var tops = @chosen.map(shelf => Int(shelf.top))
-  var left: List<Int> = [surface(@chosen, :left)], right: List<Int> = [surface(@chosen, :right)]
+  var left = @present_level(:left), right = @present_level(:right)
   for wanted in @demands[@chosen.size..] {
     span = wanted.shelf.span
     legs = if span is :full { full_legs } else { half_legs }
@@ -177,12 +177,13 @@ fn Search.may_stand_level(self) -> Bool {
     }
 
     if span is :full {
-      at_right = Set.of(right)
-      left.retain(level => at_right.has(level))
+      for level, edit is_reached in left { is_reached = is_reached and right[level] }
       right = left
     }
 
-    tops.push((if span.covers(:left) { left.min() } else { right.min() }) else return false)
+    tops.push(
+      (if span.covers(:left) { left.find(true) } else { right.find(true) }) else return false
+    )
   }
 
   clearing_level(@lid_needs, tops) <= @shop.kiln_height
@@ -202,20 +203,34 @@ fn Search.can_make(self, leg: Leg, count: Int) -> Bool {
   [leg.lower, leg.upper else leg.lower].all(post => @spare[post] >= count * leg.post_count(post))
 }
 
-// The levels, from `lowest` to the lid, that a shelf comes to on any of these bases and legs.
-fn Search.levels_over(self, bases: [Int], legs: [Int], lowest: Int) -> List<Int> {
-  var is_reached = List.filled(@shop.kiln_height + 1, false), levels = List<Int>()
-  for base in bases {
-    for leg in legs {
-      top = base + leg + @shop.shelf_thickness
-      if lowest <= top <= @shop.kiln_height and not is_reached[top] {
-        is_reached[top] = true
-        levels.push(top)
-      }
+// Whether a side could come to each level, from the floor to the lid.
+type Levels = List<Bool>
+
+fn Search.present_level(self, side: Side) -> Levels {
+  var levels = List.filled(@shop.kiln_height + 1, false)
+  levels[surface(@chosen, side)] = true
+  levels
+}
+
+// The levels, from `lowest` up, that a shelf comes to on any of these bases and legs.
+fn Search.levels_over(self, bases: Levels, legs: [Int], lowest: Int) -> Levels {
+  var levels = List.filled(bases.size, false)
+  for leg in legs {
+    rise = leg + @shop.shelf_thickness
+    start = max(lowest, rise)
+    if start < levels.size {
+      add_levels(edit levels[start..], bases[start - rise..bases.size - rise])
     }
   }
 
   levels
+}
+
+// Pads make for hundreds of legs, so this is kept plain enough to do many levels at a time.
+fn add_levels(edit levels: [Bool], more: [Bool]) {
+  require levels.size == more.size
+
+  for at, is_reached in more { levels[at] = levels[at] or is_reached }
 }
 
 // Chooses legs for the shelves that remain. If it can't, it leaves `chosen` as it was.
