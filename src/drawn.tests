@@ -23,7 +23,7 @@ fn glazes() -> List<Glaze> {
 fn one_of<T: Copy>(edit rng: Rng, items: [T]) -> T { items[rng.below(items.size)] }
 
 // Most posts come in steps of one size, as they're sold, so that a full shelf can be levelled over
-// a half shelf. There are few enough that they often run out.
+// a half shelf, though it may take wadding. There are few enough that they often run out.
 fn draw_workshop(edit rng: Rng) -> Workshop {
   step = rng.between(10, 25)
   var posts = Map<Length, Count>()
@@ -31,13 +31,14 @@ fn draw_workshop(edit rng: Rng) -> Workshop {
   posts[rng.between(5, 200)] = rng.between(0, 9)
   Workshop {
     shelf_diameter: rng.between(200, 700),
-    shelf_thickness: if rng.chance(0.7) { step } else { rng.between(1, 30) },
+    shelf_thickness: if rng.chance(0.6) { step } else { rng.between(1, 30) },
     kiln_height: rng.between(250, 900),
     gap: if rng.chance(0.9) { rng.between(1, 20) } else { rng.between(21, 100) },
     full_shelves: rng.between(1, 3),
     half_shelves: rng.between(1, 3),
     post_width: rng.between(10, 60),
     posts,
+    max_wadding: if rng.chance(0.5) { rng.between(1, 10) } else { 0 },
   }
 }
 
@@ -131,4 +132,5 @@ test "drawn loads have the things that the tests which use them are about" {
   expect shelves.count(shelf => shelf.raised_to > 0) >= 10
   expect shelves.count(shelf => shelf.left?.upper is not none) >= 5
   expect shelves.count(shelf => shelf.span is :full and shelf.left != shelf.right) >= 5
+  expect shelves.count(shelf => shelf.pad(:left) + shelf.pad(:right) > 0) >= 5
 }

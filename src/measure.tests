@@ -15,7 +15,7 @@ fn posts_of(shop: Workshop, printed: Printed) -> List<Body> {
   width = shop.post_width
   printed.shelves.flat_map(shelf => shelf.legs).flat_map(legs => {
     base = if legs.support == 0 { 0 } else { printed.shelves[legs.support - 1].top }
-    height = legs.heights.sum()
+    height = legs.heights.sum() + legs.pad
     legs.places.map(at => Body { x: at.x, y: at.y, base, height, foot: width, rim: width })
   })
 }

@@ -49,6 +49,31 @@ test "a full shelf is stacked at one side rather than both, even if that's highe
   expect tops(plan) == [30, 85]
 }
 
+test "of two ways to one height, the thinner pad wins" {
+  var plan = stack([:left_half, :full], [])
+  plan.shop.max_wadding = 10
+  plan.shop.posts = Map.of_pairs([(20, 5), (47, 2), (53, 2), (50, 2)])
+  expect pick(plan)[1].right == Leg { base: 0, lower: 53, pad: 2 }
+}
+
+test "a lower shelf gives up its shortest posts to spare a higher one its wadding" {
+  var plan = stack([:left_half, :full], [])
+  plan.shop.max_wadding = 10
+  plan.shop.posts = Map.of_pairs([(20, 3), (25, 2), (57, 2), (70, 3), (110, 2)])
+  expect tops(plan) == [85, 125]
+  plan.shop.posts[110] = 0
+  expect tops(plan) == [35, 75]
+}
+
+test "a pad may be what clears a pot, where taller posts would reach the lid" {
+  var plan = stack([:left_half, :right_half, :full], [jar(1, 100, 45)])
+  plan.shop.posts = Map.of_pairs([(10, 3), (15, 3), (50, 4), (200, 4)])
+  plan.shop.kiln_height = 95
+  expect pick(plan) fails :too_tall
+  plan.shop.max_wadding = 5
+  expect tops(plan) == [30, 25, 95]
+}
+
 test "a raised shelf goes up to the next posts" {
   var plan = stack([:full], [])
   plan.shelves[0].raised_to = 41
@@ -78,7 +103,8 @@ test "a full shelf is levelled over a long run of half shelves" {
   expect tops(plan) == [30, 70, 70, 135, 135, 225, 225, 255]
 }
 
-// Every way to stand shelf `index` level on the shelves before it, as high as it's been raised.
+// Every way to stand shelf `index` level on the shelves before it, as high as it's been raised. A
+// full shelf's lower side may be made up with wadding.
 fn ways_to_stand(plan: Plan, index: Size) -> List<Shelf> {
   var legs = List<Leg?>()
   for lower in plan.shop.posts.keys() {
@@ -100,7 +126,11 @@ fn ways_to_stand(plan: Plan, index: Size) -> List<Shelf> {
         if shelf.leg(side) is some(leg) { ends.add(leg.base + leg.height()) }
       }
 
-      [end] = ends.keys() else continue
+      end = ends.keys().max() else panic("a shelf has legs")
+      if ends.any(other => end - other > plan.shop.max_wadding) { continue }
+      if edit shelf.left is some(leg) { leg.pad = end - leg.base - leg.height() }
+      if edit shelf.right is some(leg) { leg.pad = end - leg.base - leg.height() }
+
       shelf.top = end + plan.shop.shelf_thickness
       if shelf.top >= shelf.raised_to { ways.push(shelf) }
     }
@@ -123,18 +153,30 @@ fn can_stand(take plan: Plan, index: Size) -> Bool {
   false
 }
 
-// Single posts come before stacked ones, and then short ones before tall.
+// Single posts come before stacked ones, then short ones before tall, and then thin pads before
+// thick.
 fn is_better(shelf: Shelf, other: Shelf) -> Bool {
   (stacked, other_stacked) = (upper_posts(shelf).size, upper_posts(other).size)
-  stacked < other_stacked or (stacked == other_stacked and shelf.top < other.top)
+  if stacked != other_stacked { return stacked < other_stacked }
+  shelf.top < other.top or (shelf.top == other.top and wadding(shelf) < wadding(other))
 }
+
+fn wadding(shelf: Shelf) -> Int { max(shelf.left?.pad else 0, shelf.right?.pad else 0) }
 
 fn upper_posts(shelf: Shelf) -> List<Length> {
   [shelf.left, shelf.right].filter_map(leg => leg?.upper)
 }
 
-// No shelf could have had better posts and left a way for the later ones to stand.
-fn expect_best_posts(plan: Plan) {
+// There's wadding only if the stack can't stand without it, and no shelf could have had better
+// posts and left a way for the later ones to stand.
+fn expect_best_posts(take plan: Plan) {
+  bare = Plan { ..plan, shop: Workshop { ..plan.shop, max_wadding: 0 } }
+  if plan.shelves.any(shelf => wadding(shelf) > 0) {
+    expect not can_stand(bare, 0)
+  } else {
+    plan = bare
+  }
+
   for index, picked in plan.shelves {
     expect picked.top >= picked.raised_to
     for shelf in ways_to_stand(plan, index).filter(way => is_better(way, picked)) {
@@ -154,6 +196,7 @@ test "posts are found for a small stack whenever any would do" (
   are_left: [Bool; 3],
   owned: [Owned; 3],
   spare_height: u8,
+  max_wadding: Wadding,
 ) {
   set_time_limit(120s)
   var plan = stack(spans, List.filled_by(3, index => {
@@ -163,6 +206,7 @@ test "posts are found for a small stack whenever any would do" (
 
   plan.shop.posts = Map.of_pairs([(15, owned[0]), (50, owned[1]), (100, owned[2])])
   plan.shop.kiln_height = 200 + spare_height
+  plan.shop.max_wadding = max_wadding
 
   shelves = pick(plan) catch _ {
     expect not can_stand(plan, 0)
@@ -196,6 +240,7 @@ type Change =
   | delete_pot
   | suggest
   | restock
+  | limit_wadding
   | unload
   | fire
 
@@ -219,6 +264,8 @@ fn make(edit rng: Rng, load: Load, change: Change, shelf: Size, pot: Size) -> Lo
       shop.posts[shop.posts.keys()[rng.below(shop.posts.size)]] = rng.between(0, 18)
       changes.set_workshop(load, shop)
     }
+    :limit_wadding =>
+      changes.set_workshop(load, Workshop { ..load.plan.shop, max_wadding: rng.between(0, 10) })
     :unload => changes.unload(load)
     :fire => changes.finish_firing(load)
   }
@@ -299,6 +346,10 @@ fn draw_tall_stack(edit rng: Rng) -> Load {
     build_up(edit rng, edit plan, :full, heights[rng.below(heights.size)])
   }
 
+  with_few_posts_to_spare(edit rng, plan, heights)
+}
+
+fn with_few_posts_to_spare(edit rng: Rng, take plan: Plan, heights: [Length]) -> Load {
   plan.shop.kiln_height = surface(plan.shelves, :left) + rng.between(20, 200)
   plan.shop.posts = Map.of(heights, height => {
     (height, Count(max(posts_used(plan.shelves, height), 4) + rng.between(0, 4)))
@@ -322,13 +373,61 @@ test "posts are found for tall stacks that are known to stand" {
   expect refused.size <= 1 and refused.all(load => load.plan.shelves.size >= 10)
 }
 
+// Up to ten shelves that are known to stand with wadding: full ones, each over a single half shelf
+// or a pair. The workshop has the inch posts for that, and a few more.
+fn draw_wadded_stack(edit rng: Rng) -> Load {
+  heights = post_sets[2]
+  var plan = stack([], [])
+  plan.shop = Workshop {
+    ..plan.shop,
+    kiln_height: 3000,
+    shelf_thickness: 19,
+    full_shelves: 4,
+    half_shelves: 6,
+    posts: Map.of(heights, height => (height, Count(1))),
+    max_wadding: rng.between(7, 10),
+  }
+
+  build_up(edit rng, edit plan, :full, heights[0])
+  for _ in 0..3 {
+    height = heights[rng.between(1, 3)]
+    for span in rng.sample([Span.left_half, Span.right_half], rng.between(1, 2)) {
+      build_up(edit rng, edit plan, span, height)
+    }
+
+    plan.shelves.push(Shelf { span: :full })
+    last = plan.shelves.size - 1
+    ways = ways_to_stand(plan, last).filter(way => upper_posts(way).is_empty())
+    plan.shelves[last] = rng.choice(ways) else panic("inch posts are within a pad of level")
+  }
+
+  with_few_posts_to_spare(edit rng, plan, heights)
+}
+
+test "posts and pads are found for tall stacks that are known to stand with wadding" {
+  set_time_limit(120s)
+  var rng = random.new(1)
+  for _ in 0..200 {
+    plan = draw_wadded_stack(edit rng).plan
+    expect tops(plan).size == plan.shelves.size
+  }
+}
+
+type Drawn = small | tall | wadded
+
 test "the search never turns back from the lower shelves of a stack that stands" (
   seed: u64,
-  is_tall: Bool,
+  kind: Drawn,
 ) {
   set_time_limit(120s)
   var rng = random.new(seed)
-  plan = (if is_tall { draw_tall_stack(edit rng) } else { draw_load(edit rng, 6) }).plan
+  load = match kind {
+    :small => draw_load(edit rng, 6)
+    :tall => draw_tall_stack(edit rng)
+    :wadded => draw_wadded_stack(edit rng)
+  }
+
+  plan = load.plan
   var search = Search.new(plan, plan.shop.max_wadding)
   for shelf in plan.shelves {
     expect search.may_fit_under_lid() and search.may_stand_level()

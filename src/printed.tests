@@ -3,7 +3,7 @@ pub data Place { x: Int, y: Int }
 
 // The legs that one line lists. `support` is the number of the shelf that they stand on, or 0 for
 // the floor.
-pub data Legs { heights: List<Int>, support: Int, places: List<Place> }
+pub data Legs { heights: List<Int>, pad: Int, support: Int, places: List<Place> }
 
 pub data Piece {
   number: Int,
@@ -52,10 +52,15 @@ pub fn read_plan(lines: [Text]) -> Printed {
 }
 
 fn read_legs(line: Str) -> Legs {
-  (heights, some(rest)) = line.cut_text(" mm on ") else panic("it has no support: {line}")
+  (parts, some(rest)) = line.cut_text(" on ") else panic("it has no support: {line}")
+  (heights, some(wadding)) = parts.cut_text(" mm") else panic("it has no posts: {line}")
+  pad = numbers(wadding).sum()
+  expect wadding == if pad > 0 { " and {pad} mm of wadding" } else { "" }
+
   (support, some(places)) = rest.cut(':') else panic("it has no places: {line}")
   Legs {
     heights: numbers(heights),
+    pad,
     support: if support == "the floor" { 0 } else { numbers(support)[0] },
     places: places.split(';').map(read_place),
   }

@@ -127,9 +127,17 @@ test "loaded in the printed order, each shelf's posts stand on what's last at th
         below = printed.shelves[..at].find_last_where(it => it.kind == "full" or it.kind == side)
         base = below.map(index => printed.shelves[index].top) else 0
         expect legs.support == (below else -1) + 1
-        expect base + legs.heights.sum() + plan.shop.shelf_thickness == shelf.top
+        expect base + legs.heights.sum() + legs.pad + plan.shop.shelf_thickness == shelf.top
       }
     }
+  }
+}
+
+test "printed wadding is within the limit, and only at one side of a full shelf" (seed: u64) {
+  (plan, printed) = draw_and_print(seed)
+  for shelf in printed.shelves {
+    expect shelf.legs.all(legs => legs.pad <= plan.shop.max_wadding)
+    expect shelf.legs.count(legs => legs.pad > 0) <= if shelf.kind == "full" { 1 } else { 0 }
   }
 }
 
