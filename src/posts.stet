@@ -30,6 +30,7 @@ type Legs = Map<Int, List<Leg>>
 
 type Search {
   shop: Workshop,
+  max_pad: Wadding,
   half_legs: Legs,
   // Only these may have pads.
   full_legs: Legs,
@@ -62,6 +63,7 @@ fn Search.new(plan: Plan, max_pad: Wadding) -> Search {
   full_legs = with_pads(half_legs, max_pad)
   Search {
     shop: plan.shop,
+    max_pad,
     half_legs,
     full_legs,
     demands: List.filled_by(plan.shelves.size, index => {
@@ -159,15 +161,20 @@ fn Search.may_fit_under_lid(self) -> Bool {
 
 // Whether the shelves that remain could stand level under the lid, if each had its pick of all the
 // spare posts, and of pads at both sides. It follows every level that each side could come to.
-fn Search.may_stand_level(self) -> Bool {
+//
+// That forgets that both sides of a full shelf are at one level, which matters once pads let it
+// come to almost any. So `by_stretch` ignores how high things are, and starts each side from the
+// floor again after each full shelf.
+fn Search.may_stand_level(self, by_stretch: Bool = false) -> Bool {
   full_legs = @spare_legs(@full_legs, Span.full.left_legs)
   half_legs = @spare_legs(@half_legs, Span.left_half.left_legs)
   var tops = @chosen.map(shelf => Int(shelf.top))
-  var left = @present_level(:left), right = @present_level(:right)
+  var left = @only_level(surface(@chosen, :left)), right = @only_level(surface(@chosen, :right))
   for wanted in @demands[@chosen.size..] {
     span = wanted.shelf.span
     legs = if span is :full { full_legs } else { half_legs }
-    lowest = max(clearing_level(wanted.needs, tops) + @shop.shelf_thickness, wanted.shelf.raised_to)
+    clear = clearing_level(wanted.needs, tops) + @shop.shelf_thickness
+    lowest = if by_stretch { 0 } else { max(clear, wanted.shelf.raised_to) }
     if span.covers(:left) {
       left = @levels_over(left, legs.filter(leg => leg >= wanted.least_left), lowest)
     }
@@ -184,6 +191,8 @@ fn Search.may_stand_level(self) -> Bool {
     tops.push(
       (if span.covers(:left) { left.find(true) } else { right.find(true) }) else return false
     )
+
+    if by_stretch and span is :full { (left, right) = (@only_level(0), @only_level(0)) }
   }
 
   clearing_level(@lid_needs, tops) <= @shop.kiln_height
@@ -206,9 +215,9 @@ fn Search.can_make(self, leg: Leg, count: Int) -> Bool {
 // Whether a side could come to each level, from the floor to the lid.
 type Levels = List<Bool>
 
-fn Search.present_level(self, side: Side) -> Levels {
+fn Search.only_level(self, level: Level) -> Levels {
   var levels = List.filled(@shop.kiln_height + 1, false)
-  levels[surface(@chosen, side)] = true
+  levels[level] = true
   levels
 }
 
@@ -245,6 +254,7 @@ fn Search.finish(edit self) -> Bool {
     if not has_doubted and @tries - start > tries_before_doubt {
       has_doubted = true
       if not @may_stand_level() { return false }
+      if @max_pad > 0 and not @may_stand_level(by_stretch: true) { return false }
     }
 
     @tries += 1

@@ -103,6 +103,22 @@ test "a full shelf is levelled over a long run of half shelves" {
   expect tops(plan) == [30, 70, 70, 135, 135, 225, 225, 255]
 }
 
+// Each single half shelf takes some 25 mm posts to level, and the lowest shelves would use them up.
+test "posts are kept back for a high shelf that takes wadding" {
+  stepped: List<Span> = [:left_half, :full, :left_half, :right_half, :full, :right_half, :full]
+  var plan = stack([Span.full, Span.full] + stepped, [])
+  plan.shop = Workshop {
+    ..plan.shop,
+    shelf_thickness: 18,
+    kiln_height: 1500,
+    full_shelves: 5,
+    posts: Map.of_pairs([(25, 12), (50, 12), (100, 16), (150, 16), (200, 12)]),
+    max_wadding: 10,
+  }
+
+  expect tops(plan).size == 9
+}
+
 // Every way to stand shelf `index` level on the shelves before it, as high as it's been raised. A
 // full shelf's lower side may be made up with wadding.
 fn ways_to_stand(plan: Plan, index: Size) -> List<Shelf> {
@@ -431,6 +447,7 @@ test "the search never turns back from the lower shelves of a stack that stands"
   var search = Search.new(plan, plan.shop.max_wadding)
   for shelf in plan.shelves {
     expect search.may_fit_under_lid() and search.may_stand_level()
+    expect search.may_stand_level(by_stretch: true)
     search.chosen.push(shelf)
     expect search.adjust_spare(shelf, -1)
   }
