@@ -1,4 +1,5 @@
 // Picks the posts for a stack of shelves. This only proposes, and Load.of checks the answer.
+import bitset { BitSet }
 import ./load { Problem }
 import ./plan { Plan }
 import ./shelves { Leg, Shelf, Side, Span, surface }
@@ -169,7 +170,7 @@ fn Search.may_stand_level(self, by_stretch: Bool = false) -> Bool {
   full_legs = @spare_legs(@full_legs, Span.full.left_legs)
   half_legs = @spare_legs(@half_legs, Span.left_half.left_legs)
   var tops = @chosen.map(shelf => Int(shelf.top))
-  var left = @only_level(surface(@chosen, :left)), right = @only_level(surface(@chosen, :right))
+  var left = BitSet.of([surface(@chosen, :left)]), right = BitSet.of([surface(@chosen, :right)])
   for wanted in @demands[@chosen.size..] {
     span = wanted.shelf.span
     legs = if span is :full { full_legs } else { half_legs }
@@ -184,15 +185,15 @@ fn Search.may_stand_level(self, by_stretch: Bool = false) -> Bool {
     }
 
     if span is :full {
-      for level, edit is_reached in left { is_reached = is_reached and right[level] }
+      left.retain_all(right)
       right = left
     }
 
     tops.push(
-      (if span.covers(:left) { left.find(true) } else { right.find(true) }) else return false
+      (if span.covers(:left) { left.first_from(0) } else { right.first_from(0) }) else return false
     )
 
-    if by_stretch and span is :full { (left, right) = (@only_level(0), @only_level(0)) }
+    if by_stretch and span is :full { (left, right) = (BitSet.of([0]), BitSet.of([0])) }
   }
 
   clearing_level(@lid_needs, tops) <= @shop.kiln_height
@@ -212,34 +213,24 @@ fn Search.can_make(self, leg: Leg, count: Int) -> Bool {
   [leg.lower, leg.upper else leg.lower].all(post => @spare[post] >= count * leg.post_count(post))
 }
 
-// Whether a side could come to each level, from the floor to the lid.
-type Levels = List<Bool>
-
-fn Search.only_level(self, level: Level) -> Levels {
-  var levels = List.filled(@shop.kiln_height + 1, false)
-  levels[level] = true
-  levels
-}
-
-// The levels, from `lowest` up, that a shelf comes to on any of these bases and legs.
-fn Search.levels_over(self, bases: Levels, legs: [Int], lowest: Int) -> Levels {
-  var levels = List.filled(bases.size, false)
+// The levels, from `lowest` to the lid, that a shelf comes to on any of these bases and legs. Pads
+// make for hundreds of each, so the bases are shifted up 64 at a time.
+fn Search.levels_over(self, bases: BitSet, legs: [Int], lowest: Int) -> BitSet {
+  var words = List.filled(@shop.kiln_height / 64 + 2, u64(0))
   for leg in legs {
     rise = leg + @shop.shelf_thickness
-    start = max(lowest, rise)
-    if start < levels.size {
-      add_levels(edit levels[start..], bases[start - rise..bases.size - rise])
+    for at, word in bases.key() {
+      to = at + rise / 64
+      if to + 1 >= words.size { break }
+      words[to] |= word <<% (rise % 64)
+      if rise % 64 > 0 { words[to + 1] |= word >> (64 - rise % 64) }
     }
   }
 
+  var levels = BitSet.new()
+  if lowest <= @shop.kiln_height { _ = levels.add_range(lowest, @shop.kiln_height + 1) }
+  levels.retain_all(BitSet.of_words(words))
   levels
-}
-
-// Pads make for hundreds of legs, so this is kept plain enough to do many levels at a time.
-fn add_levels(edit levels: [Bool], more: [Bool]) {
-  require levels.size == more.size
-
-  for at, is_reached in more { levels[at] = levels[at] or is_reached }
 }
 
 // Chooses legs for the shelves that remain. If it can't, it leaves `chosen` as it was.

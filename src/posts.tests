@@ -429,6 +429,21 @@ test "posts and pads are found for tall stacks that are known to stand with wadd
   }
 }
 
+test "the levels over some bases are each base with each leg, from the lowest to the lid" (
+  bases: List<Level>,
+  legs: List<Length>,
+  lowest: Level,
+  kiln_height: Length,
+) {
+  var plan = stack([], [])
+  plan.shop.kiln_height = kiln_height
+  sums = bases.flat_map(base => legs.map(leg => base + leg + plan.shop.shelf_thickness))
+  levels = Search.new(plan, 0)
+    .levels_over(BitSet.of(bases.map(base => Size(base))), legs.map(leg => Int(leg)), lowest)
+  expect Set.of(levels.list().map(level => Int(level)))
+    == Set.of(sums.filter(top => lowest <= top <= kiln_height))
+}
+
 type Drawn = small | tall | wadded
 
 test "the search never turns back from the lower shelves of a stack that stands" (
