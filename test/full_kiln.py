@@ -1,5 +1,6 @@
 #!/usr/bin/env python3
 """Has the built program load a big kiln with 400 pots, and then measures the plan that it prints.
+It does that again with a stack that takes wadding.
 
 The measuring is written from the spec's words, in floating point, and shares nothing with src/.
 """
@@ -20,6 +21,7 @@ GAP, RADIUS, HEIGHT, THICKNESS, POST_WIDTH = 12, 450, 1500, 18, 40
 STOCK = {25: 12, 50: 12, 100: 16, 150: 16, 200: 12}
 RANGES = {"any_heat": "cool even hot", "cool_to_even": "cool even", "hot_only": "hot"}
 SLACK = 1e-6
+POSTS_LINE = r"  Posts of (\S+) mm(?: and (\d+) mm of wadding)? on (?:the floor|shelf (\d+)): (.*)"
 
 Solid = collections.namedtuple("Solid", "x y base foot rim height glaze")
 Shelf = collections.namedtuple("Shelf", "span top")
@@ -32,13 +34,13 @@ def heat(tier, column):
     return "cool" if tier == 0 and column < 3 else "even"
 
 
-def write_waiting_pots():
+def write_waiting_pots(max_wadding):
     rng = random.Random(1)
     plan = {
         "shop": {
             "shelf_diameter": 2 * RADIUS, "shelf_thickness": THICKNESS, "kiln_height": HEIGHT,
             "gap": GAP, "full_shelves": 5, "half_shelves": 4, "post_width": POST_WIDTH,
-            "posts": list(STOCK.items()),
+            "posts": list(STOCK.items()), "max_wadding": max_wadding,
         },
         "zones": {"tiers": [[[heat(t, c) for c in range(8)]] * 8 for t in range(3)]},
         "glazes": [{"name": name, "range": name, "swatch": "blue"} for name in RANGES],
@@ -81,23 +83,25 @@ def place(text):
 def read_printed_plan():
     printed = subprocess.run([PROGRAM, "--print"], capture_output=True, text=True, check=True).stdout
     assert sorted(map(int, re.findall(r"#(\d+) ", printed))) == list(range(1, 401))
-    shelves, posts, pots, used = [], [], [], collections.Counter()
+    shelves, posts, pads, pots, used = [], [], [], [], collections.Counter()
     for line in printed.splitlines():
         if found := re.match(r"Shelf \d+: (\w+) .* top (\d+) mm", line):
             shelves.append(Shelf(found[1], int(found[2])))
-        elif found := re.match(r"  Posts of (\S+) mm on (?:the floor|shelf (\d+)): (.*)", line):
+        elif found := re.match(POSTS_LINE, line):
             heights = [int(height) for height in found[1].split("+")]
-            base = shelves[int(found[2]) - 1].top if found[2] else 0
-            assert base + sum(heights) + THICKNESS == shelves[-1].top, line
-            for text in found[3].split(";"):
-                posts.append(Solid(*place(text), base, POST_WIDTH, POST_WIDTH, sum(heights), None))
+            pads.append(int(found[2] or 0))
+            leg = sum(heights) + pads[-1]
+            base = shelves[int(found[3]) - 1].top if found[3] else 0
+            assert base + leg + THICKNESS == shelves[-1].top, line
+            for text in found[4].split(";"):
+                posts.append(Solid(*place(text), base, POST_WIDTH, POST_WIDTH, leg, None))
                 used.update(heights)
         elif found := re.match(r"  #\d+ Pot, (\w+), (\d+)/(\d+)/(\d+): (.*)", line):
             sizes = map(int, found.group(2, 3, 4))
             pots.append(Solid(*place(found[5]), shelves[-1].top, *sizes, found[1]))
 
     assert all(count <= STOCK[height] for height, count in used.items()), used
-    return shelves, posts, pots
+    return shelves, posts, pads, pots
 
 
 def outline(solid):
@@ -140,12 +144,12 @@ def check_pot(pot, shelves, posts):
             assert heat(tier, column) in RANGES[pot.glaze], pot
 
 
-def main():
-    signal.alarm(300)
-    write_waiting_pots()
-    type_keys(b"fflrflrffSq")
-    shelves, posts, pots = read_printed_plan()
+def check_firing(shelf_keys, max_wadding):
+    write_waiting_pots(max_wadding)
+    type_keys(shelf_keys + b"Sq")
+    shelves, posts, pads, pots = read_printed_plan()
 
+    assert min(1, max_wadding) <= max(pads) <= max_wadding, pads
     assert [shelf.top for shelf in shelves] == sorted(shelf.top for shelf in shelves)
     assert len(shelves) == 9 and len(pots) >= 150, (len(shelves), len(pots))
     for pot in pots:
@@ -159,4 +163,6 @@ def main():
     print(f"{len(pots)} pots loaded, and {tucked} pairs have one under the other's rim")
 
 
-main()
+signal.alarm(300)
+check_firing(b"fflrflrff", max_wadding=0)
+check_firing(b"flflrfffl", max_wadding=10)
