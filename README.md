@@ -17,29 +17,32 @@ the plan. To print it again without opening the screen:
     tmp/main --print
 
 The plan is saved as it changes, in kiln.json or in a file that you name, as in `tmp/main glost.json`.
-A new file starts with a typical studio kiln, so press `w` first and enter your own.
+A new file starts with a typical studio kiln, so press `w` first and enter your own. That form's
+last field lets a pad of wadding, up to 10 mm, level a full shelf where posts alone can't.
 
 | Keys | |
 |-|-|
-| `w` `g` `z` | the gap and what the workshop owns; glazes; zones |
+| `w` `g` `z` | the gap, the wadding and what the workshop owns; glazes; zones |
 | `b` `j` `e` `d` | add bowls or jars; edit or delete the chosen pot |
 | `f` `l` `r` `X` | add a full, left half or right half shelf; remove one |
 | `Enter` `s` `S` | move the chosen pot by hand; suggest spots for it; place all the waiting pots |
 | `p` `u` `?` | read the plan; undo; list every key |
 
 Placing 400 pots at once takes about four seconds. With 999 pots, or twenty shelves and too few
-posts, it can take a minute or so, and keys wait until it's done, even Ctrl-C.
+posts, it can take a minute or so, and keys wait until it's done, even Ctrl-C. With wadding allowed,
+it can take several times as long.
 
 ## What's proved
 Every change, and every file that's opened, is checked at run time, and refused if it fails. It's
 proved that in a plan that passes the check:
-- Each pot keeps the chosen gap from the other pots, the posts that rise above its shelf, the
-  shelves above it and the lid. That's measured in whole millimetres, with a straight wall from foot
-  to rim.
+- Each pot keeps the chosen gap from the other pots, the posts and pads that rise above its shelf,
+  the shelves above it and the lid. That's measured in whole millimetres, with a straight wall from
+  foot to rim.
 - No more full shelves, half shelves or posts of any height are used than the workshop owns,
   counting four legs for a full shelf, three for a half shelf, and both posts of a stacked leg.
-- Each shelf's posts reach exactly from what's below to its underside, so no shelf runs into
-  another at its side. A shelf's posts stand wholly under it, and clear of each other.
+- Each shelf's posts and pads reach exactly from what's below to its underside, so no shelf runs
+  into another at its side. A shelf's posts stand wholly under it, and clear of each other.
+- No pad is thicker than the workshop allows. Only a full shelf has pads, and only at one side.
 - Each pot is wholly on its shelf, rim and all.
 
 Every suggestion is checked at run time too, before it's offered. It's proved that one that passes
@@ -62,9 +65,12 @@ or printed.
 
 ## What's only tested
 - That posts are found. On drawn stacks of up to six shelves, they're compared with every other way
-  to stand them, to see that they're the shortest, and that a raised shelf stays up. The search can
-  give up on a stack that would stand. It does on about 3 in 1,000 drawn stacks of up to twelve
-  shelves with few posts to spare, all of them with ten shelves or more.
+  to stand them, to see that they're the shortest, that wadding is a last resort, that the thinner
+  pad wins a tie, and that a raised shelf stays up. The search can give up on a stack that would
+  stand. It does on about 3 in 1,000 drawn stacks of up to twelve shelves with few posts to spare,
+  all of them with ten shelves or more. Those have their half shelves in pairs. In one trial of up
+  to nine empty shelves in any order, it was about 2 in 100, with wadding or without, all of them
+  with seven shelves or more.
 - That spots are found. An empty shelf is searched to the millimetre, so `s` offers it to any pot
   that could be put there by hand in a way that a suggestion is allowed to, and `S` doesn't end with
   such a pot waiting. That's tried with drawn pots that are widened until they barely fit. On a
@@ -74,7 +80,7 @@ or printed.
 - The text of the printed plan. For drawn workshops and loads, it's read back and measured with
   separate geometry: each pot is there once, the posts to fetch add up, the gaps are kept, and just
   the pots that are out of range are marked. test/full_kiln.py measures the gaps, the stock and the
-  zones in a printed plan of 400 pots.
+  zones in printed plans of 400 pots, with wadding and without.
 - That `s`, Enter and `S` take the suggestion that was checked, and add no shelf. That's tried on
   partly placed loads, in drawn kilns from 200 to 700 mm across.
 - That each change does what its key says, and warns if it puts a pot out of range.
