@@ -1,9 +1,8 @@
 # Notes
 
 ## Open questions
-- **When is `S` judged to have left a shelf that would take a pot?** It's taken to be in the load
-  that it ends with. A shelf that would have taken the pot at the start may stay empty, if the pots
-  that were placed have used up the height or the posts that it needed.
+- **May `A` slide a new shelf in under a pot that's already placed?** It's taken that it may not,
+  since a new shelf goes on top. To have the whole stack planned afresh, press `U` first.
 
 ## Rules that must always hold
 1. My pots keep the gap that I chose from each other, the posts and their pads of wadding, the
@@ -18,7 +17,13 @@
    someone else has changed, isn't overwritten.
 7. I'm never told that there's no spot for a pot that an empty shelf would take. If I could put it
    down there by hand, in a way that a suggestion is allowed to, then `s` offers that shelf, and `S`
-   doesn't end with that pot waiting and that shelf empty.
+   doesn't end with that pot waiting and that shelf empty. Nor does `A`, which also leaves no pot
+   waiting that one more of my shelves, added on top, would take. Both are judged on the load that
+   they end with.
+8. An unstarred waiting pot never costs me a starred pot's place. `S` and `A` each place at least as
+   many starred pots as they would if no unstarred pot were waiting.
+9. `A` gives no placed pot another shelf or spot, and stopping or undoing it leaves my plan exactly
+   as it was. Rules 1 to 4 hold for it as for any suggestion, even where it removes a shelf.
 
 ## Other rules
 - Lengths are whole millimetres, from 1 to 3000. The gap is 1 to 100, a shelf is at least 200
@@ -46,9 +51,11 @@
 - Posts are picked again whenever the pots, the shelves or the workshop change. The search gives up
   after 50,000 tries, and as many again with pads. The change is then refused unless the present
   posts and pads will do. They never do for raising a shelf or letting it down.
-- Keys wait until `S` is done.
+- Keys wait until `S` is done. While `A` works, Esc stops it and Ctrl-C ends the program, each
+  within about two seconds, and other keys are ignored.
 - A shelf that's been raised stays at least that high until it's let down or the kiln is emptied.
-  If a suggestion raised it, that height is the start of the tier that it was raised into.
+  If a suggestion raised it, that height is the start of the tier that it was raised into. `A` may
+  remove it if it's empty.
 - No rim hangs over a shelf's edge. On a half shelf, a pot also keeps the gap from the straight
   edge.
 - Zones belong to the kiln and not to a shelf. It has three tiers, which start at each third of its
@@ -58,10 +65,21 @@
 - A shelf's radius is rounded down to a whole millimetre, and a pot's is rounded up.
 - A glaze's range runs from one of those heats to another. For zones, a pot counts as its widest all
   the way up, and every square that it reaches into has to be in range.
-- A suggestion may raise a shelf into another tier, but never adds a shelf, or gives a placed pot
-  another spot. There's at most one for each shelf.
+- A suggestion may raise a shelf into another tier, but never gives a placed pot another spot. `s`
+  has at most one for each shelf. Only `A` adds or removes shelves.
+- Of two plans, the better has more starred pots in the kiln, then more pots, then fewer shelves.
+  `A` changes nothing unless it finds a better plan, and the same start always gives the same one.
+- `A` is never worse than `S` on the present stack, nor, if no pot is placed, than `S` on any number
+  of full shelves alone.
+- `A` leaves an empty shelf only if `X` on it would be refused, or would move a pot to where it's
+  out of range. That's so even when no pot is waiting.
+- A star moves nothing. It's saved, and stays until it's taken off or its pot is deleted. New pots,
+  and those in a file from before there were stars, have none. The list shows it as `*`, and the
+  printed plan marks only a waiting pot's, with "(MUST GO IN)".
+- If starred pots are still waiting after `S` or `A`, even one that could do nothing, the warning
+  ends with a line of their numbers, lowest first, and "…" for any that don't fit on it.
 - `S` looks for very tight spots last, on the shelves that are still empty. So other pots may take
-  the shelf that a large plate needs, unless the plate is placed first with `s`.
+  the shelf that a large plate needs, unless the plate is starred, or placed first with `s`.
 - A change by hand may leave a pot out of range, as by putting it there, lifting its shelf or
   painting under it. It's then marked on the screen and in the printed plan, with a warning. No
   suggestion lifts or lowers it unless that brings all of it into range, so it may block one.
