@@ -36,6 +36,22 @@ pub fn move_pot(load: Load, index: Size, spot: Spot?) -> Load {
   replace_pot(load, index, Pot { ..load.plan.pots[index], spot })
 }
 
+// The posts aren't picked again, since that could move a shelf.
+pub fn toggle_star(load: Load, index: Size) -> Load {
+  require index < load.plan.pots.size
+  claim if succeeds {
+    identical(result.plan, Plan { ..load.plan, pots: result.plan.pots })
+      and result.plan.pots.size == load.plan.pots.size
+      and every at, was in load.plan.pots {
+        result.plan.pots[at] == Pot { ..was, is_starred: was.is_starred != (at == index) }
+      }
+  }
+
+  var plan = load.plan
+  plan.pots[index].is_starred = not plan.pots[index].is_starred
+  Load.of(plan)
+}
+
 pub fn remove_pot(load: Load, index: Size) -> Load {
   var plan = load.plan
   _ = plan.pots.remove(index)

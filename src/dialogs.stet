@@ -31,6 +31,7 @@ fn pot_dialog(edit form: PotForm, glazes: [Glaze]) -> Answer? {
     field("Height", edit form.height, "mm")
     choice("Glaze", glazes.map(glaze => "{glaze.name} ({glaze.range.title})"), edit form.glaze)
     if form.index is none { field("How many", edit form.count) }
+    choice("Must go in", ["no", "yes"], edit form.must_go_in)
   })
 }
 

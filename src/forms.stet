@@ -41,6 +41,8 @@ pub data PotForm {
   height: Text,
   glaze: Size,
   count: Text = "1",
+  // 0 for no, and 1 for yes.
+  must_go_in: Size,
 }
 
 pub fn PotForm.of(pot: Pot, index: Size? = none) -> PotForm {
@@ -51,6 +53,7 @@ pub fn PotForm.of(pot: Pot, index: Size? = none) -> PotForm {
     rim: "{pot.rim}",
     height: "{pot.height}",
     glaze: pot.glaze,
+    must_go_in: if pot.is_starred { 1 } else { 0 },
   }
 }
 
@@ -62,6 +65,7 @@ pub fn PotForm.pot(self) -> Pot {
     rim: read_length("The rim", @rim),
     height: read_length("The height", @height),
     glaze: @glaze,
+    is_starred: @must_go_in == 1,
   }
 }
 

@@ -16,6 +16,7 @@ pub const help = """
     b j          add bowls or jars
     Up Down      choose a pot
     e            edit it
+    m            star it, as a pot that must go in, or take its star off
     Enter        pick it up, to place it by hand
     s            suggest spots for it, in its glaze's range
     S            place all the waiting pots
@@ -88,6 +89,7 @@ fn browse(edit app: App, key: Key) -> Bool {
     :char('b') => app.open_new_pot(bowl)
     :char('j') => app.open_new_pot(jar)
     :char('e') => app.open_pot()
+    :char('m') => app.change_pot(changes.toggle_star)
     :enter => app.pick_up()
     :char('s') => app.suggest_spots()
     :char('S') => app.mode = :placing_all

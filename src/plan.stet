@@ -30,6 +30,8 @@ pub data Pot {
   glaze: Size,
   // It's none while the pot is waiting.
   spot: Spot? = none,
+  // It must go in, so it's placed ahead of the others.
+  is_starred: Bool = false,
 }
 
 pub fn Pot.solid_at(self, spot: Spot, shelf: Shelf) -> Solid {

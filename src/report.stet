@@ -30,7 +30,8 @@ pub fn lines(load: Load) -> List<Text> {
 
   if not plan.waiting().is_empty() { out.append(["", "Still waiting"]) }
   for index in plan.waiting() {
-    out.push("  {pot_title(plan, index)}, {pot_details(plan, index)}")
+    star = if plan.pots[index].is_starred { " (MUST GO IN)" } else { "" }
+    out.push("  {pot_title(plan, index)}, {pot_details(plan, index)}{star}")
   }
 
   out

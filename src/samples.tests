@@ -26,6 +26,12 @@ pub fn plate(rim: Length) -> Pot {
   Pot { name: "Plate", foot: 150, rim, height: 25, glaze: clear }
 }
 
+pub fn mug() -> Pot {
+  Pot { name: "Mug", foot: 80, rim: 85, height: 100, glaze: clear }
+}
+
+pub fn starred(take pot: Pot) -> Pot { Pot { ..pot, is_starred: true } }
+
 // A 21 inch kiln, with posts that are sold by the inch.
 pub fn inch_workshop() -> Workshop {
   Workshop {

@@ -40,6 +40,14 @@ test "a file from before there was wadding opens with none allowed" {
   expect decode(older).plan == sample().plan and decode(older).plan.shop.max_wadding == 0
 }
 
+test "a star is saved, and a file from before there were stars has none" {
+  with_star = changes.toggle_star(sample(), 1)
+  expect decode(encode(with_star)).plan.pots.map(pot => pot.is_starred) == [false, true]
+
+  older = json.encode(sample().plan).replace(`,"is_starred":false`, "")
+  expect not older.contains("star") and decode(older).plan == sample().plan
+}
+
 test "all but one of the pots in sample.json find a spot" {
   load = decode(sample_file)
   expect load.plan.waiting().size == 22 and suggest.for_all(load).plan.waiting().size == 1

@@ -168,6 +168,7 @@ fn pot_row(plan: Plan, index: Size) {
   ui.row(gap: 1, () => {
     ui.label("{index + 1}".pad_start(2))
     dot(plan.glazes[pot.glaze])
+    if pot.is_starred { ui.label("*") }
     ui.label(pot.name, width: :fill)
     spot = pot.spot else return ui.label("wait", style: muted)
     shelf = "s{report.shelf_number(plan, spot.shelf)}"

@@ -7,7 +7,7 @@ import ./load { Load }
 import ./measure
 import ./plan { Pot, Spot }
 import ./printed { read_plan }
-import ./samples { blue, bowl, dish, empty_kiln, inch_workshop, jar, load_of, plate, tops }
+import ./samples { blue, bowl, dish, empty_kiln, inch_workshop, jar, load_of, plate, starred, tops }
 import ./shelves { Leg }
 import ./solids
 import ./store
@@ -89,7 +89,7 @@ test "choosing a pot shows its shelf" {
 test "every change can be undone" {
   start = load_of([:full, :full], [placed(jar(), 0, 0), placed(dish(), 1, 0), bowl()])
   var potter = Potter(start)
-  _ = potter.press(each("x", "d", "U", "F", "X", "+", "l"))
+  _ = potter.press(each("x", "d", "U", "F", "X", "+", "l", "m"))
   expect potter.app.load.plan != start.plan
   expect potter.press("uu").contains("nothing to undo") and potter.app.load.plan == start.plan
 }
@@ -445,6 +445,48 @@ test "glazes are added, edited and deleted, but not while a pot has one" {
     == ["Clear", "Copper red", "Shino"]
 }
 
+fn Potter.stars(self) -> List<Bool> { @app.load.plan.pots.map(pot => pot.is_starred) }
+
+test "m stars or unstars the chosen pot, and doesn't pick the posts again" {
+  // The shelf is higher than it would be on new posts.
+  var plan = changes.hold_shelf_at(load_of([:full], [placed(jar(), 0, 0), dish()]), 0, 200).plan
+  plan.shelves[0].raised_to = 0
+  var potter = Potter(Load.of(plan))
+  expect not potter.press("").contains("*")
+  expect potter.press("m").contains("1 ● * Jar") and potter.stars() == [true, false]
+  expect potter.press("{down}m").contains("2 ● * Dish") and potter.tops() == [215]
+  expect not potter.press("m{up}m").contains("*") and potter.app.load.plan == plan
+  expect Potter(load_of([], [])).press("m").contains("Add a pot first")
+}
+
+test "the pot form's last field stars every pot that it adds or edits, and starts at no" {
+  var potter = Potter(load_of([], [starred(dish())]))
+  expect potter.press("j").contains("Must go in       < no >")
+  _ = potter.press("{down.repeat(5)}{clear_field}2{down}{right}\r")
+  expect potter.stars() == [true, true, true]
+  expect potter.press("e").contains("Must go in       < yes >")
+  _ = potter.press("{down.repeat(5)}{left}\r")
+  expect potter.stars() == [true, false, true]
+}
+
+test "a star stays with its pot" {
+  var potter = Potter(load_of([:full], [starred(placed(jar(), 0, 0)), starred(dish())]))
+  (keys, count) = each(("es\r", 2), ("x", 2), ("X", 2), ("U", 2), ("F", 1), ("\r{left}\r", 2))
+  _ = potter.press(keys)
+  expect potter.app.past.size == 1 and potter.stars() == List.filled(count, true)
+}
+
+test "the printed plan marks the starred pots that are waiting" {
+  potter = Potter(load_of([:full], [starred(placed(jar(), 0, 0)), starred(dish()), bowl()]))
+  expect potter.printed().ends_with("""
+      #1 Jar, Clear, 100/100/130: in the middle
+
+    Still waiting
+      #2 Dish, Clear, 50/60/20 (MUST GO IN)
+      #3 Bowl, Clear, 80/260/90
+    """)
+}
+
 test "with no glazes, there's none to edit or to give a pot" {
   var potter = Potter(load_of([], []))
   expect potter.press("gddd{each("d", "e", "qb")}").contains("no glazes yet")
@@ -457,7 +499,7 @@ test "a long plan scrolls" {
 }
 
 // Every key, and some runs of them that get further than chance would.
-const phrases: List<Text> = "bjesSxdUF[]flrX+-gzwpu?ahcHCE05".chars.map(key => "{key}")
+const phrases: List<Text> = "bjemsSxdUF[]flrX+-gzwpu?ahcHCE05".chars.map(key => "{key}")
   + [up, down, left, right, shift_left, escape, clear_field, "\r", "\t", "\x1b[5~", "\x1b[6~"]
   + ["b\r", "j{down.repeat(4)}{right}\r", "s\r", "zH]C{escape}", "\r{right.repeat(9)}\r", "é\r"]
 
