@@ -7,6 +7,7 @@ import ./load { Load, Problem }
 import ./plan { Plan, Pot, Spot }
 import ./report
 import ./shelves { Span }
+import ./stars
 import ./suggest
 import ./zones { Cell, Zones }
 
@@ -27,7 +28,8 @@ pub type Mode =
 // Each option is the whole load with the pot in it, and `at` is the one on the screen.
 pub data Suggestions { pot: Size, options: List<Frozen<Load>>, at: Size = 0 }
 
-pub data Notice { text: Text, is_warning: Bool = false }
+// `left_out` has the positions of starred pots to name after the text.
+pub data Notice { text: Text, is_warning: Bool = false, left_out: List<Size> = [] }
 
 pub data App {
   // The state is copied for every key, so loads are shared.
@@ -210,12 +212,22 @@ pub fn App.place_all(edit self) {
   @mode = :browsing
   before = @load.plan.waiting().size
   if before == 0 { return @warn("No pots are waiting.") }
-  if @shelf is none { return @warn(no_shelf) }
+  if @shelf is none { return @report_on_waiting(no_shelf) }
 
   @commit(suggest.for_all(@load.value))
-  left = @load.plan.waiting().size
-  placed = "Placed {(before - left).with_noun("pot", "pots")}."
-  if left == 0 { @tell(placed) } else { @warn("{placed} Found no spot for {left}.") }
+  @report_on_waiting(placed_text(before, @load.plan))
+}
+
+fn placed_text(waiting_before: Size, after: Plan) -> Text {
+  left = after.waiting().size
+  placed = "Placed {(waiting_before - left).with_noun("pot", "pots")}."
+  if left == 0 { placed } else { "{placed} Found no spot for {left}." }
+}
+
+// It's a warning if any pot is still waiting, and names those that are starred.
+fn App.report_on_waiting(edit self, text: Str) {
+  is_warning = not @load.plan.waiting().is_empty()
+  @notice = Notice { text, is_warning, left_out: stars.waiting(@load.plan) }
 }
 
 // The cursor starts in the chosen shelf's tier.

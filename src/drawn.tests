@@ -120,6 +120,35 @@ pub fn draw_load(edit rng: Rng, pot_count: Size) -> Load {
   load
 }
 
+// Adds starred pots and others to wait, so wide that they compete for room.
+pub fn with_rivals(edit rng: Rng, load: Load, count: Size) -> Load {
+  across = load.plan.shop.shelf_diameter
+  changes.add_pots(load, List.filled_by(count, _ => Pot {
+    ..draw_pot(edit rng, load.plan.shop),
+    foot: rng.between(across / 4, across * 3 / 4),
+    glaze: if rng.chance(0.6) { 0 } else { rng.below(6) },
+    is_starred: rng.chance(0.4),
+  }))
+}
+
+// The load as it would be if no unstarred pot were waiting.
+pub fn with_only_stars_waiting(take load: Load) -> Load {
+  for index in load.plan.waiting().reversed() {
+    if load.plan.pots[index].is_starred { continue }
+    var plan = load.plan
+    _ = plan.pots.remove(index)
+    load = Load.of(plan)
+  }
+
+  load
+}
+
+// How many starred pots are in the kiln, and how many in all.
+pub fn loaded(load: Load) -> (Int, Int) {
+  placed = load.plan.pots.filter(pot => pot.spot is not none)
+  (placed.count(pot => pot.is_starred), placed.size)
+}
+
 test "drawn loads have the things that the tests which use them are about" {
   var rng = random.new(1)
   plans = List.filled_by(40, _ => draw_load(edit rng, 8).plan)

@@ -19,7 +19,7 @@ pub const help = """
     m            star it, as a pot that must go in, or take its star off
     Enter        pick it up, to place it by hand
     s            suggest spots for it, in its glaze's range
-    S            place all the waiting pots
+    S            place all the waiting pots, starred ones first
     x            send it back to wait
     d            delete it
     U            send every pot back to wait

@@ -30,6 +30,10 @@ pub fn mug() -> Pot {
   Pot { name: "Mug", foot: 80, rim: 85, height: 100, glaze: clear }
 }
 
+pub fn platter() -> Pot {
+  Pot { name: "Platter", foot: 300, rim: 400, height: 30, glaze: clear }
+}
+
 pub fn starred(take pot: Pot) -> Pot { Pot { ..pot, is_starred: true } }
 
 // A 21 inch kiln, with posts that are sold by the inch.
@@ -50,6 +54,10 @@ pub fn inch_workshop() -> Workshop {
       (203, 8),
     ]),
   }
+}
+
+pub fn one_shelf_workshop() -> Workshop {
+  Workshop { ..Workshop.typical(), full_shelves: 1, half_shelves: 0 }
 }
 
 pub fn empty_kiln(take shop: Workshop, take pots: List<Pot> = []) -> Load {

@@ -7,6 +7,7 @@ import ./posts
 import ./rules { may_be_suggested }
 import ./shelves { Column, Leg, Shelf, Span }
 import ./solids { Level, Solid, are_apart }
+import ./stars
 import ./sweep
 import ./workshop { Length, Workshop }
 import ./zones { Heat, Tier }
@@ -65,11 +66,22 @@ type Order = tallest | widest | fussiest | shortest
 // waste one.
 type Start = shelf_by_shelf | raising_empty_shelves | pot_by_pot
 
-// Places as many of the waiting pots as it can. No one way of packing is always best, so it tries
-// several, until one leaves no pot waiting.
+// Places as many of the starred pots as it can, and then as many of the others.
 pub fn for_all(load: Load) -> Load {
   claim may_be_suggested(load.plan, result.plan)
 
+  var best = pack(load)
+  if stars.are_competing(load.plan) and not best.plan.waiting().is_empty() {
+    // Packing them all together only stands if it cost no starred pot its place.
+    best = stars.best_of([best, pack(stars.place_alone(load, pack))])
+  }
+
+  if not does_no_harm(load.plan, best.plan) { panic("packing put a pot out of its range") }
+  best
+}
+
+// No one way of packing is always best, so it tries several, until one leaves no pot waiting.
+fn pack(load: Load) -> Load {
   var packed = List<Load>()
   for start in Start.all {
     packings = Order.all.map(order => Packing { order, start, load })
@@ -77,22 +89,22 @@ pub fn for_all(load: Load) -> Load {
     if packed.any(after => after.plan.waiting().is_empty()) { break }
   }
 
-  var best = packed.min_by(after => after.plan.waiting().size) else panic("there are orders")
+  var best = stars.best_of(packed)
   while find_overlooked(best.plan) is some(found) {
     // Other pots may fit beside that one, or suit a shelf that it has lifted.
     best = Packing { order: :tallest, start: :pot_by_pot, load: found.load }.finish()
   }
 
-  if not does_no_harm(load.plan, best.plan) { panic("packing put a pot out of its range") }
   best
 }
 
-// Finds a waiting pot that an empty shelf would take after all.
+// Finds a waiting pot that an empty shelf would take after all. Starred pots get the first try.
 fn find_overlooked(plan: Plan) -> Found? {
   var picks = Picks()
+  waiting = plan.waiting().sorted_by(index => not plan.pots[index].is_starred)
   for shelf in 0..plan.shelves.size {
     if not is_empty(plan, shelf) { continue }
-    for index in plan.waiting() {
+    for index in waiting {
       if find_on_empty_shelf(plan, index, shelf, edit picks) is some(found) { return found }
     }
   }

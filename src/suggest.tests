@@ -1,6 +1,6 @@
 import random { Rng }
 import ./changes
-import ./drawn { draw_load }
+import ./drawn { draw_load, loaded, with_only_stars_waiting, with_rivals }
 import ./samples { blue, bowl, copper, dish, jar, load_of, tops }
 import ./shelves { surface }
 import ./zones { Cell, Zones }
@@ -258,6 +258,24 @@ test "S never ends with a shelf empty, and a pot waiting that can be put on it b
     spot = wedged[index] else continue
     expect holds_a_pot(packed, spot.shelf) or by_hand(packed, index, spot) is none
   }
+}
+
+test "no unstarred pot costs a starred one its place with S" (seed: u64) {
+  set_time_limit(120s)
+  var rng = random.new(seed)
+  drawn = draw_load(edit rng, 2)
+  load = with_rivals(edit rng, drawn, 8)
+  expect loaded(for_all(load)).0 >= loaded(for_all(with_only_stars_waiting(load))).0
+}
+
+test "stars on pots that are already placed make no difference to S" (seed: u64) {
+  set_time_limit(120s)
+  var rng = random.new(seed)
+  load = draw_load(edit rng, 6)
+  pots = load.plan.pots.map(pot => Pot { ..pot, is_starred: pot.spot is not none })
+  (plain, with_stars) = (for_all(load).plan, for_all(Load.of(Plan { ..load.plan, pots })).plan)
+  expect with_stars.shelves == plain.shelves
+  expect with_stars.pots.map(pot => pot.spot) == plain.pots.map(pot => pot.spot)
 }
 
 // Ten shelves that stand, with so few posts to spare that the search gives up on them.

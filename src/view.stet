@@ -30,6 +30,11 @@ pub fn show(edit app: App) {
   if app.save_error is some(error) { ui.label(error, style: warning) }
   if app.notice is some(notice) {
     ui.label(notice.text, style: if notice.is_warning { warning } else { Style { color: :green } })
+    if not notice.left_out.is_empty() {
+      ui.with_size(height: :fixed(1), (columns, _) => {
+        ui.label(left_out_text(notice.left_out, columns), style: warning)
+      })
+    }
   } else if refusal(app) is some(reason) {
     ui.label(reason, style: warning)
   } else {
@@ -38,6 +43,20 @@ pub fn show(edit app: App) {
 
   for hint in keys.hints(app.mode) { ui.label(hint, style: muted) }
   dialogs.show(edit app)
+}
+
+// Names as many of these pots as fit in so many columns.
+fn left_out_text(pots: [Size], columns: Size) -> Text {
+  var text = "Must go in, but waiting:"
+  for at, pot in pots {
+    is_last = at == pots.size - 1
+    entry = if is_last { " #{pot + 1}." } else { " #{pot + 1}," }
+    room_for_dots = if is_last { 0 } else { " …".char_count() }
+    if text.size + entry.size + room_for_dots > columns { return "{text} …" }
+    text.add(entry)
+  }
+
+  text
 }
 
 // Why the pot in the potter's hand can't be put down.

@@ -7,7 +7,10 @@ import ./load { Load }
 import ./measure
 import ./plan { Pot, Spot }
 import ./printed { read_plan }
-import ./samples { blue, bowl, dish, empty_kiln, inch_workshop, jar, load_of, plate, starred, tops }
+import ./samples {
+  blue, bowl, dish, empty_kiln, inch_workshop, jar, load_of, mug, one_shelf_workshop, plate,
+  platter, starred, tops,
+}
 import ./shelves { Leg }
 import ./solids
 import ./store
@@ -485,6 +488,56 @@ test "the printed plan marks the starred pots that are waiting" {
       #2 Dish, Clear, 50/60/20 (MUST GO IN)
       #3 Bowl, Clear, 80/260/90
     """)
+}
+
+// Returns the text on the screen once S, the last of these keys, is done.
+fn Potter.press_and_wait(edit self, typed: Str) -> Text {
+  _ = @press(typed)
+  @session.advance(1s)
+  @press("")
+}
+
+fn platter_and_mugs() -> Potter {
+  Potter(empty_kiln(one_shelf_workshop(), [platter()] + List.filled(30, mug())))
+}
+
+test "S leaves a platter out for more mugs, unless it's starred" {
+  var potter = platter_and_mugs()
+  expect potter.press_and_wait("fS").contains("Placed 19 pots. Found no spot for 12.")
+  expect potter.spots()[0] is none and not potter.press("").contains("Must go in")
+
+  expect not potter.press_and_wait("umS").contains("Must go in")
+  expect potter.spots()[0] is not none
+}
+
+test "S fills up with other pots once the starred ones are in" {
+  pots = [starred(platter())] + List.filled(30, mug()) + [dish()]
+  var potter = Potter(empty_kiln(Workshop { ..one_shelf_workshop(), full_shelves: 2 }, pots))
+  _ = potter.press_and_wait("ffS")
+  expect potter.spots()[0] is not none and potter.spots().count(spot => spot is not none) >= 20
+}
+
+test "S names the starred pots that it leaves waiting, even if there's no shelf" {
+  tall = starred(Pot { ..jar(), height: 700 })
+  var potter = Potter(load_of([], [tall, jar(blue), starred(dish()), tall]))
+  (keys, text, numbers) = each(
+    ("S", "Add a shelf first, with f, l or r.", "#1, #3, #4."),
+    ("fS", "Placed 1 pot. Found no spot for 3.", "#1, #4."),
+  )
+  lines = potter.press_and_wait(keys).lines().map(line => "{line.trim()}")
+  expect lines[20..22] == ["{text}", "Must go in, but waiting: {numbers}"]
+}
+
+test "the warning has as many numbers as fit on the screen" {
+  var potter = Potter(load_of([], List.filled(40, starred(dish()))))
+  expect potter.press_and_wait("S")
+    .contains("waiting: #1, #2, #3, #4, #5, #6, #7, #8, #9, #10, #11, #12, …")
+  potter.session.resize((38, 24))
+  expect potter.press("").contains("Must go in, but waiting: #1, #2, #3, …")
+
+  expect left_out_text([0, 3, 9], 37) == "Must go in, but waiting: #1, #4, #10."
+  expect left_out_text([0, 3, 9], 36) == "Must go in, but waiting: #1, #4, …"
+  expect left_out_text([0, 3, 9], 33) == "Must go in, but waiting: #1, …"
 }
 
 test "with no glazes, there's none to edit or to give a pot" {
