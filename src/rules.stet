@@ -197,3 +197,32 @@ pub spec fn may_be_suggested(before: Plan, after: Plan) -> Bool {
         and (space_of(after, now) == space_of(before, was) or is_in_range(after, now))
     }
 }
+
+// The same for a whole firing, in which shelves may also have been added or removed.
+pub spec fn may_be_planned(before: Plan, after: Plan) -> Bool {
+  before.shop == after.shop
+    and before.zones == after.zones
+    and before.glazes == after.glazes
+    and before.pots.size == after.pots.size
+    and every index in 0..before.pots.size { is_pot_planned(before, after, index) }
+}
+
+// Removing a shelf renumbers those after it, so a pot's shelf is known by its kind, and by which
+// placed pots are on earlier ones. Pots that shared a shelf still do, then, and no others.
+pub spec fn is_pot_planned(before: Plan, after: Plan, index: Int) -> Bool {
+  was = before.pots.get(index) else return false
+  now = after.pots.get(index) else return false
+  was == Pot { ..now, spot: was.spot }
+    and (space_of(after, now) == space_of(before, was) or is_in_range(after, now))
+    and if was.spot is some(from) {
+      now.spot is some(to)
+        and (to.x, to.y) == (from.x, from.y)
+        and after.shelves.get(to.shelf)?.span == before.shelves.get(from.shelf)?.span
+        and every other in 0..before.pots.size {
+          if before.pots[other].spot is some(spot) {
+            (spot.shelf < from.shelf)
+              == (after.pots.get(other)?.spot is some(moved) and moved.shelf < to.shelf)
+          }
+        }
+    }
+}

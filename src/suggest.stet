@@ -70,10 +70,22 @@ type Start = shelf_by_shelf | raising_empty_shelves | pot_by_pot
 pub fn for_all(load: Load) -> Load {
   claim may_be_suggested(load.plan, result.plan)
 
-  var best = pack(load)
+  place_all(load, packings => cores.map(packings, packing => (copy packing).finish()))
+}
+
+// Gives the same plan, for a caller that's on a helper thread already.
+pub fn for_all_on_one_core(load: Load) -> Load {
+  place_all(load, packings => packings.map(packing => (copy packing).finish()))
+}
+
+fn place_all(load: Load, finish_each: fn([Packing]) -> List<Load>) -> Load {
+  claim may_be_suggested(load.plan, result.plan)
+
+  var best = pack(load, finish_each)
   if stars.are_competing(load.plan) and not best.plan.waiting().is_empty() {
     // Packing them all together only stands if it cost no starred pot its place.
-    best = stars.best_of([best, pack(stars.place_alone(load, pack))])
+    with_stars = stars.place_alone(load, alone => pack(alone, finish_each))
+    best = stars.best_of([best, pack(with_stars, finish_each)])
   }
 
   if not does_no_harm(load.plan, best.plan) { panic("packing put a pot out of its range") }
@@ -81,38 +93,40 @@ pub fn for_all(load: Load) -> Load {
 }
 
 // No one way of packing is always best, so it tries several, until one leaves no pot waiting.
-fn pack(load: Load) -> Load {
+fn pack(load: Load, finish_each: fn([Packing]) -> List<Load>) -> Load {
   var packed = List<Load>()
   for start in Start.all {
     packings = Order.all.map(order => Packing { order, start, load })
-    packed.append(cores.map(packings[..], packing => (copy packing).finish()))
+    packed.append(finish_each(packings[..]))
     if packed.any(after => after.plan.waiting().is_empty()) { break }
   }
 
   var best = stars.best_of(packed)
-  while find_overlooked(best.plan) is some(found) {
+  while for_overlooked(best.plan) is some(more) {
     // Other pots may fit beside that one, or suit a shelf that it has lifted.
-    best = Packing { order: :tallest, start: :pot_by_pot, load: found.load }.finish()
+    best = Packing { order: :tallest, start: :pot_by_pot, load: more }.finish()
   }
 
   best
 }
 
-// Finds a waiting pot that an empty shelf would take after all. Starred pots get the first try.
-fn find_overlooked(plan: Plan) -> Found? {
+// Places a waiting pot that an empty shelf would take after all. Starred pots get the first try.
+pub fn for_overlooked(plan: Plan) -> Load? {
   var picks = Picks()
   waiting = plan.waiting().sorted_by(index => not plan.pots[index].is_starred)
   for shelf in 0..plan.shelves.size {
     if not is_empty(plan, shelf) { continue }
     for index in waiting {
-      if find_on_empty_shelf(plan, index, shelf, edit picks) is some(found) { return found }
+      if find_on_empty_shelf(plan, index, shelf, edit picks) is some(found) { return found.load }
     }
   }
 
   none
 }
 
-fn is_empty(plan: Plan, shelf: Size) -> Bool { not plan.pots.any(pot => pot.spot?.shelf == shelf) }
+pub fn is_empty(plan: Plan, shelf: Size) -> Bool {
+  not plan.pots.any(pot => pot.spot?.shelf == shelf)
+}
 
 // One way of packing, and how far it has got.
 data Packing { order: Order, start: Start, load: Load, no_posts: DeadEnds = Map() }
