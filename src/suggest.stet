@@ -8,7 +8,7 @@ import ./rules { may_be_suggested }
 import ./shelves { Column, Leg, Shelf, Span }
 import ./solids { Level, Solid, are_apart }
 import ./stars
-import ./sweep
+import ./sweep { Obstacle }
 import ./workshop { Length, Workshop }
 import ./zones { Heat, Tier }
 
@@ -151,19 +151,28 @@ fn Packing.fill_each_shelf(edit self) {
 }
 
 fn Packing.fill_shelf(edit self, shelf: Size, may_raise: Bool) {
-  for index in queue(@load.plan, @order) {
-    if find_on_shelf(@load.plan, index, shelf, edit @no_posts, may_raise) is some(found) {
-      @load = found.load
-    }
-  }
+  _ = @place_in_order((plan, index, edit no_posts) => {
+    find_on_shelf(plan, index, shelf, edit no_posts, may_raise)
+  })
 }
 
 // Gives each pot the spot that `for_pot` would offer first. It's false if none had one.
 fn Packing.place_each_pot(edit self) -> Bool {
+  @place_in_order((plan, index, edit no_posts) => {
+    find_on_each_shelf(plan, index, edit no_posts).min_by(found => found.cost())
+  })
+}
+
+// Puts each waiting pot where `find` says. It's false if that placed none.
+fn Packing.place_in_order(edit self, find: fn(Plan, Size, edit DeadEnds) -> Found?) -> Bool {
   waiting = queue(@load.plan, @order)
-  for index in waiting {
-    options = find_on_each_shelf(@load.plan, index, edit @no_posts)
-    if options.min_by(found => found.cost()) is some(best) { @load = best.load }
+  var has_missed = false
+  for at, index in waiting {
+    // A pot that's just like the last would miss too.
+    if has_missed and @load.plan.pots[index] == @load.plan.pots[waiting[at - 1]] { continue }
+    found = find(@load.plan, index, edit @no_posts)
+    has_missed = found is none
+    if found is some(placed) { @load = placed.load }
   }
 
   @load.plan.waiting().size < waiting.size
@@ -300,32 +309,38 @@ fn future_posts(plan: Plan, pot: Pot, shelf: Size) -> List<Solid> {
 fn free_spots(plan: Plan, pot: Pot, shelf: Size) -> Map<Area, List<Spot>> {
   shop = plan.shop
   cover = cover_of_shelf(plan, shelf)
-  neighbors =
-    plan.pots.filter(other => other.spot?.shelf == shelf).filter_map(other => plan.solid(other))
-  further = future_posts(plan, pot, shelf)
+  middle = pot.solid_at(Spot { shelf, x: 0, y: 0 }, plan.shelves[shelf])
+  neighbors = plan.pots
+    .filter(other => other.spot?.shelf == shelf)
+    .filter_map(other => plan.solid(other))
+    .map(other => Obstacle.around(other, middle, shop.gap))
+  further = future_posts(plan, pot, shelf).map(post => Obstacle.around(post, middle, shop.gap))
 
   step = shop.radius() / steps_to_edge
   steps = shop.radius() / step
   var areas = Map<Area, List<Spot>>()
   for row in -steps..=steps {
     // A pot that clears this one straight behind it, or in front, clears it all along the row.
-    in_the_way = neighbors.filter(other => {
-      abreast = Spot { shelf, x: other.x, y: row * step }
-      not are_apart(pot.solid_at(abreast, plan.shelves[shelf]), other, shop.gap)
-    })
+    y = row * step
+    in_the_way = neighbors.filter(other => other.is_near(other.left, y))
 
+    var clear_from = -shop.radius()
     for column in -steps..=steps {
-      spot = Spot { shelf, x: column * step, y: row * step }
-      solid = pot.solid_at(spot, plan.shelves[shelf])
+      x = column * step
+      if x < clear_from { continue }
+      solid = Solid { ..middle, x, y }
       if not plan.shelves[shelf].span.holds(shop, solid) { continue }
-      if not in_the_way.all(other => are_apart(solid, other, shop.gap)) { continue }
+      if in_the_way.first_where(other => other.is_near(x, y)) is some(other) {
+        clear_from = other.first_clear(y)
+        continue
+      }
 
       area = Area {
         cover: cover.over(shop, solid),
-        blocks_posts: not further.all(post => are_apart(solid, post, shop.gap)),
+        blocks_posts: further.any(post => post.is_near(x, y)),
       }
 
-      areas.get_or_insert(area, []).push(spot)
+      areas.get_or_insert(area, []).push(Spot { shelf, x, y })
     }
   }
 

@@ -319,3 +319,42 @@ test "an empty shelf takes a tall pot though the search for posts gave up on a l
   expect find_on_empty_shelf(load.plan, 0, 7, edit picks) is none
   expect find_on_empty_shelf(load.plan, 1, 7, edit picks) is not none
 }
+
+test "the free spots are just those on the grid that are on the shelf and clear of its pots" (
+  seed: u64,
+) {
+  var rng = random.new(seed)
+  plan = draw_load(edit rng, 8).plan
+  (pot, shelf) = (plan.pots[rng.below(8)], rng.below(plan.shelves.size))
+  others = plan.pots.filter(on => on.spot?.shelf == shelf).filter_map(on => plan.solid(on))
+  step = plan.shop.radius() / steps_to_edge
+  steps = plan.shop.radius() / step
+
+  var expected = Set<Spot>()
+  for row in -steps..=steps {
+    for column in -steps..=steps {
+      spot = Spot { shelf, x: column * step, y: row * step }
+      solid = pot.solid_at(spot, plan.shelves[shelf])
+      if plan.shelves[shelf].span.holds(plan.shop, solid)
+          and others.all(other => are_apart(solid, other, plan.shop.gap)) {
+        expected.add(spot)
+      }
+    }
+  }
+
+  expect Set.of(free_spots(plan, pot, shelf).values().flatten()) == expected
+}
+
+// Pots with different names are each searched for.
+test "skipping pots that are alike makes no difference to S" (seed: u64) {
+  set_time_limit(120s)
+  var rng = random.new(seed)
+  drawn = draw_load(edit rng, 1)
+  kinds = with_rivals(edit rng, drawn, 2).plan.pots[1..]
+  alike = changes.add_pots(drawn, kinds.flat_map(pot => List.filled(4, pot)))
+  var named = alike.plan
+  for index, edit pot in named.pots { pot.name = "Pot {index}" }
+
+  expect for_all(alike).plan.pots.map(pot => pot.spot)
+    == for_all(Load.of(named)).plan.pots.map(pot => pot.spot)
+}

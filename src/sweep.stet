@@ -3,18 +3,25 @@
 import ./plan { Plan, Pot, Spot }
 import ./shelves { Column }
 import ./solids { Solid, distance_needed, squared_length }
+import ./workshop { Gap }
 import ./zones { Cell, HeatRange, Tier, grid_line, grid_size, reaches_tier }
 
 // A pot's middle has to be at least `distance` from this rectangle, which may be just a point.
-data Obstacle { left: Int, right: Int, back: Int, front: Int, distance: Int }
+pub data Obstacle { left: Int, right: Int, back: Int, front: Int, distance: Int }
 
-fn Obstacle.is_near(self, x: Int, y: Int) -> Bool {
+// What keeps the pot the gap away from another solid. It doesn't depend on where the pot is.
+pub fn Obstacle.around(other: Solid, pot: Solid, gap: Gap) -> Obstacle {
+  distance = distance_needed(pot, other, gap)
+  Obstacle { left: other.x, right: other.x, back: other.y, front: other.y, distance }
+}
+
+pub fn Obstacle.is_near(self, x: Int, y: Int) -> Bool {
   squared_length(distance_outside(x, @left, @right), distance_outside(y, @back, @front))
     < @distance * @distance
 }
 
 // The first x to its right that's far enough from it, in a row where some aren't.
-fn Obstacle.first_clear(self, y: Int) -> Int {
+pub fn Obstacle.first_clear(self, y: Int) -> Int {
   along = distance_outside(y, @back, @front)
   @right + (@distance * @distance - along * along - 1).isqrt() + 1
 }
@@ -29,14 +36,7 @@ fn posts_in_the_way(plan: Plan, pot: Solid) -> List<Obstacle> {
     if shelf.top <= pot.base { continue }
     for column in Column.all {
       post = shelf.post(plan.shop, column) else continue
-      distance = distance_needed(pot, post, plan.shop.gap)
-      posts.push_unique(Obstacle {
-        left: post.x,
-        right: post.x,
-        back: post.y,
-        front: post.y,
-        distance,
-      })
+      posts.push_unique(Obstacle.around(post, pot, plan.shop.gap))
     }
   }
 
