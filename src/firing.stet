@@ -1,5 +1,7 @@
 // Plans a whole firing, shelves and all. Nothing that it finds is kept until
 // `keeps_placed_pots` has passed it.
+import cores
+import tasks
 import ./changes
 import ./load { Load }
 import ./plan { Plan, Pot, Spot }
@@ -7,6 +9,14 @@ import ./rules { may_be_planned }
 import ./shelves { Span }
 import ./stars { best_of, rank }
 import ./suggest
+
+// In each round, this many of the best stacks get a further shelf. On studio loads, raising either
+// of these took much longer, and seldom placed another pot.
+const stacks_kept = 2
+const max_rounds_without_gain = 2
+
+// The caller's task was canceled.
+pub data Stopped {}
 
 // Like suggest.does_no_harm, but shelves may have come and gone, which renumbers the others.
 pub fn keeps_placed_pots(before: Plan, after: Plan) -> Bool {
@@ -39,13 +49,110 @@ fn keeps_pot(before: Plan, after: Plan, index: Size) -> Bool {
 
 fn is_before(pot: Pot, shelf: Size) -> Bool { pot.spot is some(spot) and spot.shelf < shelf }
 
-// Returns the best plan that it finds, which is this one unless it finds a better.
+// Returns the best plan that it finds, which is this one unless it finds a better. All the long
+// work is on helper threads, so other tasks keep running, and a cancel stops it at once.
 pub fn plan(load: Load) -> Load {
-  claim may_be_planned(load.plan, result.plan)
+  claim if succeeds { may_be_planned(load.plan, result.plan) }
 
-  best = finish(load)
+  best = search(load)
   if not keeps_placed_pots(load.plan, best.plan) { panic("planning moved or harmed a pot") }
   best
+}
+
+// It builds on the present stack, on what's left of that without its spare shelves, and on the
+// plan that it would make if no unstarred pot were waiting.
+fn search(load: Load) -> Load {
+  var roots = [load, on_helper(() => cleared(load))].list()
+  if stars.are_competing(load.plan) { roots.push(stars.place_alone(load, search)) }
+  roots.dedup()
+
+  (plain, mixed) = tasks.all(
+    () => tasks.map(roots, root => best_on_full_shelves(root)),
+    () => tasks.map(roots, root => best_on_any_shelves(root)),
+  )
+
+  // The present stack is first, so that it wins a tie.
+  best = best_of(plain + mixed)
+  on_helper(() => finish(best))
+}
+
+fn on_helper<R: Copy + Owned>(work: pure fn() -> R) -> R {
+  cores.compute(work) else fail Stopped {}
+}
+
+// The load without the shelves that it can spare. With no pot placed that's all of them, even if
+// they couldn't be taken out one at a time.
+fn cleared(load: Load) -> Load {
+  if load.plan.pots.any(pot => pot.spot is not none) { return without_spare_shelves(load) }
+  Load.of(Plan { ..load.plan, shelves: [] }) catch _ { panic("a bare kiln is safe") }
+}
+
+// Tries S on one more full shelf after another, until it places every pot or no more stand.
+fn best_on_full_shelves(root: Load) -> Load {
+  var stack = root, best = on_helper(() => fill(root))
+  while not best.plan.waiting().is_empty() {
+    stack = on_helper(() => with_shelf(stack, :full)) else break
+    best = best_of([best, on_helper(() => fill(stack))])
+  }
+
+  best
+}
+
+// A stack, and how it filled. Its shelves are all there before the pots are, so that no pot takes
+// the place of a post.
+data Trial { stack: Load, filled: Load }
+
+// Builds up mixed stacks a shelf at a time. One that gains nothing may still lead somewhere, as
+// when a half shelf needs its pair, or an empty one lifts the next into another tier.
+fn best_on_any_shelves(root: Load) -> Load {
+  var best = on_helper(() => trial(root)), kept: List<Load> = [root], rounds_without_gain = 0
+  while rounds_without_gain < max_rounds_without_gain
+      and not best.filled.plan.waiting().is_empty() {
+    trials = tasks
+      .map(
+        next_stacks(kept),
+        ((stack, span)) => on_helper(() => with_shelf(stack, span).map(trial)),
+      )
+      .filter_map(tried => tried)
+      .sorted_by(tried => rank(tried.filled.plan))
+    first = trials.first() else break
+    rounds_without_gain += 1
+    if rank(first.filled.plan) < rank(best.filled.plan) { (best, rounds_without_gain) = (first, 0) }
+    kept = trials.first_items(stacks_kept).map(tried => tried.stack)
+  }
+
+  best_of([best.filled, on_helper(() => fill(best.stack))])
+}
+
+fn trial(stack: Load) -> Trial {
+  Trial { stack, filled: without_spare_shelves(suggest.for_all_roughly(stack)) }
+}
+
+// It's none if the shelf would be refused, or if the new posts would put a pot out of range.
+fn with_shelf(below: Load, span: Span) -> Load? {
+  stack = changes.add_shelf(below, span) catch _ { return none }
+  if suggest.does_no_harm(below.plan, stack.plan) { stack } else { none }
+}
+
+// Each way to put one more shelf on one of these stacks.
+fn next_stacks(stacks: [Load]) -> List<(Load, Span)> {
+  var seen = Set<List<(Int, Int)>>(), ways = List<(Load, Span)>()
+  for stack in stacks {
+    for span in Span.all {
+      if seen.add(outline(stack.plan.shelves.map(shelf => shelf.span) + [span])) {
+        ways.push((stack, span))
+      }
+    }
+  }
+
+  ways
+}
+
+// It's the same for stacks that differ only in whether a left or a right half went in first.
+fn outline(spans: [Span]) -> List<(Int, Int)> {
+  List
+    .filled_by(spans.size, at => (spans[..at].count(span => span is :full), Int(spans[at])))
+    .sorted()
 }
 
 // Goes on until S places no more, no shelf can be spared and no further one would take a pot. Each

@@ -1,10 +1,10 @@
-import random { Rng }
-import ./drawn { draw_load, loaded, with_rivals }
+import random
+import ./drawn { draw_load, loaded, with_only_stars_waiting, with_rivals }
 import ./measure
 import ./printed { read_plan }
 import ./report
 import ./samples { blue, copper, dish, empty_kiln, jar, load_of, mug, plate, tops }
-import ./workshop { Workshop }
+import ./workshop { Length, Workshop }
 import ./zones { Heat, Tier }
 
 fn on(shelf: Size, take pot: Pot, x: Int = 0) -> Pot {
@@ -29,6 +29,53 @@ test "a bare kiln gets a shelf for a pot, and a half shelf if that's all there i
     and planned.plan.shelves.map(shelf => shelf.span) == [span]
 }
 
+test "twelve plates get shelves of their own, and none is left empty" {
+  planned = plan(empty_kiln(Workshop.typical(), List.filled(12, plate(240))))
+  expect loaded(planned).1 >= 8 and empty_shelves(planned).is_empty()
+  expect loaded(plan(planned)).1 >= loaded(planned).1
+}
+
+test "an empty shelf is added if only that lifts a dish into the hot tier" {
+  var start = load_of([], [Pot { ..dish(), foot: 45, glaze: blue }]).plan
+  start.shop = Workshop { ..start.shop, half_shelves: 0, posts: Map.of_pairs([(150, 16)]) }
+  planned = plan(with_tier(Load.of(start), :top, :hot))
+  expect planned.plan.shelves.map(shelf => shelf.span) == [:full, :full]
+  expect empty_shelves(planned) == [0] and 453 <= tops(planned)[1] <= 660
+}
+
+fn batch(count: Size, foot: Length, rim: Length, height: Length) -> List<Pot> {
+  List.filled(count, Pot { ..dish(), foot, rim, height })
+}
+
+fn studio_load(are_plates_starred: Bool) -> Load {
+  var shop = Workshop { ..Workshop.typical(), full_shelves: 4, max_wadding: 5 }
+  for height in shop.posts.keys() { shop.posts[height] = 12 }
+  empty_kiln(
+    shop,
+    [
+      batch(16, 80, 85, 100),
+      batch(12, 60, 150, 70),
+      batch(6, 150, 250, 25).map(pot => Pot { ..pot, is_starred: are_plates_starred }),
+      batch(2, 90, 280, 100),
+      batch(4, 120, 100, 170),
+      batch(2, 100, 70, 260),
+      batch(14, 45, 60, 20),
+      batch(8, 50, 110, 75),
+    ].flatten(),
+  )
+}
+
+test "at least 52 of a studio's 64 pots go in" {
+  set_time_limit(120s)
+  expect loaded(plan(studio_load(are_plates_starred: false))).1 >= 52
+}
+
+test "with its plates starred, all six go in, and at least 44 pots in all" {
+  set_time_limit(120s)
+  (plates, pots) = loaded(plan(studio_load(are_plates_starred: true)))
+  expect plates == 6 and pots >= 44
+}
+
 test "empty shelves go, raised or not, even when no pot is waiting" {
   var load = load_of([:full, :full, :full], [on(1, mug())])
   if each(false, true) { load = changes.raise_shelf(load, 0) }
@@ -44,6 +91,13 @@ test "an empty shelf stays if a pot would sink out of range without it" {
 
   // Nor may a pot that's out of range already be moved to where it still is.
   expect plan(low).plan == low.plan
+}
+
+test "no shelf is added if its posts would let a pot sink out of range" {
+  var start = changes.hold_shelf_at(load_of([:full], [on(0, jar(blue)), plate(500)]), 0, 240).plan
+  start.shelves[0].raised_to = 0
+  load = with_tier(Load.of(start), :middle, :hot)
+  expect load.plan.is_in_range(load.plan.pots[0]) and plan(load).plan == load.plan
 }
 
 test "moving a placed pot, or changing its shelf, is noticed" {
@@ -64,12 +118,17 @@ test "moving a placed pot, or changing its shelf, is noticed" {
   expect not keeps_placed_pots(before, after)
 }
 
-// A partly loaded kiln or an empty one, with shelves to spare and too many pots for them.
+// A partly loaded kiln or an empty one, with too many pots for its shelves. It has few shelves to
+// spare, and the pots that wait are wide ones, since A tries so many stacks and spots.
 fn draw_start(seed: u64) -> Load {
   var rng = random.new(seed)
   var load = draw_load(edit rng, 2)
   if rng.chance(0.4) {
     load = changes.unload(load) catch _ { load }
+  }
+
+  for index in load.plan.waiting().reversed() {
+    load = changes.remove_pot(load, index) catch _ { continue }
   }
 
   for shelf in reverse 0..load.plan.shelves.size {
@@ -78,7 +137,17 @@ fn draw_start(seed: u64) -> Load {
     }
   }
 
-  with_rivals(edit rng, load, 5)
+  var start = load.plan
+  full = start.shelves.count(shelf => shelf.span is :full)
+  start.shop.full_shelves = max(full, rng.between(1, 2))
+  start.shop.half_shelves = max(start.shelves.size - full, rng.between(0, 2))
+
+  // A file may have any posts that stand, and picking them again may then put a pot out of range.
+  if rng.chance(0.3) {
+    for edit shelf in start.shelves { shelf.raised_to = 0 }
+  }
+
+  with_rivals(edit rng, Load.of(start), 5)
 }
 
 // Whether every pot that's somewhere new is in range. It doesn't use the check that A does.
@@ -133,7 +202,16 @@ fn merit(load: Load) -> (Int, Int, Int) {
   (loaded(load).0, loaded(load).1, -load.plan.shelves.size)
 }
 
-test "in any kiln, A is fair, no worse than S, and leaves nothing that a key would mend" (
+fn expect_no_worse_than_full_shelves(load: Load, planned: Load) {
+  var stack = Load.of(Plan { ..load.plan, shelves: [] })
+  loop {
+    expect merit(planned) >= merit(suggest.for_all(stack))
+    stack = changes.add_shelf(stack, :full) catch _ { return }
+  }
+}
+
+// One test checks all of this, since planning takes most of its time.
+test "in any kiln, A is fair, puts stars first, is no worse than S and leaves nothing to do" (
   seed: u64,
 ) {
   set_time_limit(120s)
@@ -141,6 +219,16 @@ test "in any kiln, A is fair, no worse than S, and leaves nothing that a key wou
   planned = plan(load)
   expect_fair(load, planned)
   expect_nothing_left_to_do(planned)
-  expect merit(planned) >= merit(suggest.for_all(load))
+  expect loaded(planned).0 >= loaded(plan(with_only_stars_waiting(load))).0
   expect merit(planned) > merit(load) or planned.plan == load.plan
+  expect merit(planned) >= merit(suggest.for_all(load))
+  if loaded(load).1 == 0 { expect_no_worse_than_full_shelves(load, planned) }
+}
+
+test "the same start gives the same plan, in whatever order the stacks are tried" {
+  shop = Workshop { ..Workshop.typical(), full_shelves: 0, half_shelves: 1 }
+
+  // The left half and the right are as good as each other.
+  load = empty_kiln(shop, [plate(240)])
+  expect simulate(only: [], () => plan(load)).plan == plan(load).plan
 }

@@ -70,22 +70,27 @@ type Start = shelf_by_shelf | raising_empty_shelves | pot_by_pot
 pub fn for_all(load: Load) -> Load {
   claim may_be_suggested(load.plan, result.plan)
 
-  place_all(load, packings => cores.map(packings, packing => (copy packing).finish()))
+  place_all(load, Start.all, packings => cores.map(packings, packing => (copy packing).finish()))
 }
 
 // Gives the same plan, for a caller that's on a helper thread already.
-pub fn for_all_on_one_core(load: Load) -> Load {
-  place_all(load, packings => packings.map(packing => (copy packing).finish()))
+pub fn for_all_on_one_core(load: Load) -> Load { place_all(load, Start.all, finish_in_turn) }
+
+// Tries only the quickest ways of packing, which is enough to compare one stack with another.
+pub fn for_all_roughly(load: Load) -> Load { place_all(load, [:shelf_by_shelf], finish_in_turn) }
+
+fn finish_in_turn(packings: [Packing]) -> List<Load> {
+  packings.map(packing => (copy packing).finish())
 }
 
-fn place_all(load: Load, finish_each: fn([Packing]) -> List<Load>) -> Load {
+fn place_all(load: Load, starts: [Start], finish_each: fn([Packing]) -> List<Load>) -> Load {
   claim may_be_suggested(load.plan, result.plan)
 
-  var best = pack(load, finish_each)
+  var best = pack(load, starts, finish_each)
   if stars.are_competing(load.plan) and not best.plan.waiting().is_empty() {
     // Packing them all together only stands if it cost no starred pot its place.
-    with_stars = stars.place_alone(load, alone => pack(alone, finish_each))
-    best = stars.best_of([best, pack(with_stars, finish_each)])
+    with_stars = stars.place_alone(load, alone => pack(alone, starts, finish_each))
+    best = stars.best_of([best, pack(with_stars, starts, finish_each)])
   }
 
   if not does_no_harm(load.plan, best.plan) { panic("packing put a pot out of its range") }
@@ -93,9 +98,9 @@ fn place_all(load: Load, finish_each: fn([Packing]) -> List<Load>) -> Load {
 }
 
 // No one way of packing is always best, so it tries several, until one leaves no pot waiting.
-fn pack(load: Load, finish_each: fn([Packing]) -> List<Load>) -> Load {
+fn pack(load: Load, starts: [Start], finish_each: fn([Packing]) -> List<Load>) -> Load {
   var packed = List<Load>()
-  for start in Start.all {
+  for start in starts {
     packings = Order.all.map(order => Packing { order, start, load })
     packed.append(finish_each(packings[..]))
     if packed.any(after => after.plan.waiting().is_empty()) { break }
@@ -317,15 +322,18 @@ fn free_spots(plan: Plan, pot: Pot, shelf: Size) -> Map<Area, List<Spot>> {
   further = future_posts(plan, pot, shelf).map(post => Obstacle.around(post, middle, shop.gap))
 
   step = shop.radius() / steps_to_edge
-  steps = shop.radius() / step
+  room = shop.radius() - middle.radius()
   var areas = Map<Area, List<Spot>>()
-  for row in -steps..=steps {
+  if room < 0 { return areas }
+
+  for row in -(room / step)..=room / step {
     // A pot that clears this one straight behind it, or in front, clears it all along the row.
     y = row * step
     in_the_way = neighbors.filter(other => other.is_near(other.left, y))
 
     var clear_from = -shop.radius()
-    for column in -steps..=steps {
+    columns = (room * room - y * y).isqrt() / step
+    for column in -columns..=columns {
       x = column * step
       if x < clear_from { continue }
       solid = Solid { ..middle, x, y }
