@@ -24,6 +24,8 @@ pub type Mode =
   | choosing_spot(Suggestions)
   // The screen says so before the work starts, since a large load can take seconds.
   | placing_all
+  // A's search is running beside the screen, in planner.stet.
+  | planning
 
 // Each option is the whole load with the pot in it, and `at` is the one on the screen.
 pub data Suggestions { pot: Size, options: List<Frozen<Load>>, at: Size = 0 }
@@ -216,6 +218,27 @@ pub fn App.place_all(edit self) {
 
   @commit(suggest.for_all(@load.value))
   @report_on_waiting(placed_text(before, @load.plan))
+}
+
+// Takes the plan that A's search found. There's none if it panicked.
+pub fn App.accept_firing(edit self, planned: Frozen<Load>?) {
+  @mode = :browsing
+  load = planned else return @warn("Planning went wrong, so nothing has changed.")
+  shelves = report.shelves_text(load.plan)
+  if load.plan == @load.plan {
+    return @report_on_waiting("Found no better plan, so nothing changed. Still {shelves}.")
+  }
+
+  before = @load.plan.waiting().size
+  @commit(load.value)
+  @report_on_waiting("{placed_text(before, load.plan)} Now {shelves}.")
+}
+
+pub fn App.stop_planning(edit self) {
+  claim identical(self, App { ..old self, mode: :browsing, notice: @notice })
+
+  @mode = :browsing
+  @tell("Stopped. Nothing has changed.")
 }
 
 fn placed_text(waiting_before: Size, after: Plan) -> Text {

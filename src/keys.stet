@@ -20,6 +20,7 @@ pub const help = """
     Enter        pick it up, to place it by hand
     s            suggest spots for it, in its glaze's range
     S            place all the waiting pots, starred ones first
+    A            plan the whole firing: choose the shelves as well as the spots
     x            send it back to wait
     d            delete it
     U            send every pot back to wait
@@ -42,8 +43,8 @@ pub const help = """
 pub fn hints(mode: Mode) -> [Text; 2] {
   match mode {
     :browsing => [
-      "b bowl  j jar  ↑↓ pot  Enter move  s suggest  S place all  e edit  p plan",
-      "f l r add shelf  [ ] shelf  g glazes  z zones  w workshop  ? all keys  q quit",
+      "b bowl  j jar  e edit  m star  Enter move  s suggest  S place all  A plan firing",
+      "f l r [ ] shelves  g glazes  z zones  w workshop  p plan  ? all keys  q quit",
     ]
     :reading_help | :reading_plan => ["↑↓ scroll  Esc back", ""]
     :listing_glazes(_) => ["↑↓ glaze  a add  e edit  d delete  u undo  Esc back", ""]
@@ -61,6 +62,7 @@ pub fn hints(mode: Mode) -> [Text; 2] {
       "←↑↓→ square  [ ] tier  u undo  Esc back",
     ]
     :placing_all => ["Placing the waiting pots…", ""]
+    :planning => ["Planning the firing…", "Esc stop"]
   }
 }
 
@@ -81,6 +83,10 @@ pub fn press(edit app: App, key: Key, mods: Mods) -> Bool {
       app.place_all()
       browse(edit app, key)
     }
+    :planning => {
+      if key is :escape { app.stop_planning() }
+      true
+    }
   }
 }
 
@@ -93,6 +99,7 @@ fn browse(edit app: App, key: Key) -> Bool {
     :enter => app.pick_up()
     :char('s') => app.suggest_spots()
     :char('S') => app.mode = :placing_all
+    :char('A') => app.mode = :planning
     :char('x') => app.change_pot((load, pot) => changes.move_pot(load, pot, none))
     :char('d') => app.change_pot(changes.remove_pot)
     :char('U') => _ = app.attempt(changes.unload)

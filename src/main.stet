@@ -5,10 +5,12 @@ import cli
 import file_changes { Snapshot }
 import io
 import screen_io { ScreenIo }
+import tasks
 import terminal
 import extra/term_ui as ui
 import ./app { App }
 import ./load { Load }
+import ./planner { Desk, Planner }
 import ./report
 import ./store { Store }
 import ./view
@@ -46,13 +48,20 @@ fn autosave(path: Path, edit state: State) {
   state.store.save(path, state.app.load) catch e { state.app.save_error = "Not saved: {e}" }
 }
 
+fn run_view(path: Path, edit state: State) -> ui.Ending {
+  ui.run(edit state, (edit draft, edit provider) => with ui.View = edit provider {
+    view.show(edit draft.app)
+    planner.attend(edit draft.app)
+    autosave(path, edit draft)
+  })
+}
+
 // Takes over the terminal, runs the view until it ends, and then puts the terminal back.
 fn run_on_screen(path: Path, edit state: State) -> ui.Ending {
   (ending, received) = terminal.full_screen(time_to_stop, screen => with ScreenIo = screen.io() {
-    ui.run(edit state, (edit draft, edit provider) => with ui.View = edit provider {
-      view.show(edit draft.app)
-      autosave(path, edit draft)
-    })
+    with Planner = Desk {} {
+      tasks.cancel_when(() => run_view(path, edit state), planner.serve)
+    }
   })
 
   // If a signal stopped the program, it exits by that signal once main has returned.

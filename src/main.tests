@@ -31,6 +31,13 @@ test "Ctrl-C isn't a success" {
   expect main() == 130 and not Stdout.out.contains("Loading plan")
 }
 
+test "Ctrl-C ends the program while A works, with the plan as it was" {
+  run_as_written()
+  Stdin.after(1s, "b\rA\x03")
+  expect main() == 130 and Terminal.mode is :normal
+  expect Store.open("kiln.json").load.plan.waiting() == [0]
+}
+
 test "after SIGTERM, the terminal is put back and the work is saved" {
   run_as_written()  // If the signal were lost, the program would rightly keep running.
   Stdin.after(1010ms, "f")

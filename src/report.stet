@@ -39,11 +39,9 @@ pub fn lines(load: Load) -> List<Text> {
 
 fn heading(plan: Plan) -> List<Text> {
   loaded = plan.pots.size - plan.waiting().size
-  full = plan.shelves.count(shelf => shelf.span is :full)
-  half = plan.shelves.size - full
   var out: List<Text> = [
     "Loading plan, from the bottom shelf up",
-    "{loaded.with_noun("pot", "pots")}, {full} full and {half} half shelves. Keep a gap of {plan.shop.gap} mm.",
+    "{loaded.with_noun("pot", "pots")}, {shelves_text(plan)}. Keep a gap of {plan.shop.gap} mm.",
     "Pots are foot/rim/height in mm.",
     "Places are in mm from the kiln's middle to a pot's or a post's middle.",
   ]
@@ -56,6 +54,11 @@ fn heading(plan: Plan) -> List<Text> {
 
   if not posts.is_empty() { out.push("Posts to fetch: {posts.join(", ")} mm") }
   out
+}
+
+pub fn shelves_text(plan: Plan) -> Text {
+  full = plan.shelves.count(shelf => shelf.span is :full)
+  "{full} full and {plan.shelves.size - full} half shelves"
 }
 
 fn shelf_lines(plan: Plan, index: Size) -> List<Text> {

@@ -1,6 +1,6 @@
 // These tests run whole copies of the program on one simulated disk.
 import sim
-import server/scenarios { HostProcess, main_host, run_command, start_command, wait }
+import server/scenarios { HostProcess, main_host, run_command, start_command, wait, write_file }
 import ./main
 
 fn start_potter(keys: Str, file: Str = "glost.json") -> HostProcess {
@@ -103,5 +103,38 @@ test "a save that failed is tried again, without a key" with scenarios {
     main_host().edit_disk(disk => disk.free_bytes = 1_000_000)
     wait(1s)
     expect saved_plan().contains("1 full")
+  })
+}
+
+const sample_file: [u8] = embed "../sample.json"
+
+test "in the sample, A places all 22 pots on three shelves at most, and u undoes it"
+    with scenarios {
+  set_time_limit(120s)
+  scenarios.run(main.main, autostart: false, () => {
+    write_file("glost.json", sample_file)
+    before = saved_plan()
+    potter = start_potter("A")
+    wait(5s)
+    expect saved_plan().contains("22 pots, ") and not saved_plan().contains("Shelf 4")
+
+    potter.type_text("uq")
+    expect potter.wait_for_exit(1m) == 0 and saved_plan() == before
+  })
+}
+
+test "a starred vase that A can't place is still starred after the firing" with scenarios {
+  (down, right, clear) = ("\x1b[B", "\x1b[C", "\x15")
+  vase = "j{down}{clear}100{down}{clear}120{down}{clear}700{down.repeat(3)}{right}\r"
+  mugs = "j{down}{clear}80{down}{clear}85{down}{clear}100{down.repeat(2)}{clear}3\r"
+  scenarios.run(main.main, autostart: false, () => {
+    potter = start_potter("{vase}{mugs}A")
+    wait(5s)
+    expect saved_plan().contains("3 pots, 1 full and 0 half shelves")
+    expect saved_plan().ends_with("#1 Jar, Clear, 100/120/700 (MUST GO IN)\n")
+
+    potter.type_text("Fq")
+    expect potter.wait_for_exit(1m) == 0 and not saved_plan().contains("#2")
+    expect saved_plan().ends_with("#1 Jar, Clear, 100/120/700 (MUST GO IN)\n")
   })
 }

@@ -126,6 +126,8 @@ fn shelf_panel(plan: Plan, current: Size?, focus: Focus?) {
   index = current else return ui.panel("Empty kiln", width: :weighted(5), padding: (1, 1), () => {
     ui.text("Press f to add a full shelf, or l or r for a half one. Posts are picked for you.")
     ui.text(" ")
+    ui.text("Or add your pots, and press A to have the shelves chosen too.")
+    ui.text(" ")
     ui.text("Press w to list the shelves and posts that your workshop owns.")
   })
 

@@ -105,7 +105,9 @@ test "deleting pots says so, since F is easily typed for f" {
 
 test "the help opens and closes" {
   var potter = Potter(load_of([], []))
+  expect potter.press("").contains("m star") and potter.press("").contains("A plan firing")
   expect potter.press("?").contains("choose a pot")
+  expect potter.press("").contains("star it") and potter.press("").contains("plan the whole firing")
   expect potter.press("q").contains("Empty kiln") and not potter.session.has_quit()
 }
 
@@ -552,7 +554,7 @@ test "a long plan scrolls" {
 }
 
 // Every key, and some runs of them that get further than chance would.
-const phrases: List<Text> = "bjemsSxdUF[]flrX+-gzwpu?ahcHCE05".chars.map(key => "{key}")
+const phrases: List<Text> = "bjemsSAxdUF[]flrX+-gzwpu?ahcHCE05".chars.map(key => "{key}")
   + [up, down, left, right, shift_left, escape, clear_field, "\r", "\t", "\x1b[5~", "\x1b[6~"]
   + ["b\r", "j{down.repeat(4)}{right}\r", "s\r", "zH]C{escape}", "\r{right.repeat(9)}\r", "é\r"]
 

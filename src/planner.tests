@@ -1,0 +1,112 @@
+// These tests run the view and the search side by side, as main does.
+import ./plan { Pot, Spot }
+import ./samples { empty_kiln, load_of, mug, one_shelf_workshop, platter, starred, tops }
+import ./view
+import ./workshop { Workshop }
+
+const escape = "\x1b"
+
+type Potter { app: App, session: ui.Session }
+
+// Returns the text on the screen after these keys. The search gets no time to run.
+fn Potter.press(edit self, typed: Str) -> Text {
+  @session.send_keys(typed, uses_alt: false)
+  @session
+    .render((edit provider) => with ui.View = edit provider {
+      view.show(edit @app)
+      attend(edit @app)
+    })
+    .text()
+}
+
+// Returns the text on the screen once any search is done.
+fn Potter.press_and_wait(edit self, typed: Str) -> Text {
+  _ = @press(typed)
+  while @app.mode is :planning {
+    _ = tasks.sleep(time_between_looks)
+    @session.advance(time_between_looks)
+    _ = @press("")
+  }
+
+  @press("")
+}
+
+with Planner = Desk {}
+
+fn at_the_kiln(take load: Load, work: fn(edit Potter)) {
+  var potter = Potter { app: App.new(load), session: ui.Session.new((80, 24)) }
+  tasks.cancel_when(() => work(edit potter), serve)
+}
+
+test "A places a starred platter ahead of thirty mugs, and reports as S does" {
+  pots = [starred(platter())] + List.filled(30, mug())
+  at_the_kiln(empty_kiln(one_shelf_workshop(), pots), (edit potter) => {
+    expect potter.press("A").contains("Planning the firing…")
+    expect potter.press_and_wait("")
+      .contains("Found no spot for 30. Now 1 full and 0 half shelves.")
+    expect potter.app.load.plan.pots[0].spot is not none
+  })
+}
+
+test "a second A changes nothing and says so, and one u undoes the first" {
+  start = load_of([:full, :full, :full], [Pot { ..mug(), spot: Spot { shelf: 1, x: 0, y: 0 } }])
+  at_the_kiln(start, (edit potter) => {
+    expect potter.press_and_wait("]]A").contains("Placed 0 pots. Now 1 full and 0 half shelves.")
+    expect tops(potter.app.load.value) == [30]
+    expect potter.app.load.plan.pots[0].spot == Spot { shelf: 0, x: 0, y: 0 }
+    expect potter.press_and_wait("A").contains("Found no better plan, so nothing changed.")
+    _ = potter.press("u")
+    expect potter.app.load.plan == start.plan and potter.app.past.is_empty()
+  })
+}
+
+test "A warns of a starred pot that it leaves waiting, even if it changes nothing" {
+  vase = starred(Pot { ..mug(), name: "Vase", foot: 100, rim: 120, height: 700 })
+  at_the_kiln(empty_kiln(Workshop.typical(), [vase, mug(), mug(), mug()]), (edit potter) => {
+    for report in ["Placed 3 pots. Found no spot for 1. Now 1 full", "Found no better plan"] {
+      lines = potter.press_and_wait("A").lines().map(line => "{line.trim()}")
+      expect lines[20].starts_with(report) and lines[21] == "Must go in, but waiting: #1."
+    }
+  })
+}
+
+test "other keys are ignored while A works" {
+  at_the_kiln(empty_kiln(one_shelf_workshop(), [mug(), mug()]), (edit potter) => {
+    expect potter.press("Admfu\x1b[BSAq\r").contains("Planning the firing…")
+    expect potter.app.past.is_empty() and potter.app.pot == 0 and not potter.session.has_quit()
+    expect potter.press_and_wait("").contains("Placed 2 pots.") and potter.app.past.size == 1
+  })
+}
+
+test "Esc changes nothing, whether the search has yet to start, is running or has just ended" {
+  start = empty_kiln(one_shelf_workshop(), [platter()])
+  at_the_kiln(start, (edit potter) => {
+    _ = potter.press("A")
+    wait_for_stage(each(0..3))
+    expect potter.press(escape).contains("Stopped. Nothing has changed.")
+    _ = tasks.sleep(1s)
+    potter.session.advance(1s)
+    expect potter.press("u").contains("nothing to undo") and potter.app.load.plan == start.plan
+  })
+}
+
+fn wait_for_stage(stage: Int) {
+  while stage >= 1 and Planner.current() is :asked(_) { _ = tasks.yield_now() }
+  expect stage != 1 or Planner.current() is :running
+  while stage == 2 and Planner.current() is :running { _ = tasks.sleep(1ms) }
+}
+
+test "the answer to a search that was stopped isn't taken for the next one's" {
+  at_the_kiln(empty_kiln(one_shelf_workshop(), [platter(), platter()]), (edit potter) => {
+    _ = potter.press("A")
+    wait_for_stage(each(0..3))
+    expect potter.press_and_wait("{escape}dA").contains("Placed 1 pot. Now 1 full")
+    expect potter.app.load.plan.pots.size == 1
+  })
+}
+
+test "a search that panics changes nothing" {
+  var app = App { ..App.new(load_of([], [mug()])), mode: :planning }
+  app.accept_firing(none)
+  expect app.mode is :browsing and app.past.is_empty() and app.notice?.is_warning == true
+}
