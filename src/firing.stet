@@ -49,6 +49,20 @@ fn keeps_pot(before: Plan, after: Plan, index: Size) -> Bool {
 
 fn is_before(pot: Pot, shelf: Size) -> Bool { pot.spot is some(spot) and spot.shelf < shelf }
 
+// A pot that was waiting, or in range, ends up with no point outside its glaze's range. Two placed
+// pots share a shelf just if they did before.
+pub proof fn planning_harms_no_pot(before: Plan, after: Plan, index: Size, other: Size) {
+  require may_be_planned(before, after), index < before.pots.size, other < before.pots.size
+  claim if rules.is_in_range(before, before.pots[index]) {
+    rules.is_in_range(after, after.pots[index])
+  }
+
+  claim if before.pots[index].spot is some(first) and before.pots[other].spot is some(second) {
+    (first.shelf == second.shelf)
+      == (after.pots[index].spot?.shelf == after.pots[other].spot?.shelf)
+  }
+}
+
 // Returns the best plan that it finds, which is this one unless it finds a better. All the long
 // work is on helper threads, so other tasks keep running, and a cancel stops it at once.
 pub fn plan(load: Load) -> Load {
