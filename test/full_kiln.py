@@ -1,6 +1,6 @@
 #!/usr/bin/env python3
 """Has the built program load a big kiln with 400 pots, and then measures the plan that it prints.
-It does that again with a stack that takes wadding.
+It does that again with a stack that takes wadding. With --plan, it has A choose the stack instead.
 
 The measuring is written from the spec's words, in floating point, and shares nothing with src/.
 """
@@ -14,6 +14,7 @@ import random
 import re
 import signal
 import subprocess
+import sys
 import termios
 
 PROGRAM = os.environ["PROGRAM"]
@@ -57,16 +58,22 @@ def write_waiting_pots(max_wadding):
         json.dump(plan, file)
 
 
-def type_keys(keys):
+def read_until(terminal, text):
+    shown = b""
+    while text not in shown:
+        shown += os.read(terminal, 65536)
+
+
+def place_pots(keys):
     pid, terminal = pty.fork()
     if pid == 0:
         termios.tcsetwinsize(0, (24, 80))
         os.execve(PROGRAM, [PROGRAM], {**os.environ, "TERM": "xterm"})
 
-    shown = b""
-    while b"Empty kiln" not in shown:
-        shown += os.read(terminal, 65536)
+    read_until(terminal, b"Empty kiln")
     os.write(terminal, keys)
+    read_until(terminal, b"Placed")
+    os.write(terminal, b"q")
     try:
         while os.read(terminal, 65536):
             pass
@@ -146,12 +153,27 @@ def check_pot(pot, shelves, posts):
 
 def check_firing(shelf_keys, max_wadding):
     write_waiting_pots(max_wadding)
-    type_keys(shelf_keys + b"Sq")
+    place_pots(shelf_keys + b"S")
     shelves, posts, pads, pots = read_printed_plan()
 
     assert min(1, max_wadding) <= max(pads) <= max_wadding, pads
+    assert len(shelves) == 9, len(shelves)
+    check_load(shelves, posts, pots)
+
+
+def check_planned_firing():
+    write_waiting_pots(max_wadding=0)
+    place_pots(b"A")
+    shelves, posts, pads, pots = read_printed_plan()
+
+    full = sum(shelf.span == "full" for shelf in shelves)
+    assert full <= 5 and len(shelves) - full <= 4 and max(pads) == 0, (shelves, pads)
+    check_load(shelves, posts, pots)
+
+
+def check_load(shelves, posts, pots):
     assert [shelf.top for shelf in shelves] == sorted(shelf.top for shelf in shelves)
-    assert len(shelves) == 9 and len(pots) >= 150, (len(shelves), len(pots))
+    assert len(pots) >= 150, len(pots)
     for pot in pots:
         check_pot(pot, shelves, posts)
 
@@ -164,5 +186,8 @@ def check_firing(shelf_keys, max_wadding):
 
 
 signal.alarm(300)
-check_firing(b"fflrflrff", max_wadding=0)
-check_firing(b"flflrfffl", max_wadding=10)
+if sys.argv[1:] == ["--plan"]:
+    check_planned_firing()
+else:
+    check_firing(b"fflrflrff", max_wadding=0)
+    check_firing(b"flflrfffl", max_wadding=10)
