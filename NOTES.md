@@ -73,9 +73,9 @@
   of full shelves alone.
 - `A` leaves an empty shelf only if `X` on it would be refused, or would move a pot to where it's
   out of range. That's so even when no pot is waiting.
-- A star moves nothing. It's saved, and stays until it's taken off or its pot is deleted. New pots,
-  and those in a file from before there were stars, have none. The list shows it as `*`, and the
-  printed plan marks only a waiting pot's, with "(MUST GO IN)".
+- `m` moves nothing. A star is saved, and stays until it's taken off or its pot is deleted. New pots
+  start with none, as do those in a file from before there were stars. The list shows it as `*`, and
+  the printed plan marks only a waiting pot's, with "(MUST GO IN)".
 - If starred pots are still waiting after `S` or `A`, even one that could do nothing, the warning
   ends with a line of their numbers, lowest first, and "…" for any that don't fit on it.
 - `S` looks for very tight spots last, on the shelves that are still empty. So other pots may take

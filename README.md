@@ -11,8 +11,9 @@ Build it with `stet build`, and try the sample workshop in a terminal of 80 by 2
     cp sample.json kiln.json
     tmp/main
 
-Press `S` to place the waiting pots, `[` and `]` to look at each shelf, and `q` to quit and print
-the plan. To print it again without opening the screen:
+Press `A` to have the whole firing planned, or `S` to place the waiting pots on the shelves that are
+there. Press `[` and `]` to look at each shelf, and `q` to quit and print the plan. To print it
+again without opening the screen:
 
     tmp/main --print
 
@@ -24,13 +25,29 @@ last field lets a pad of wadding, up to 10 mm, level a full shelf where posts al
 |-|-|
 | `w` `g` `z` | the gap, the wadding and what the workshop owns; glazes; zones |
 | `b` `j` `e` `d` | add bowls or jars; edit or delete the chosen pot |
+| `m` | star the chosen pot, as one that must go in, or take its star off |
 | `f` `l` `r` `X` | add a full, left half or right half shelf; remove one |
 | `Enter` `s` `S` | move the chosen pot by hand; suggest spots for it; place all the waiting pots |
+| `A` | plan the firing: choose the shelves as well as the spots. Esc stops it |
 | `p` `u` `?` | read the plan; undo; list every key |
 
-Placing 400 pots at once takes about four seconds. With 999 pots, or twenty shelves and too few
-posts, it can take a minute or so, and keys wait until it's done, even Ctrl-C. With wadding allowed,
-it can take several times as long.
+`S` and `A` place starred pots first, and name any that are left waiting. `A` removes empty shelves
+and adds others on top, but leaves placed pots on their spots, so press `U` first to start afresh.
+It tries many stacks, but not all, so one of your own may now and then take more pots.
+
+These times were measured on four cores:
+
+| Load | `S` | `A` |
+|-|-|-|
+| the sample's 22 pots | | 1 s |
+| a studio's 64 pots, of eight kinds | 0.1 s | 1 s, or 4 s with six plates starred |
+| 64 pots, all different, in three glazes | 0.2 s | 2 s, or 11 s with half of them starred |
+| 400 pots, all different, on nine shelves | 3 s, or 6 s with a fifth starred | 30 s, or 65 s |
+| 999 mugs, with twenty full shelves | 5 s | about 2 minutes |
+
+With too few posts, or with wadding allowed, either can take several times as long. Keys wait until
+`S` is done, even Ctrl-C. Esc or Ctrl-C stopped `A` in about a tenth of a second or less, even with
+20,000 pots.
 
 ## What's proved
 Every change, and every file that's opened, is checked at run time, and refused if it fails. It's
@@ -47,11 +64,17 @@ proved that in a plan that passes the check:
 
 Every suggestion is checked at run time too, before it's offered. It's proved that one that passes
 leaves no point of a pot in a zone outside its glaze's range, if it placed, lifted or lowered that
-pot. It also gives no placed pot another spot, and changes no glaze, zone or stock.
+pot. It also gives no placed pot another spot, and changes no star, glaze, zone or stock.
+
+So is the plan that `A` ends with, and the same is proved of one that passes. Since `A` renumbers
+shelves, what's proved of a placed pot's shelf is that it's of the same kind, holds the same placed
+pots, and comes in the same order among the shelves that held any.
 
 These are proved as well:
 - A pot counts as out of range just when some point of it, taken at its widest, is in a wrong zone.
   Every point over a shelf, from floor to lid, is in some zone.
+- The step behind `m` changes one pot's star and nothing else, and the step that stops `A` leaves
+  the plan and the undo history as they were.
 - The order in which shelves are printed has each shelf once, lowest first.
 - The step that tries a change leaves the plan and the undo history as they were if it's refused.
   The step that accepts one keeps the plan before it, and undo brings back the last that was kept.
@@ -83,6 +106,14 @@ or printed.
   zones in printed plans of 400 pots, with wadding and without.
 - That `s`, Enter and `S` take the suggestion that was checked, and add no shelf. That's tried on
   partly placed loads, in drawn kilns from 200 to 700 mm across.
+- That no unstarred pot costs a starred one its place. On drawn loads, `S` and `A` are compared with
+  what they place when no unstarred pot is waiting.
+- How good `A`'s plan is. On drawn loads, it's no worse than `S` on the present stack or, with no
+  pot placed, on full shelves alone. It leaves no empty shelf that `X` could remove without harm,
+  and no pot that an empty shelf or one more on top would take, and it changes nothing unless the
+  plan is better. slow/planned_kiln.sh measures its printed plan for 400 pots.
+- That Esc, Ctrl-C and `u` leave the plan as it was before `A`, and that the answer of a search that
+  was stopped is never used. test/stop_planning.py times the stop, with 999 pots.
 - That each change does what its key says, and warns if it puts a pot out of range.
 - The screens and the forms.
 - That the file has the latest plan, even with crashes, a failing disk or two copies on one file.
