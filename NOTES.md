@@ -79,7 +79,8 @@
 - If starred pots are still waiting after `S` or `A`, even one that could do nothing, the warning
   ends with a line of their numbers, lowest first, and "…" for any that don't fit on it.
 - `S` looks for very tight spots last, on the shelves that are still empty. So other pots may take
-  the shelf that a large plate needs, unless the plate is starred, or placed first with `s`.
+  the shelf that a large plate needs, unless it's starred and they aren't, or it's placed first
+  with `s`.
 - A change by hand may leave a pot out of range, as by putting it there, lifting its shelf or
   painting under it. It's then marked on the screen and in the printed plan, with a warning. No
   suggestion lifts or lowers it unless that brings all of it into range, so it may block one.
