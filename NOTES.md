@@ -1,8 +1,9 @@
 # Notes
 
 ## Open questions
-- **May `A` slide a new shelf in under a pot that's already placed?** It's taken that it may not,
-  since a new shelf goes on top. To have the whole stack planned afresh, press `U` first.
+- **Which pot should a piece name when it's under more than one rim?** The ticket would print it
+  before each of them, but rule 5 allows it one line. It's taken that it goes with the first of
+  those pots to be printed, and names only that one, so it's in the kiln before any of them.
 
 ## Rules that must always hold
 1. My pots keep the gap that I chose from each other, the posts and their pads of wadding, the
@@ -24,6 +25,8 @@
    many starred pots as they would if no unstarred pot were waiting.
 9. `A` gives no placed pot another shelf or spot, and stopping or undoing it leaves my plan exactly
    as it was. Rules 1 to 4 hold for it as for any suggestion, even where it removes a shelf.
+10. If I load a shelf line by line, I never have to put a piece under a rim that's already there.
+    Printing gives no pot another number or spot, and leaves my file as it was.
 
 ## Other rules
 - Lengths are whole millimetres, from 1 to 3000. The gap is 1 to 100, a shelf is at least 200
@@ -31,7 +34,8 @@
 - The kiln is round, with round shelves, and half shelves that cover its left or its right side.
 - A pot's wall is straight from foot to rim. One that bulges past that line needs a wider foot
   entered, or it gets less than the gap.
-- A new shelf goes on top of its side of the stack. Even the lowest stands on posts.
+- A new shelf goes on top of its side of the stack, even one that `A` adds. The lowest stands on
+  posts too.
 - A full shelf stands on four legs and a half shelf on three, in fixed columns near the edge, so
   that the weight goes straight down. The legs at one side of a shelf are alike.
 - A leg is one post, or two stacked. From the bottom up, each shelf gets the shortest single posts
@@ -48,6 +52,11 @@
   of two ways that bring a shelf to one height with as many sides stacked, the thinner pad wins.
 - The printed plan gives a pad on its side's line, as in "Posts of 51 mm and 3 mm of wadding on
   shelf 1", and the screen gives the chosen shelf's.
+- A piece is under a pot's rim if it's on the same shelf, is the lower of the two, and their middles
+  are closer than half of the one's widest width plus half of the other's, with no rounding.
+- The printed plan lists a shelf's pots that are under no rim by number. Just before any pot come
+  the pieces under its rim, lowest number first, each with its own just before it. Such a line has
+  "(under #1)" after its place, and before any "(OUTSIDE ITS GLAZE'S RANGE)".
 - Posts are picked again whenever the pots, the shelves or the workshop change. The search gives up
   after 50,000 tries, and as many again with pads. The change is then refused unless the present
   posts and pads will do. They never do for raising a shelf or letting it down.
@@ -62,7 +71,8 @@
   height, rounded down, and each is an 8 by 8 grid of cool, even or hot squares. The squares'
   edges are at each eighth of a shelf's width, rounded to whole millimetres toward the left and the
   back.
-- A shelf's radius is rounded down to a whole millimetre, and a pot's is rounded up.
+- A shelf's radius is rounded down to a whole millimetre, and a pot's is rounded up, except in
+  telling what's under a rim.
 - A glaze's range runs from one of those heats to another. For zones, a pot counts as its widest all
   the way up, and every square that it reaches into has to be in range.
 - A suggestion may raise a shelf into another tier, but never gives a placed pot another spot. `s`
