@@ -13,6 +13,8 @@ pub data Piece {
   height: Int,
   // It's none for a waiting pot.
   place: Place?,
+  // The number of the pot that it's said to be under.
+  under: Int?,
   is_marked: Bool,
 }
 
@@ -67,7 +69,8 @@ fn read_legs(line: Str) -> Legs {
 }
 
 fn read_pot(line: Str) -> Piece {
-  (details, place) = line.trim_suffix(mark).cut(':')
+  (before, cover) = line.trim_suffix(mark).cut_text(" (under #")
+  (details, place) = before.cut(':')
   [number, foot, rim, height] = numbers(details) else panic("it isn't a pot: {line}")
   Piece {
     number,
@@ -76,6 +79,9 @@ fn read_pot(line: Str) -> Piece {
     rim,
     height,
     place: place.map(read_place),
+    under: cover.map(
+      text => text.strip_suffix(")")?.to_int() else panic("it names no pot: {line}")
+    ),
     is_marked: line.ends_with(mark),
   }
 }

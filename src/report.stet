@@ -1,6 +1,7 @@
 // The loading plan as text, for someone standing at the kiln.
 import ./load { Load, Problem }
 import ./plan { Plan }
+import ./rims
 import ./shelves { Column, Leg, Side, posts_used }
 import ./solids { Offset }
 
@@ -80,13 +81,12 @@ fn shelf_lines(plan: Plan, index: Size) -> List<Text> {
     out.push("  Posts of {leg_text(leg)} mm{wadding} on {base}: {places.join("; ")}")
   }
 
-  for number, pot in plan.pots {
-    spot = pot.spot else continue
-    if spot.shelf != index { continue }
-    warning = if plan.is_in_range(pot) { "" } else { " (OUTSIDE ITS GLAZE'S RANGE)" }
-    out.push(
-      "  {pot_title(plan, number)}, {pot_details(plan, number)}: {position_text(spot.x, spot.y)}{warning}"
-    )
+  for turn in rims.loading_order(plan, index) {
+    pot = turn.pot
+    place = position_text(turn.solid.x, turn.solid.y)
+    under = if turn.under is some(cover) { " (under #{cover + 1})" } else { "" }
+    warning = if plan.is_in_range(plan.pots[pot]) { "" } else { " (OUTSIDE ITS GLAZE'S RANGE)" }
+    out.push("  {pot_title(plan, pot)}, {pot_details(plan, pot)}: {place}{under}{warning}")
   }
 
   out

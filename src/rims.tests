@@ -1,0 +1,105 @@
+import ./changes
+import ./load { Load }
+import ./plan { Pot, Spot }
+import ./report
+import ./samples { blue, clear, load_of, mug }
+import ./solids { Offset }
+import ./workshop { Length }
+
+fn bowl(foot: Length = 80, rim: Length = 260, height: Length = 100) -> Pot {
+  Pot { name: "Bowl", foot, rim, height, glaze: clear }
+}
+
+fn dish(glaze: Size = clear) -> Pot { Pot { name: "Dish", foot: 45, rim: 60, height: 20, glaze } }
+
+fn at(take pot: Pot, x: Offset, y: Offset = 0, shelf: Size = 0) -> Pot {
+  Pot { ..pot, spot: Spot { shelf, x, y } }
+}
+
+fn pot_lines(load: Load) -> List<Text> {
+  report.lines(load).filter(line => line.starts_with("  #"))
+}
+
+// Each line's number and mark, as in "#3 (under #1), #1".
+fn order_of(load: Load) -> Text {
+  pot_lines(load)
+    .map(line => {
+      number = line.words().list()[0]
+      if line.cut('(').1 is some(mark) { "{number} ({mark}" } else { "{number}" }
+    })
+    .join(", ")
+}
+
+fn order_on_one_shelf(take pots: List<Pot>) -> Text { order_of(load_of([:full], pots)) }
+
+test "the pieces under a rim come just before its pot, and name it" {
+  load = load_of([:full], [at(bowl(), 0), at(mug(), -200), at(dish(), 120), at(dish(), 0, 120)])
+  expect pot_lines(load) == [
+    "  #3 Dish, Clear, 45/60/20: 120 right (under #1)",
+    "  #4 Dish, Clear, 45/60/20: 120 front (under #1)",
+    "  #1 Bowl, Clear, 80/260/100: in the middle",
+    "  #2 Mug, Clear, 80/85/100: 200 left",
+  ]
+}
+
+test "a piece moves down to a pot with a higher number" {
+  expect order_on_one_shelf([at(dish(), 120), at(mug(), -200), at(bowl(), 0)])
+    == "#2, #1 (under #3), #3"
+}
+
+test "a piece that's exactly half of both widths away isn't under, and nothing is rounded" {
+  load = load_of([:full], [at(bowl(), 0), at(dish(), 160), at(dish(), 0, 159)])
+  expect order_of(load) == "#3 (under #1), #1, #2"
+  expect order_of(changes.replace_pot(load, 0, at(bowl(rim: 261), 0)))
+    == "#2 (under #1), #3 (under #1), #1"
+
+  // They're 160.6 mm apart, which would be under if the rim's half were rounded up.
+  expect order_on_one_shelf([at(bowl(rim: 261), 0), at(dish(), 160, 14)]) == "#1, #2"
+}
+
+test "a piece is under a rim if only its foot is" {
+  inkwell = Pot { name: "Inkwell", foot: 100, rim: 60, height: 30, glaze: clear }
+  expect order_on_one_shelf([at(bowl(), 0), at(inkwell, 175)]) == "#2 (under #1), #1"
+}
+
+test "a piece under a rim has its own lower pieces just before it" {
+  expect order_on_one_shelf([
+    at(bowl(height: 150), -100),
+    at(bowl(50, 150, 60), 80),
+    at(dish(), 175),
+  ]) == "#3 (under #2), #2 (under #1), #1"
+}
+
+test "a piece isn't under a rim on another shelf" {
+  expect order_of(load_of([:full, :full], [at(bowl(), 0, shelf: 1), at(dish(), 120)])) == "#2, #1"
+}
+
+test "the warning about a glaze's range comes after the rim that a piece is under" {
+  expect pot_lines(load_of([:full], [at(bowl(), 0), at(dish(blue), 120)])) == [
+    "  #2 Dish, Blue, 45/60/20: 120 right (under #1) (OUTSIDE ITS GLAZE'S RANGE)",
+    "  #1 Bowl, Clear, 80/260/100: in the middle",
+  ]
+}
+
+test "a piece under two rims is printed once, with the first of them, whichever is taller" {
+  (left, right) = (bowl(rim: 200), bowl(rim: 200, height: each(90, 100, 110)))
+  expect order_on_one_shelf([at(left, -110), at(right, 110), at(dish(), 0)])
+    == "#3 (under #1), #1, #2"
+}
+
+test "the first of two rims is the first to be printed, and not the lower number" {
+  pots = [
+    at(bowl(50, 150, 60), 40),
+    at(bowl(40, 100, 60), 175),
+    at(Pot { ..dish(), foot: 20, rim: 20 }, 120),
+    at(bowl(height: 150), -128),
+  ]
+  expect order_on_one_shelf(pots) == "#3 (under #2), #2, #1 (under #4), #4"
+}
+
+test "a piece under a rim and a lower one beneath it goes with the lower, whatever their numbers" {
+  (large, small, piece) =
+    (at(bowl(height: 150), -100), at(bowl(50, 150, 60), 80), at(dish(), 25, 75))
+  expect order_on_one_shelf([large, small, piece]) == "#3 (under #2), #2 (under #1), #1"
+  expect order_on_one_shelf([large, piece, small]) == "#2 (under #3), #3 (under #1), #1"
+}
