@@ -165,6 +165,7 @@ fn expect_fair(before: Load, after: Load) {
   measure.expect_moved_pots_in_range(shop, before.plan.zones, was, now)
   measure.expect_pots_on_shelves(shop, now)
   measure.expect_gaps_kept(shop, now)
+  measure.expect_low_pieces_first(now)
 
   for index, pot in before.plan.pots {
     from = pot.spot else continue

@@ -126,3 +126,40 @@ pub fn expect_moved_pots_in_range(shop: Workshop, zones: Zones, before: Printed,
     }
   }
 }
+
+// The numbers of the pots whose rims are over this piece, in the order that they're printed.
+pub fn rims_over(shelf: Deck, piece: Piece) -> List<Int> {
+  low = body_of(shelf, piece)
+  shelf.pots.filter_map(pot => {
+    high = body_of(shelf, pot)
+    apart = length(F64(low.x - high.x), F64(low.y - high.y))
+    if low.height < high.height and apart < low.widest() + high.widest() {
+      pot.number
+    } else {
+      none
+    }
+  })
+}
+
+// The pieces that name this pot, or no pot, by number, each with those that name it just before it.
+fn numbers_under(shelf: Deck, cover: Int?) -> List<Int> {
+  shelf.pots
+    .filter(piece => piece.under == cover)
+    .map(piece => piece.number)
+    .sorted()
+    .flat_map(number => numbers_under(shelf, number) + [number])
+}
+
+pub fn expect_low_pieces_first(printed: Printed) {
+  for shelf in printed.shelves {
+    var loaded = List<Int>()
+    for piece in shelf.pots {
+      rims = rims_over(shelf, piece)
+      expect not rims.any(number => loaded.has(number))
+      expect piece.under == rims.first()
+      loaded.push(piece.number)
+    }
+
+    expect loaded == numbers_under(shelf, none)
+  }
+}

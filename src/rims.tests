@@ -1,6 +1,9 @@
+import random
 import ./changes
 import ./load { Load }
+import ./measure
 import ./plan { Pot, Spot }
+import ./printed { read_plan }
 import ./report
 import ./samples { blue, clear, load_of, mug }
 import ./solids { Offset }
@@ -102,4 +105,48 @@ test "a piece under a rim and a lower one beneath it goes with the lower, whatev
     (at(bowl(height: 150), -100), at(bowl(50, 150, 60), 80), at(dish(), 25, 75))
   expect order_on_one_shelf([large, small, piece]) == "#3 (under #2), #2 (under #1), #1"
   expect order_on_one_shelf([large, piece, small]) == "#2 (under #3), #3 (under #1), #1"
+}
+
+// Tall pots and then lower ones are dropped on two shelves, and those that keep the gap stay.
+fn draw_crowded(seed: u64) -> Load {
+  var rng = random.new(seed), plan = load_of([:full, :full], []).plan
+  plan.shop.gap = rng.between(1, 5)
+  plan = changes.hold_shelf_at(Load.of(plan), 1, 250).plan
+  for tried in 0..120 {
+    tallest = if tried < 10 { 200 } else if tried < 50 { 70 } else { 20 }
+    height = rng.between(tallest / 2, tallest)
+    pot = bowl(rng.between(1, 30), rng.between(height, 2 * height), height)
+    plan.pots.push(at(pot, rng.between(-150, 150), rng.between(-150, 150), rng.below(2)))
+    _ = Load.of(plan) catch _ {
+      _ = plan.pots.pop()
+      continue
+    }
+  }
+
+  rng.shuffle(edit plan.pots)
+  Load.of(plan)
+}
+
+test "a crowded shelf is printed with every pot once, and no piece after a rim that covers it" (
+  seed: u64,
+) {
+  load = draw_crowded(seed)
+  printed = read_plan(report.lines(load))
+  numbers = printed.shelves.flat_map(shelf => shelf.pots).map(piece => piece.number)
+  expect numbers.sorted() == List.filled_by(load.plan.pots.size, index => index + 1)
+  measure.expect_low_pieces_first(printed)
+}
+
+test "crowded shelves have pieces under several rims, and rims under rims" {
+  var shared = 0, nested = 0
+  for seed in 0..10 {
+    for shelf in read_plan(report.lines(draw_crowded(u64(seed)))).shelves {
+      shared += shelf.pots.count(piece => measure.rims_over(shelf, piece).size >= 2)
+      nested += shelf.pots.count(pot => {
+        pot.under is not none and shelf.pots.any(piece => piece.under == pot.number)
+      })
+    }
+  }
+
+  expect shared >= 20 and nested >= 20
 }

@@ -197,6 +197,7 @@ fn expect_fair_suggestion(before: Plan, after: Plan) {
   measure.expect_moved_pots_in_range(before.shop, before.zones, was, now)
   measure.expect_pots_on_shelves(before.shop, now)
   measure.expect_gaps_kept(before.shop, now)
+  measure.expect_low_pieces_first(now)
 }
 
 test "in any kiln that's partly loaded, s offers only fair spots, and Enter takes the one shown" (

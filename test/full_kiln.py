@@ -180,7 +180,9 @@ def check_load(shelves, posts, pots):
     tucked = 0
     for a, b in itertools.combinations(pots, 2):
         assert distance(a, b) >= GAP - SLACK, (a, b)
-        tucked += a.base == b.base and math.hypot(a.x - b.x, a.y - b.y) < radius(a) + radius(b)
+        if a.base == b.base and math.hypot(a.x - b.x, a.y - b.y) < radius(a) + radius(b):
+            assert a.height < b.height, f"{b} is printed after the rim of {a}"
+            tucked += 1
     assert tucked > 0
     print(f"{len(pots)} pots loaded, and {tucked} pairs have one under the other's rim")
 
