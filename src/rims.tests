@@ -36,8 +36,7 @@ fn order_of(load: Load) -> Text {
 fn order_on_one_shelf(take pots: List<Pot>) -> Text { order_of(load_of([:full], pots)) }
 
 test "the pieces under a rim come just before its pot, and name it" {
-  load = load_of([:full], [at(bowl(), 0), at(mug(), -200), at(dish(), 120), at(dish(), 0, 120)])
-  expect pot_lines(load) == [
+  expect pot_lines(samples.dishes_under_a_bowl()) == [
     "  #3 Dish, Clear, 45/60/20: 120 right (under #1)",
     "  #4 Dish, Clear, 45/60/20: 120 front (under #1)",
     "  #1 Bowl, Clear, 80/260/100: in the middle",

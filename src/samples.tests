@@ -1,7 +1,7 @@
 // Pots and loads for other modules' tests.
 import ./load { Load }
 import ./changes
-import ./plan { Glaze, Plan, Pot }
+import ./plan { Glaze, Plan, Pot, Spot }
 import ./shelves { Shelf, Span }
 import ./workshop { Length, Workshop }
 
@@ -69,6 +69,20 @@ pub fn load_of(spans: [Span], take pots: List<Pot>) -> Load {
   plan.glazes.push(Glaze { name: "Blue", range: :hot_only, swatch: :blue })
   plan.glazes.push(Glaze { name: "Copper", range: :cool_to_even, swatch: :green })
   changes.settle(plan) catch e { panic("the sample isn't a load: {e}") }
+}
+
+// A bowl, a mug that's clear of it, and then two dishes under its rim.
+pub fn dishes_under_a_bowl() -> Load {
+  low = Pot { ..dish(), foot: 45 }
+  load_of(
+    [:full],
+    [
+      Pot { ..bowl(), height: 100, spot: Spot { shelf: 0, x: 0, y: 0 } },
+      Pot { ..mug(), spot: Spot { shelf: 0, x: -200, y: 0 } },
+      Pot { ..low, spot: Spot { shelf: 0, x: 120, y: 0 } },
+      Pot { ..low, spot: Spot { shelf: 0, x: 0, y: 120 } },
+    ],
+  )
 }
 
 pub fn tops(load: Load) -> List<Int> { load.plan.shelves.map(shelf => Int(shelf.top)) }

@@ -1,7 +1,11 @@
 // These tests run whole copies of the program on one simulated disk.
 import sim
-import server/scenarios { HostProcess, main_host, run_command, start_command, wait, write_file }
+import server/scenarios {
+  HostProcess, main_host, read_file, run_command, start_command, wait, write_file,
+}
 import ./main
+import ./samples
+import ./store
 
 fn start_potter(keys: Str, file: Str = "glost.json") -> HostProcess {
   potter = start_command(file, has_terminal: true)
@@ -136,5 +140,23 @@ test "a starred vase that A can't place is still starred after the firing" with 
     potter.type_text("Fq")
     expect potter.wait_for_exit(1m) == 0 and not saved_plan().contains("#2")
     expect saved_plan().ends_with("#1 Jar, Clear, 100/120/700 (MUST GO IN)\n")
+  })
+}
+
+test "quitting and --print put low pieces first, and leave the file as it was" with scenarios {
+  expected = """
+      #3 Dish, Clear, 45/60/20: 120 right (under #1)
+      #4 Dish, Clear, 45/60/20: 120 front (under #1)
+      #1 Bowl, Clear, 80/260/100: in the middle
+      #2 Mug, Clear, 80/85/100: 200 left
+    """
+  file = store.encode(samples.dishes_under_a_bowl())
+  scenarios.run(main.main, autostart: false, () => {
+    write_file("glost.json", file)
+    potter = start_potter("q")
+    expect potter.wait_for_exit(1m) == 0
+    expect potter.terminal_output().replace("\r", "").ends_with("{expected}\n")
+    expect saved_plan().ends_with("{expected}\n")
+    expect read_file("glost.json") == file
   })
 }

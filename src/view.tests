@@ -548,6 +548,42 @@ test "with no glazes, there's none to edit or to give a pot" {
   expect potter.press("gddd{each("d", "e", "qb")}").contains("no glazes yet")
 }
 
+// The pots' lines on the page that p opens.
+fn Potter.read_pots(edit self) -> List<Text> {
+  lines = @press("p").lines().map(line => "{line.replace("│", "").trim()}")
+  _ = @press(escape)
+  lines.filter(line => line.starts_with("#") and line.contains(", Clear, "))
+}
+
+test "p shows low pieces first, for as long as the pot that covers them is on the shelf" {
+  var potter = Potter(samples.dishes_under_a_bowl())
+  covered = potter.read_pots()
+  expect covered == [
+    "#3 Dish, Clear, 45/60/20: 120 right (under #1)",
+    "#4 Dish, Clear, 45/60/20: 120 front (under #1)",
+    "#1 Bowl, Clear, 80/260/100: in the middle",
+    "#2 Mug, Clear, 80/85/100: 200 left",
+  ]
+
+  _ = potter.press("x")
+  expect potter.read_pots() == [
+    "#2 Mug, Clear, 80/85/100: 200 left",
+    "#3 Dish, Clear, 45/60/20: 120 right",
+    "#4 Dish, Clear, 45/60/20: 120 front",
+    "#1 Bowl, Clear, 80/260/100",
+  ]
+
+  _ = potter.press("u")
+  expect potter.read_pots() == covered
+}
+
+test "p wraps a line that its marks make too long, and cuts nothing off" {
+  tucked = Pot { ..dish(), glaze: blue, spot: Spot { shelf: 0, x: 100, y: 100 } }
+  var potter = Potter(load_of([:full], [placed(bowl(), 0, 0), tucked]))
+  screen = potter.press("p")
+  expect screen.contains("100 front (under #1) (OUTSIDE") and screen.contains("RANGE)")
+}
+
 test "a long plan scrolls" {
   var potter = Potter(load_of([:full], List.filled(40, dish())))
   expect potter.press("p").contains("Shelf 1: full shelf") and not potter.press("").contains("#40 ")
