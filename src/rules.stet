@@ -113,6 +113,14 @@ pub spec fn is_circle_on(shop: Workshop, span: Span, x: Int, y: Int, radius: Int
   }
 }
 
+// Of two things on one shelf, the piece is the lower, and their middles are closer than half of the
+// one's widest width plus half of the other's.
+pub spec fn is_under_rim(piece: Solid, pot: Solid) -> Bool {
+  (across, along) = (2 * (piece.x - pot.x), 2 * (piece.y - pot.y))
+  widths = max(piece.foot, piece.rim) + max(pot.foot, pot.rim)
+  piece.height < pot.height and across * across + along * along < widths * widths
+}
+
 // The shelf's leg in one of the six columns. A full shelf leaves out two of those.
 pub spec fn leg_in(shelf: Shelf, column: Column) -> Leg? {
   match (shelf.span, column) {
