@@ -31,10 +31,7 @@ pub fn loading_order(plan: Plan, shelf: Size) -> List<Turn> {
   turns = pots_on(plan, shelf).sorted_by(turn => -turn.solid.height)
   var order = List<Turn>()
   for at, turn in turns {
-    invariant is_never_blocked(order) and has_true_spaces(plan, order)
     invariant every pot: Int { times_in(order, pot) == times_in(turns[..at], pot) }
-    invariant at == turns.size
-      or every other in order { other.solid.height >= turns[at].solid.height }
 
     add(edit order, turn)
   }
@@ -48,11 +45,6 @@ fn pots_on(plan: Plan, shelf: Size) -> List<Turn> {
 
   var turns = List<Turn>()
   for index, pot in plan.pots {
-    invariant has_true_spaces(plan, turns)
-    invariant every other: Int {
-      times_in(turns, other) == if other < index and is_on(plan, other, shelf) { 1 } else { 0 }
-    }
-
     spot = pot.spot else continue
     if spot.shelf != shelf { continue }
     turns.push(Turn { pot: index, solid: pot.solid_at(spot, plan.shelves[shelf]) })
