@@ -17,6 +17,10 @@ again without opening the screen:
 
     tmp/main --print
 
+Load each shelf line by line. Its pots are listed by number, except that a piece under a rim comes
+just before the pot that covers it, and is marked as in "(under #1)". A piece under several rims
+goes with the first of those pots to be printed.
+
 The plan is saved as it changes, in kiln.json or in a file that you name, as in `tmp/main glost.json`.
 A new file starts with a typical studio kiln, so press `w` first and enter your own. That form's
 last field lets a pad of wadding, up to 10 mm, level a full shelf where posts alone can't.
@@ -76,6 +80,9 @@ These are proved as well:
 - The step behind `m` changes one pot's star and nothing else, and the step that stops `A` leaves
   the plan and the undo history as they were.
 - The order in which shelves are printed has each shelf once, lowest first.
+- The order in which a shelf's pots are printed has each of them once, and no others, and no piece
+  comes after a pot whose rim it's under. The rest of that order, and which pot a line names, are
+  only tested.
 - The step that tries a change leaves the plan and the undo history as they were if it's refused.
   The step that accepts one keeps the plan before it, and undo brings back the last that was kept.
   That every key goes through those steps is only tested.
@@ -83,8 +90,8 @@ These are proved as well:
   that it's written is by the library's call that first looks for someone else's changes.
 
 The rules that the proofs go by are in src/rules.stet, with the gap's in src/solids.stet and at the
-end of src/load.stet. The proofs stop at the plan in memory, and say nothing of what's typed, drawn
-or printed.
+end of src/load.stet, and the loading order's at the end of src/rims.stet. The proofs stop at the
+plan in memory, and say nothing of what's typed, drawn or printed.
 
 ## What's only tested
 - That posts are found. On drawn stacks of up to six shelves, they're compared with every other way
@@ -104,6 +111,9 @@ or printed.
   separate geometry: each pot is there once, the posts to fetch add up, the gaps are kept, and just
   the pots that are out of range are marked. test/full_kiln.py measures the gaps, the stock and the
   zones in printed plans of 400 pots, with wadding and without.
+- That the printed lines follow the loading order. On crowded shelves, and after suggestions, the
+  plan is read back to see that no piece comes after a rim that covers it, that each names the first
+  such pot and comes just before it, lowest number first, and that the rest are in order of number.
 - That `s`, Enter and `S` take the suggestion that was checked, and add no shelf. That's tried on
   partly placed loads, in drawn kilns from 200 to 700 mm across.
 - That no unstarred pot costs a starred one its place. On drawn loads, `S` and `A` are compared with
