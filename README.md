@@ -54,11 +54,14 @@ With too few posts, or with wadding allowed, either can take several times as lo
 20,000 pots.
 
 ## What's proved
+The proofs are about the plan that the program holds. How it's typed in, drawn, printed and saved is
+only tested, except where this section says otherwise.
+
 Every change, and every file that's opened, is checked at run time, and refused if it fails. It's
 proved that in a plan that passes the check:
 - Each pot keeps the chosen gap from the other pots, the posts and pads that rise above its shelf,
   the shelves above it and the lid. That's measured in whole millimetres, with a straight wall from
-  foot to rim.
+  foot to rim. A round-bellied bowl may touch a piece under its rim, unless you enter a wider foot.
 - No more full shelves, half shelves or posts of any height are used than the workshop owns,
   counting four legs for a full shelf, three for a half shelf, and both posts of a stacked leg.
 - Each shelf's posts and pads reach exactly from what's below to its underside, so no shelf runs
@@ -66,41 +69,37 @@ proved that in a plan that passes the check:
 - No pad is thicker than the workshop allows. Only a full shelf has pads, and only at one side.
 - Each pot is wholly on its shelf, rim and all.
 
-Every suggestion is checked at run time too, before it's offered. It's proved that one that passes
-leaves no point of a pot in a zone outside its glaze's range, if it placed, lifted or lowered that
-pot. It also gives no placed pot another spot, and changes no star, glaze, zone or stock.
-
-So is the plan that `A` ends with, and the same is proved of one that passes. Since `A` renumbers
-shelves, what's proved of a placed pot's shelf is that it's of the same kind, holds the same placed
-pots, and comes in the same order among the shelves that held any.
+What `s`, `S` and `A` come up with is checked at run time too, before you see it. It's proved that
+if it passes:
+- Each pot that it places, lifts or lowers is wholly in its glaze's range.
+- No star, glaze, zone or stock has changed, and no placed pot has another spot on its shelf.
+- After `s` or `S`, a placed pot is still on the same shelf. After `A`, its shelf is of the same
+  kind and holds the same placed pots, and those shelves are in the same order of being added.
+  Shelves may rise or fall, though, so a left and a right half can swap places in the printed plan.
 
 These are proved as well:
 - A pot counts as out of range just when some point of it, taken at its widest, is in a wrong zone.
   Every point over a shelf, from floor to lid, is in some zone.
-- The step behind `m` changes one pot's star and nothing else, and the step that stops `A` leaves
-  the plan and the undo history as they were.
-- The order in which shelves are printed has each shelf once, lowest first.
-- The order in which a shelf's pots are printed has each of them once, and no others, and no piece
-  comes after a pot whose rim it's under. The rest of that order, and which pot a line names, are
-  only tested.
-- The step that tries a change leaves the plan and the undo history as they were if it's refused.
-  The step that accepts one keeps the plan before it, and undo brings back the last that was kept.
-  That every key goes through those steps is only tested.
-- The file is read once, and isn't replaced unless it was missing or held a safe plan. The only way
-  that it's written is by the library's call that first looks for someone else's changes.
+- The loading order has each shelf once, lowest first, and each of a shelf's pots once. No piece
+  comes after a pot whose rim it's under. The rest of the order, and which pot an "(under #1)"
+  names, are only tested.
+- Starring a pot changes that star and nothing else. Stopping `A`, or having a change refused,
+  leaves the plan and the undo history as they were. Accepting a change keeps the plan before it,
+  and undo brings back the last that was kept. That the keys do those things is only tested.
+- The file isn't replaced unless, when it was opened, it was missing or held a safe plan. Every save
+  goes through a library call that first looks for someone else's changes.
 
 The rules that the proofs go by are in src/rules.stet, with the gap's in src/solids.stet and at the
-end of src/load.stet, and the loading order's at the end of src/rims.stet. The proofs stop at the
-plan in memory, and say nothing of what's typed, drawn or printed.
+end of src/load.stet, and the loading order's at the end of src/rims.stet.
 
 ## What's only tested
 - That posts are found. On drawn stacks of up to six shelves, they're compared with every other way
   to stand them, to see that they're the shortest, that wadding is a last resort, that the thinner
   pad wins a tie, and that a raised shelf stays up. The search can give up on a stack that would
-  stand. It does on about 3 in 1,000 drawn stacks of up to twelve shelves with few posts to spare,
-  all of them with ten shelves or more. Those have their half shelves in pairs. In one trial of up
-  to nine empty shelves in any order, it was about 2 in 100, with wadding or without, all of them
-  with seven shelves or more.
+  stand, even one of five shelves: in a new file, `f` `f` `l` `l` `f` is refused its last. It gives
+  up on about 3 in 1,000 drawn stacks of up to twelve shelves with few posts to spare, whose half
+  shelves are in pairs. With a new file's posts and its shelves in any order, it gives up on about
+  1 in 100 stacks of five empty shelves, 4 in 100 of six and 6 in 100 of seven.
 - That spots are found. An empty shelf is searched to the millimetre, so `s` offers it to any pot
   that could be put there by hand in a way that a suggestion is allowed to, and `S` doesn't end with
   such a pot waiting. That's tried with drawn pots that are widened until they barely fit. On a
