@@ -55,3 +55,40 @@ README.md or NOTES.md names each of these gaps, and each could hurt.
   but writes no file and gives no warning. Should quitting look at the file?
 - **`s` can miss a tight spot beside another pot.** On a new file's full shelf, with a plate of
   260/260/25 at 127 left, it finds no spot for one of 246/246/25. That one fits at 137 right.
+
+## 2027-01-09, of 42cce94
+This looked where the review above didn't. The code is the same, so that review's bug still stands.
+The built program was driven through a terminal, and given:
+- 400 drawn loads through `S` or `A`, a third of them with patchy zones. A separate model picked the
+  same levels for the shelves, and found no spot with 8 mm to spare for a pot left waiting, even
+  among other pots. Nine loads were too big for the model. Accepting an unchanged form moved nothing
+- about 1,300 presses of `+`, `-`, `X`, `x`, `d` and `F` on loaded stacks, against that model. They
+  differed only where `X` was rightly refused, since a post would have come down too near a pot
+- 170 workshops with 6 to 14 heights of posts, few of each, and mostly with wadding. The slowest `S`
+  took 8 s, and the slowest `A` 19 s. With 999 pendants added to the sample, `A` took 78 s
+- 200 runs of random keys with numbers at their limits. None panicked. Two `A`s were cut off at
+  40 s, each with 999 full shelves, 999 posts of 1 or 3 mm and a kiln 3 m high
+- the mouse, Ctrl-Z, resizing with a form open, output sent to a file, names in other scripts, and
+  files with a post listed twice, an unknown field, or a shelf or a glaze that isn't there
+
+That found no new bug.
+
+### For the owner to decide
+README.md and NOTES.md allow each of these, and each could hurt.
+- **`u` can undo work that isn't on the screen, and there's no redo.** On the sample, press `A`, and
+  when it's done `z` `h` `u` `u`. The second `u` changes nothing on the screen, which already says
+  "Undone.", but all 22 pots go back to wait, and that's saved. In the glaze list, `u` likewise
+  removed a pot that had just been entered. Should undo say what it undid, or stop at what those
+  screens show?
+- **`A` can place nothing where three half shelves would do.** Take a new file's kiln, hot only in
+  its top tier, with 1 full and 6 half shelves, posts of 12x25, 12x50, 12x75 and 12x100, and one
+  starred cup of 50/80/65 in a glaze for hot only. `A` says "Found no better plan" and leaves the
+  kiln empty, but `l` `l` `l` `S` places the cup. Of 200 small loads in fussy glazes, `S` on a simple
+  stack beat `A` on 10, and on 3 of those `A` placed no pot. Should it look further in that case?
+- **A half shelf's third post has no post under it, when it stands on a full shelf.** In the sample,
+  shelf 3 has one at "25 left, 233 front", and the nearest under shelf 2 is at "25 right, 233 front".
+  They're 40 mm across and 50 mm apart, so the full shelf carries that weight, though NOTES.md says
+  that it goes straight down. Is that near enough?
+- **No pot may stand across two half shelves, even level ones.** So with a new file's kiln and only
+  half shelves, `A` places a bowl of 250 mm but not one of 251, nor the sample's serving bowl.
+  Should a level pair count as one shelf?
