@@ -127,6 +127,29 @@ test "in the sample, A places all 22 pots on three shelves at most, and u undoes
   })
 }
 
+test "one u too many on the zones screen leaves a planned firing in the file" with scenarios {
+  set_time_limit(120s)
+  scenarios.run(main.main, autostart: false, () => {
+    write_file("glost.json", sample_file)
+    before = saved_plan()
+    potter = start_potter("A")
+    wait(5s)
+    planned = read_file("glost.json")
+    potter.type_text("zh")
+    wait(1s)
+    expect read_file("glost.json") != planned
+
+    potter.type_text("uu")
+    wait(1s)
+    expect read_file("glost.json") == planned and saved_plan().contains("22 pots, ")
+
+    potter.type_text("\x1b")
+    wait(1s)
+    potter.type_text("uq")
+    expect potter.wait_for_exit(1m) == 0 and saved_plan() == before
+  })
+}
+
 test "a starred vase that A can't place is still starred after the firing" with scenarios {
   (down, right, clear) = ("\x1b[B", "\x1b[C", "\x15")
   vase = "j{down}{clear}100{down}{clear}120{down}{clear}700{down.repeat(3)}{right}\r"

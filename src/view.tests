@@ -97,6 +97,22 @@ test "every change can be undone" {
   expect potter.press("uu").contains("nothing to undo") and potter.app.load.plan == start.plan
 }
 
+const no_more_undo = "There's nothing more to undo here."
+
+test "in the glaze list, u takes back a glaze, and not the bowl that was added before" {
+  var potter = Potter(empty_kiln(Workshop.typical()))
+  expect potter.press("b\rgaShino\r").contains("Shino")
+  expect not potter.press("u").contains("Shino")
+  expect potter.press("u").contains(no_more_undo) and potter.app.load.plan.pots.size == 1
+}
+
+test "on the zones screen, u doesn't take back what was painted on an earlier visit" {
+  var potter = Potter(empty_kiln(Workshop.typical()))
+  expect potter.press("zu").contains(no_more_undo)
+  expect potter.press("h{escape}zu").contains(no_more_undo) and potter.press("").contains("[+]")
+  expect potter.press("{escape}u").contains("Undone.") and potter.app.load.plan == Plan.starter()
+}
+
 test "deleting pots says so, since F is easily typed for f" {
   var potter = Potter(load_of([:full], [placed(jar(), 0, 0), placed(dish(), 0, 120), bowl()]))
   expect potter.press("F").contains("Deleted 2 pots. Press u")
