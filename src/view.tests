@@ -635,6 +635,43 @@ test "no keys break the screen or the file, and undo goes back to the start" (
   expect potter.app.load.plan == busy_kiln().plan
 }
 
+// Keys that change things, undo them, and go between the main screen, the zones and the glazes.
+fn keys_for_wandering(mode: app.Mode) -> List<Text> {
+  match mode {
+    :browsing => ["z", "z", "g", "g", "b", "f", "m", "d", "u", "Sz", "Sg"]
+    :painting(_) => ["h", "c", "E", "]", "u", "u", "u", escape, "q"]
+    :listing_glazes(_) => ["a", "e", "d", down, "u", "u", "u", escape, "q"]
+    else => ["!\r", "!\r", escape]
+  }
+}
+
+test "u takes back the last change, but away from the main screen only one made on that visit" (
+  seed: u64,
+) {
+  set_time_limit(120s)
+  var rng = random.new(seed), potter = Potter(busy_kiln())
+  var earlier = List<Plan>(), changes_on_visit = 0
+  for _ in 0..60 {
+    (before, is_on_main_screen) = (copy potter.app.load.plan, potter.app.mode is :browsing)
+    keys = keys_for_wandering(potter.app.mode)
+    key = keys[rng.below(keys.size)]
+    screen = potter.press(key)
+    if key != "u" {
+      if potter.app.load.plan != before {
+        earlier.push(before)
+        changes_on_visit += 1
+      }
+    } else if is_on_main_screen or changes_on_visit > 0 {
+      expect potter.app.load.plan == (earlier.pop() else before)
+      changes_on_visit -= 1
+    } else {
+      expect potter.app.load.plan == before and screen.contains(no_more_undo)
+    }
+
+    if is_on_main_screen { changes_on_visit = 0 }
+  }
+}
+
 test "every screen can be drawn at any size" (columns: u8, rows: u8, choice: Phrase) {
   var potter = Potter {
     app: App.new(busy_kiln()),
