@@ -14,8 +14,9 @@
 4. A suggestion never puts any part of a pot in a zone outside its glaze's range, not even by
    lifting another pot's shelf.
 5. The printed plan runs from the bottom shelf up, and has every pot exactly once.
-6. I don't lose my work: a refused change alters nothing, and a file that can't be read, or that
-   someone else has changed, isn't overwritten.
+6. I don't lose my work: a refused change alters nothing, `u` on the zones or the glazes screen takes
+   back only what I did there, and a file that can't be read, or that someone else has changed,
+   isn't overwritten.
 7. I'm never told that there's no spot for a pot that an empty shelf would take. If I could put it
    down there by hand, in a way that a suggestion is allowed to, then `s` offers that shelf, and `S`
    doesn't end with that pot waiting and that shelf empty. Nor does `A`, which also leaves no pot
@@ -96,7 +97,9 @@
   suggestion lifts or lowers it unless that brings all of it into range, so it may block one.
 - A tab in a name becomes a space, and a control character or a direction mark is dropped.
 - Removing a shelf sends its pots back to wait. A glaze can't be deleted while a pot has it.
-- Undo goes back as far as the start of the run.
+- On the main screen, undo goes back as far as the start of the run. On the zones or the glazes
+  screen, it goes back to when I last came there from the main screen, and then says "There's
+  nothing more to undo here." A glaze's form is part of the glazes screen.
 - Each change is saved at once. If that fails, or finds that someone else has changed the file, the
   screen says so, and it's tried again. After a disk error, even undoing the change needs a save
   that works. If none has by the end, the program prints what it would have saved, and exits with 1.

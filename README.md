@@ -123,6 +123,7 @@ end of src/load.stet, and the loading order's at the end of src/rims.stet.
   plan is better. slow/planned_kiln.sh measures its printed plan for 400 pots.
 - That Esc, Ctrl-C and `u` leave the plan as it was before `A`, and that the answer of a search that
   was stopped is never used. test/stop_planning.py times the stop, with 999 pots.
+- That `u` on the zones and glazes screens takes back only what was done on that visit.
 - That each change does what its key says, and warns if it puts a pot out of range.
 - The screens and the forms.
 - That the file has the latest plan, even with crashes, a failing disk or two copies on one file.

@@ -37,6 +37,8 @@ pub data App {
   // The state is copied for every key, so loads are shared.
   load: Frozen<Load>,
   past: List<Frozen<Load>> = [],
+  // How long `past` was when the potter last came to the zones or the glazes from the main screen.
+  past_on_arrival: Size = 0,
   // The chosen pot and shelf. Each is none only if there are none to choose.
   pot: Size? = none,
   shelf: Size? = none,
@@ -121,6 +123,12 @@ pub fn App.undo(edit self) {
   @load = @past.pop() else return @warn("There's nothing to undo.")
   @keep_choices_valid()
   @tell("Undone.")
+}
+
+// For the zones and the glazes, whose screens wouldn't show what an earlier change was.
+pub fn App.undo_since_arrival(edit self) {
+  if @past.size <= @past_on_arrival { return @warn("There's nothing more to undo here.") }
+  @undo()
 }
 
 // The view follows the pot to its shelf.
@@ -256,6 +264,7 @@ fn App.report_on_waiting(edit self, text: Str) {
 // The cursor starts in the chosen shelf's tier.
 pub fn App.start_painting(edit self) {
   level = @shelf.map(shelf => @load.plan.shelves[shelf].top) else 0
+  @past_on_arrival = @past.size
   @mode = :painting(Cell { tier: zones.tier_at(@load.plan.shop, level), row: 3, column: 3 })
 }
 
@@ -275,6 +284,11 @@ pub fn App.open_new_pot(edit self, take shape: Pot) {
 pub fn App.open_pot(edit self) {
   index = @pot else return @warn(no_pot)
   @mode = :editing_pot(PotForm.of(@load.plan.pots[index], index))
+}
+
+pub fn App.start_listing_glazes(edit self) {
+  @past_on_arrival = @past.size
+  @list_glazes(0)
 }
 
 // It chooses the glaze that's nearest to this position.

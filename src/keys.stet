@@ -113,7 +113,7 @@ fn browse(edit app: App, key: Key) -> Bool {
     :char('+') => app.change_shelf(changes.raise_shelf)
     :char('-') => app.change_shelf((load, shelf) => changes.hold_shelf_at(load, shelf, 0))
     :char('w') => app.mode = :editing_workshop(WorkshopForm.of(app.load.plan.shop))
-    :char('g') => app.list_glazes(0)
+    :char('g') => app.start_listing_glazes()
     :char('z') => app.start_painting()
     :char('u') => app.undo()
     :char('p') => app.mode = :reading_plan
@@ -159,7 +159,7 @@ fn choose_glaze(edit app: App, chosen: Size, key: Key) -> Bool {
     :char('e') | :enter => app.open_glaze(chosen)
     :char('d') => app.remove_glaze(chosen)
     :char('u') => {
-      app.undo()
+      app.undo_since_arrival()
       app.list_glazes(chosen)
     }
     else => return close_page(edit app, key)
@@ -182,7 +182,7 @@ fn paint(edit app: App, cursor: Cell, key: Key) -> Bool {
     :char('H') => app.change_zones((edit zones) => zones.paint_tier(cursor.tier, :hot))
     :char('C') => app.change_zones((edit zones) => zones.paint_tier(cursor.tier, :cool))
     :char('E') => app.change_zones((edit zones) => zones.paint_tier(cursor.tier, :even))
-    :char('u') => app.undo()
+    :char('u') => app.undo_since_arrival()
     else => return close_page(edit app, key)
   }
 
