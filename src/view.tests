@@ -379,6 +379,38 @@ fn Potter.tops(self) -> List<Int> { tops(@app.load.value) }
 
 fn Potter.printed(self) -> Text { report.lines(@app.load.value).join("\n") }
 
+// Each shelf's posts, in the order that the shelves were added.
+fn Potter.posts(self) -> Text { @app.load.plan.shelves.map(posts_text).join("; ") }
+
+test "a new file's scarce 15 mm posts are kept for the shelves that need them" {
+  (keys, posts, levels) = each(
+    ("ffllf", "25; 25; 15; 15; 15 and 75", [40, 80, 110, 140, 170].list()),
+    ("lrlfrf", "25; 15; 25; 25 and 75; 50; 100+15 and 50", [40, 30, 80, 120, 185, 250].list()),
+  )
+  var potter = Potter(empty_kiln(Workshop.typical()))
+  _ = potter.press(keys)
+  expect potter.posts() == posts and potter.tops() == levels
+}
+
+test "a shelf that a new file's posts can't stand is still refused" {
+  var potter = Potter(empty_kiln(Workshop.typical()))
+  _ = potter.press("lfll")
+  before = copy potter.app.load.plan
+  expect potter.press("f").contains("Found no way to stand every shelf on the workshop's posts.")
+  expect potter.app.load.plan == before and before.shelves.size == 4
+}
+
+test "a mug may go on an empty shelf that takes new posts for the whole stack" {
+  var potter = Potter(empty_kiln(Workshop.typical(), [mug()]))
+  expect potter.press("fllrlfs").contains("Suggestion 1 of 6")
+  _ = potter.press(escape)
+  potter.app.shelf = 3
+  _ = potter.press("\r\r")
+  expect potter.spots() == [Spot { shelf: 3, x: 130, y: 0 }]
+  expect potter.posts() == "25; 15; 15; 25; 50; 50+15 and 150"
+  expect potter.tops() == [40, 70, 100, 80, 165, 245]
+}
+
 fn wadded_kiln(take pots: List<Pot> = []) -> Potter {
   var potter = Potter(empty_kiln(inch_workshop(), pots))
   _ = potter.press("{allow_wadding(3)}flf")
