@@ -429,6 +429,88 @@ test "posts and pads are found for tall stacks that are known to stand with wadd
   }
 }
 
+// Stands the shelves on drawn posts, unless it comes to one that those left over can't stand.
+fn stand_anyhow(edit rng: Rng, take plan: Plan) -> Plan? {
+  for index in 0..plan.shelves.size {
+    ways = ways_to_stand(plan, index).filter(way => {
+      shelves = plan.shelves[..index] + [way]
+      way.top <= plan.shop.kiln_height
+        and plan.shop.posts.all((height, owned) => posts_used(shelves, height) <= owned)
+    })
+
+    // Tall legs soon reach the lid, so low ones are likelier.
+    low = ways.sorted_by(way => way.top).first_items(rng.between(1, 20))
+    plan.shelves[index] = try rng.choice(low)
+  }
+
+  plan
+}
+
+// All of a new file's shelves, in any order that's been found to stand.
+fn draw_new_file_shelves(edit rng: Rng) -> Plan {
+  loop {
+    var spans = List.filled(3, Span.full)
+    for _ in 0..4 {
+      spans.push(if rng.chance(0.5) { :left_half } else { :right_half })
+    }
+
+    rng.shuffle(edit spans)
+    for _ in 0..30 {
+      if stand_anyhow(edit rng, stack(spans, [])) is some(plan) { return plan }
+    }
+  }
+}
+
+// Such a stack, with some shelves held where they are, and jars that often only just fit.
+fn draw_new_file_stack(edit rng: Rng) -> Load {
+  var plan = draw_new_file_shelves(edit rng)
+  share_with_jars = rng.float()
+  for index, shelf in copy plan.shelves {
+    if rng.chance(0.1) { plan.shelves[index].raised_to = shelf.top }
+    for side in Side.all.filter(side => shelf.span.covers(side)) {
+      above = plan.shelves[index + 1..].first_where(other => other.span.covers(side))
+      ceiling = above.map(it => it.top - plan.shop.shelf_thickness) else plan.shop.kiln_height
+      tallest = ceiling - shelf.top - plan.shop.gap
+      if tallest < 1 or not rng.chance(share_with_jars) { continue }
+      height = if rng.chance(0.5) { tallest } else { rng.between(1, tallest) }
+      plan.pots.push(jar(index, if side is :left { -100 } else { 100 }, height))
+    }
+  }
+
+  Load.of(plan)
+}
+
+// These are too tall to try every leg, so the picked posts are compared with the drawn ones.
+test "a new file's posts are found for any stack that they stand, and are no worse" (seed: u64) {
+  set_time_limit(120s)
+  var rng = random.new(seed)
+  for _ in 0..5 {
+    drawn = draw_new_file_stack(edit rng).plan
+    picked = Load.of(Plan { ..drawn, shelves: pick(drawn) }).plan
+    for index, shelf in picked.shelves {
+      expect shelf.top >= shelf.raised_to and not is_better(drawn.shelves[index], shelf)
+      if drawn.shelves[index] != shelf { break }
+    }
+  }
+}
+
+// How many times a shelf is refused for want of posts, over every way to go on from this load.
+fn count_refusals(load: Load) -> Int {
+  Span.all.sum(span => {
+    taller = changes.add_shelf(load, span) catch problem {
+      return if problem is :no_posts_found { 1 } else { 0 }
+    }
+
+    count_refusals(taller)
+  })
+}
+
+// That's how many can't stand, by a search of every leg that takes too long to repeat here.
+test "of all the orders of adding a new file's shelves, just 44 end in a refusal" {
+  set_time_limit(120s)
+  expect count_refusals(Load.of(Plan.starter())) == 44
+}
+
 test "the levels over some bases are each base with each leg, from the lowest to the lid" (
   bases: List<Level>,
   legs: List<Length>,
