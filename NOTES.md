@@ -28,6 +28,8 @@
    as it was. Rules 1 to 4 hold for it as for any suggestion, even where it removes a shelf.
 10. If I load a shelf line by line, I never have to put a piece under a rim that's already there.
     Printing gives no pot another number or spot, and leaves my file as it was.
+11. A new file's workshop is never refused a stack that its posts would stand, whatever pots are on
+    it.
 
 ## Other rules
 - Lengths are whole millimetres, from 1 to 3000. The gap is 1 to 100, a shelf is at least 200
@@ -58,9 +60,9 @@
 - The printed plan lists a shelf's pots that are under no rim by number. Just before any pot come
   the pieces under its rim, lowest number first, each with its own just before it. Such a line has
   "(under #1)" after its place, and before any "(OUTSIDE ITS GLAZE'S RANGE)".
-- Posts are picked again whenever the pots, the shelves or the workshop change. The search gives up
-  after 50,000 tries, and as many again with pads. The change is then refused unless the present
-  posts and pads will do. They never do for raising a shelf or letting it down.
+- Posts are picked again whenever the pots, the shelves or the workshop change. If the search gives
+  up, as README.md says it may, the change is refused unless the present posts and pads will do.
+  They never do for raising a shelf or letting it down.
 - Keys wait until `S` is done. While `A` works, Esc stops it and Ctrl-C ends the program, each
   within about two seconds, and other keys are ignored.
 - A shelf that's been raised stays at least that high until it's let down or the kiln is emptied.

@@ -25,6 +25,11 @@ The plan is saved as it changes, in kiln.json or in a file that you name, as in 
 A new file starts with a typical studio kiln, so press `w` first and enter your own. That form's
 last field lets a pad of wadding, up to 10 mm, level a full shelf where posts alone can't.
 
+With a new file's workshop, posts are found whenever some would do. That goes for any workshop with
+just those posts, a kiln no taller and up to seven shelves in it, unless the stack needs wadding.
+Otherwise the search gives up after 50,000 tries, and as many again with wadding, so it can refuse a
+stack that would stand, even one of five shelves.
+
 | Keys | |
 |-|-|
 | `w` `g` `z` | the gap, the wadding and what the workshop owns; glazes; zones |
@@ -95,11 +100,10 @@ end of src/load.stet, and the loading order's at the end of src/rims.stet.
 ## What's only tested
 - That posts are found. On drawn stacks of up to six shelves, they're compared with every other way
   to stand them, to see that they're the shortest, that wadding is a last resort, that the thinner
-  pad wins a tie, and that a raised shelf stays up. The search can give up on a stack that would
-  stand, even one of five shelves: in a new file, `f` `f` `l` `l` `f` is refused its last. It gives
-  up on about 3 in 1,000 drawn stacks of up to twelve shelves with few posts to spare, whose half
-  shelves are in pairs. With a new file's posts and its shelves in any order, it gives up on about
-  1 in 100 stacks of five empty shelves, 4 in 100 of six and 6 in 100 of seven.
+  pad wins a tie, and that a raised shelf stays up. A new file's workshop is tried with every order
+  of empty shelves, and with drawn loads that are known to stand. With other workshops, the search
+  gives up on about 3 in 1,000 drawn stacks of up to twelve shelves with few posts to spare, whose
+  half shelves are in pairs.
 - That spots are found. An empty shelf is searched to the millimetre, so `s` offers it to any pot
   that could be put there by hand in a way that a suggestion is allowed to, and `S` doesn't end with
   such a pot waiting. That's tried with drawn pots that are widened until they barely fit. On a

@@ -7,8 +7,12 @@ import ./solids { Level }
 import ./workshop { Length, Wadding, Workshop, max_length }
 
 // Sharing out scarce posts can take exponential time, so the search gives up after trying this many
-// legs.
+// legs, unless it's an exhaustive one.
 const max_tries = 50_000
+
+// Most searches end sooner than this. An exhaustive one that doesn't starts to count the posts that
+// the shelves above will take, which costs more at first, but rules out nearly every dead end.
+const tries_before_counting = 2_000
 
 // Finding out whether the shelves that remain can stand at all takes about as long as this many
 // tries, so the search only asks once it has spent that many on them.
@@ -29,6 +33,9 @@ data Demand {
 // The legs that the workshop's posts can make, by height.
 type Legs = Map<Int, List<Leg>>
 
+// A number of posts for each height, in the order that the workshop lists them.
+type Tally = List<Int>
+
 type Search {
   shop: Workshop,
   max_pad: Wadding,
@@ -40,6 +47,9 @@ type Search {
   chosen: List<Shelf> = [],
   spare: Map<Length, Int>,
   tries: Int = 0,
+  is_exhaustive: Bool,
+  // What `fewest_posts` has found, by the number of shelves chosen and the levels at the two sides.
+  known_fewest: Map<(Size, Level, Level), Tally?> = Map(),
 }
 
 // Returns the plan's shelves on new posts. From the bottom up, each shelf gets the shortest single
@@ -72,7 +82,16 @@ fn Search.new(plan: Plan, max_pad: Wadding) -> Search {
     }),
     lid_needs: needs_under(plan, :full, plan.shelves.size),
     spare: Map.of_pairs(plan.shop.posts.map((height, count) => (height, Int(count)))),
+    is_exhaustive: max_pad == 0 and is_within_typical(plan),
   }
+}
+
+// A new file's posts bring its few shelves to few enough levels that the search needs no limit.
+fn is_within_typical(plan: Plan) -> Bool {
+  typical = Workshop.typical()
+  plan.shop.posts == typical.posts
+    and plan.shop.kiln_height <= typical.kiln_height
+    and plan.shelves.size <= typical.full_shelves + typical.half_shelves
 }
 
 fn possible_legs(shop: Workshop) -> Legs {
@@ -233,13 +252,51 @@ fn Search.levels_over(self, bases: BitSet, legs: [Int], lowest: Int) -> BitSet {
   levels
 }
 
+// For each height, the fewest posts that any way to stand the remaining shelves takes. It's none if
+// there'd be no way with any number. Each height's fewest may come from a different way.
+//
+// The chosen shelves clear the pots that they cover, so all that matters of them is their levels.
+fn Search.fewest_posts(edit self) -> Tally? {
+  if @chosen.size == @demands.size { return List.filled(@shop.posts.size, 0) }
+  stage = (@chosen.size, surface(@chosen, :left), surface(@chosen, :right))
+  if @known_fewest.get(stage) is some(known) { return known }
+
+  heights = @shop.posts.keys()
+  var fewest: Tally? = none
+  for shelf in @choices() {
+    @chosen.push(shelf)
+    above = if @may_fit_under_lid() { @fewest_posts() } else { none }
+    _ = @chosen.pop()
+
+    var tally = above else continue
+    for at, edit count in tally {
+      count += shelf.post_count(heights[at])
+      if fewest is some(other) { count = min(count, other[at]) }
+    }
+
+    fewest = tally
+  }
+
+  @known_fewest[stage] = fewest
+  fewest
+}
+
+fn Search.may_have_enough_posts(edit self) -> Bool {
+  fewest = @fewest_posts() else return false
+  every at, height in @shop.posts.keys() { fewest[at] <= @spare[height] }
+}
+
 // Chooses legs for the shelves that remain. If it can't, it leaves `chosen` as it was.
 fn Search.finish(edit self) -> Bool {
   if @chosen.size == @demands.size { return true }
   start = @tries
   var has_doubted = false
   for shelf in @choices() {
-    if @tries > max_tries { return false }
+    if @is_exhaustive {
+      if @tries > tries_before_counting and not @may_have_enough_posts() { return false }
+    } else if @tries > max_tries {
+      return false
+    }
 
     // A lower shelf may have taken the only posts that could level the two sides.
     if not has_doubted and @tries - start > tries_before_doubt {

@@ -526,7 +526,7 @@ test "the levels over some bases are each base with each leg, from the lowest to
     == Set.of(sums.filter(top => lowest <= top <= kiln_height))
 }
 
-type Drawn = small | tall | wadded
+type Drawn = small | tall | wadded | new_file
 
 test "the search never turns back from the lower shelves of a stack that stands" (
   seed: u64,
@@ -538,6 +538,7 @@ test "the search never turns back from the lower shelves of a stack that stands"
     :small => draw_load(edit rng, 6)
     :tall => draw_tall_stack(edit rng)
     :wadded => draw_wadded_stack(edit rng)
+    :new_file => draw_new_file_stack(edit rng)
   }
 
   plan = load.plan
@@ -545,6 +546,7 @@ test "the search never turns back from the lower shelves of a stack that stands"
   for shelf in plan.shelves {
     expect search.may_fit_under_lid() and search.may_stand_level()
     expect search.may_stand_level(by_stretch: true)
+    expect not search.is_exhaustive or search.may_have_enough_posts()
     search.chosen.push(shelf)
     expect search.adjust_spare(shelf, -1)
   }
