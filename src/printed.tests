@@ -29,6 +29,7 @@ pub data Printed {
   waiting: List<Piece> = [],
 }
 
+pub const wall_warning = "Walls are taken as straight. Check the gap under each round bowl's rim."
 const mark = " (OUTSIDE ITS GLAZE'S RANGE)"
 
 pub fn read_plan(lines: [Text]) -> Printed {

@@ -65,6 +65,19 @@ test "a side's wadding is printed with its posts, and isn't a post to fetch" {
     """
 }
 
+test "the plan warns of round bowls just when a piece is under a rim" {
+  covering = Pot { ..bowl(), height: 100, spot: Spot { shelf: 0, x: 0, y: 0 } }
+  load = load_of([:full], [covering, Pot { ..dish(), foot: 45 }])
+  expect lines(changes.move_pot(load, 1, Spot { shelf: 0, x: 159, y: 0 }))[4..6] == [
+    "Walls are taken as straight. Check the gap under each round bowl's rim.",
+    "Posts to fetch: 4 x 15 mm",
+  ]
+
+  for other in [load, changes.move_pot(load, 1, Spot { shelf: 0, x: 160, y: 0 })] {
+    expect not lines(other).any(line => line.contains("Walls"))
+  }
+}
+
 test "each pot is printed once, under its own shelf" (spans: [Span; 3], shelves: [u8?; 4]) {
   var load = load_of(spans, List.filled(4, dish()))
   for index, choice in shelves {

@@ -4,6 +4,7 @@ import server/scenarios {
   HostProcess, main_host, read_file, run_command, start_command, wait, write_file,
 }
 import ./main
+import ./printed { wall_warning }
 import ./samples
 import ./store
 
@@ -166,7 +167,8 @@ test "a starred vase that A can't place is still starred after the firing" with 
   })
 }
 
-test "quitting and --print put low pieces first, and leave the file as it was" with scenarios {
+test "quitting and --print put low pieces first, warn of round bowls, and leave the file as it was"
+    with scenarios {
   expected = """
       #3 Dish, Clear, 45/60/20: 120 right (under #1)
       #4 Dish, Clear, 45/60/20: 120 front (under #1)
@@ -180,6 +182,7 @@ test "quitting and --print put low pieces first, and leave the file as it was" w
     expect potter.wait_for_exit(1m) == 0
     expect potter.terminal_output().replace("\r", "").ends_with("{expected}\n")
     expect saved_plan().ends_with("{expected}\n")
+    expect potter.terminal_output().contains(wall_warning) and saved_plan().contains(wall_warning)
     expect read_file("glost.json") == file
   })
 }

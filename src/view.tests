@@ -625,6 +625,12 @@ test "p shows low pieces first, for as long as the pot that covers them is on th
   expect potter.read_pots() == covered
 }
 
+test "p warns of round bowls for as long as a piece is under a rim" {
+  var potter = Potter(samples.dishes_under_a_bowl())
+  expect potter.press("p").contains(printed.wall_warning)
+  expect not potter.press("qxp").contains("Walls")
+}
+
 test "p wraps a line that its marks make too long, and cuts nothing off" {
   tucked = Pot { ..dish(), glaze: blue, spot: Spot { shelf: 0, x: 100, y: 100 } }
   var potter = Potter(load_of([:full], [placed(bowl(), 0, 0), tucked]))
