@@ -166,6 +166,7 @@ fn expect_fair(before: Load, after: Load) {
   measure.expect_pots_on_shelves(shop, now)
   measure.expect_gaps_kept(shop, now)
   measure.expect_low_pieces_first(now)
+  measure.expect_warning_just_if_under_a_rim(now)
 
   for index, pot in before.plan.pots {
     from = pot.spot else continue

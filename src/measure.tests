@@ -163,3 +163,8 @@ pub fn expect_low_pieces_first(printed: Printed) {
     expect loaded == numbers_under(shelf, none)
   }
 }
+
+pub fn expect_warning_just_if_under_a_rim(printed: Printed) {
+  expect printed.warns_of_walls
+    == printed.shelves.any(shelf => shelf.pots.any(piece => not rims_over(shelf, piece).is_empty()))
+}

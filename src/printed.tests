@@ -23,6 +23,7 @@ pub data Deck { kind: Text, top: Int, legs: List<Legs> = [], pots: List<Piece> =
 
 pub data Printed {
   summary: Text,
+  warns_of_walls: Bool,
   // The count and the height of each kind of post.
   to_fetch: List<(Int, Int)> = [],
   shelves: List<Deck> = [],
@@ -33,8 +34,9 @@ pub const wall_warning = "Walls are taken as straight. Check the gap under each 
 const mark = " (OUTSIDE ITS GLAZE'S RANGE)"
 
 pub fn read_plan(lines: [Text]) -> Printed {
-  var printed = Printed { summary: lines[1] }, is_waiting = false
-  for line in lines[4..] {
+  warns_of_walls = lines.get(4) == wall_warning
+  var printed = Printed { summary: lines[1], warns_of_walls }, is_waiting = false
+  for line in lines[if warns_of_walls { 5 } else { 4 }..] {
     if line.strip_prefix("Posts to fetch: ") is some(list) {
       printed.to_fetch = list.split(',').map(entry => (numbers(entry)[0], numbers(entry)[1]))
     } else if line.starts_with("Shelf {printed.shelves.size + 1}: ") {

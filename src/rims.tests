@@ -136,6 +136,16 @@ test "a crowded shelf is printed with every pot once, and no piece after a rim t
   measure.expect_low_pieces_first(printed)
 }
 
+test "as a crowded kiln is emptied, the plan warns of round bowls until no piece is under a rim" (
+  seed: u64,
+) {
+  var plan = draw_crowded(seed).plan
+  for index in 0..plan.pots.size {
+    measure.expect_warning_just_if_under_a_rim(read_plan(report.lines(Load.of(plan))))
+    plan.pots[index].spot = none
+  }
+}
+
 test "crowded shelves have pieces under several rims, and rims under rims" {
   var shared = 0, nested = 0
   for seed in 0..10 {

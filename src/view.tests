@@ -214,6 +214,7 @@ fn expect_fair_suggestion(before: Plan, after: Plan) {
   measure.expect_pots_on_shelves(before.shop, now)
   measure.expect_gaps_kept(before.shop, now)
   measure.expect_low_pieces_first(now)
+  measure.expect_warning_just_if_under_a_rim(now)
 }
 
 test "in any kiln that's partly loaded, s offers only fair spots, and Enter takes the one shown" (
