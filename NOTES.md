@@ -36,7 +36,8 @@
   across, a post is 10 to 60 across, and a count is at most 999.
 - The kiln is round, with round shelves, and half shelves that cover its left or its right side.
 - A pot's wall is straight from foot to rim. One that bulges past that line needs a wider foot
-  entered, or it gets less than the gap.
+  entered, or it gets less than the gap. Just when some piece is under a rim, the printed plan's
+  fifth line is "Walls are taken as straight. Check the gap under each round bowl's rim."
 - A new shelf goes on top of its side of the stack, even one that `A` adds. The lowest stands on
   posts too.
 - A full shelf stands on four legs and a half shelf on three, in fixed columns near the edge, so

@@ -19,7 +19,8 @@ again without opening the screen:
 
 Load each shelf line by line. Its pots are listed by number, except that a piece under a rim comes
 just before the pot that covers it, and is marked as in "(under #1)". A piece under several rims
-goes with the first of those pots to be printed.
+goes with the first of those pots to be printed. Walls are taken as straight, so if any piece is
+under a rim, the plan tells you to check the gap under each round bowl's.
 
 The plan is saved as it changes, in kiln.json or in a file that you name, as in `tmp/main glost.json`.
 A new file starts with a typical studio kiln, so press `w` first and enter your own. That form's
@@ -117,6 +118,7 @@ end of src/load.stet, and the loading order's at the end of src/rims.stet.
 - That the printed lines follow the loading order. On crowded shelves, and after suggestions, the
   plan is read back to see that no piece comes after a rim that covers it, that each names the first
   such pot and comes just before it, lowest number first, and that the rest are in order of number.
+  The warning about round bowls is there just when some piece is under a rim.
 - That `s`, Enter and `S` take the suggestion that was checked, and add no shelf. That's tried on
   partly placed loads, in drawn kilns from 200 to 700 mm across.
 - That no unstarred pot costs a starred one its place. On drawn loads, `S` and `A` are compared with

@@ -1,7 +1,7 @@
 // The loading plan as text, for someone standing at the kiln.
 import ./load { Load, Problem }
 import ./plan { Plan }
-import ./rims
+import ./rims { Turn }
 import ./shelves { Column, Leg, Side, posts_used }
 import ./solids { Offset }
 
@@ -26,8 +26,10 @@ pub fn shelf_number(plan: Plan, shelf: Size) -> Int {
 
 pub fn lines(load: Load) -> List<Text> {
   plan = load.plan
-  var out = heading(plan)
-  for shelf in bottom_up(plan) { out.append(shelf_lines(plan, shelf)) }
+  orders = List.filled_by(plan.shelves.size, shelf => rims.loading_order(plan, shelf))
+  has_piece_under_rim = orders.any(order => order.any(turn => turn.under is not none))
+  var out = heading(plan, has_piece_under_rim)
+  for shelf in bottom_up(plan) { out.append(shelf_lines(plan, shelf, orders[shelf])) }
 
   if not plan.waiting().is_empty() { out.append(["", "Still waiting"]) }
   for index in plan.waiting() {
@@ -38,7 +40,7 @@ pub fn lines(load: Load) -> List<Text> {
   out
 }
 
-fn heading(plan: Plan) -> List<Text> {
+fn heading(plan: Plan, has_piece_under_rim: Bool) -> List<Text> {
   loaded = plan.pots.size - plan.waiting().size
   var out: List<Text> = [
     "Loading plan, from the bottom shelf up",
@@ -46,6 +48,10 @@ fn heading(plan: Plan) -> List<Text> {
     "Pots are foot/rim/height in mm.",
     "Places are in mm from the kiln's middle to a pot's or a post's middle.",
   ]
+
+  if has_piece_under_rim {
+    out.push("Walls are taken as straight. Check the gap under each round bowl's rim.")
+  }
 
   var posts = List<Text>()
   for height in plan.shop.posts.keys().sorted() {
@@ -62,7 +68,7 @@ pub fn shelves_text(plan: Plan) -> Text {
   "{full} full and {plan.shelves.size - full} half shelves"
 }
 
-fn shelf_lines(plan: Plan, index: Size) -> List<Text> {
+fn shelf_lines(plan: Plan, index: Size, order: [Turn]) -> List<Text> {
   shelf = plan.shelves[index]
   var out: List<Text> = [
     "",
@@ -81,7 +87,7 @@ fn shelf_lines(plan: Plan, index: Size) -> List<Text> {
     out.push("  Posts of {leg_text(leg)} mm{wadding} on {base}: {places.join("; ")}")
   }
 
-  for turn in rims.loading_order(plan, index) {
+  for turn in order {
     pot = turn.pot
     place = position_text(turn.solid.x, turn.solid.y)
     under = if turn.under is some(cover) { " (under #{cover + 1})" } else { "" }
