@@ -3,9 +3,9 @@ import ./drawn { draw_load, loaded, with_only_stars_waiting, with_rivals }
 import ./measure
 import ./printed { read_plan }
 import ./report
-import ./samples { blue, copper, dish, empty_kiln, jar, load_of, mug, plate, tops }
+import ./samples { blue, copper, dish, empty_kiln, jar, load_of, mug, plate, starred, tops }
 import ./workshop { Length, Workshop }
-import ./zones { Heat, Tier }
+import ./zones { Cell, Heat, Tier }
 
 fn on(shelf: Size, take pot: Pot, x: Int = 0) -> Pot {
   Pot { ..pot, spot: Spot { shelf, x, y: 0 } }
@@ -41,6 +41,29 @@ test "an empty shelf is added if only that lifts a dish into the hot tier" {
   planned = plan(with_tier(Load.of(start), :top, :hot))
   expect planned.plan.shelves.map(shelf => shelf.span) == [:full, :full]
   expect empty_shelves(planned) == [0] and 453 <= tops(planned)[1] <= 660
+}
+
+// No two shelves reach its top tier.
+fn short_post_workshop() -> Workshop {
+  Workshop {
+    ..Workshop.typical(),
+    full_shelves: 1,
+    half_shelves: 6,
+    posts: Map.of_pairs([(25, 12), (50, 12), (75, 12), (100, 12)]),
+  }
+}
+
+test "three half shelves lift a starred cup into the hot tier, even if just its right is hot" {
+  cup = starred(Pot { name: "Cup", foot: 50, rim: 80, height: 65, glaze: blue })
+  var start = load_of([], [cup]).plan
+  start.shop = short_post_workshop()
+  for column in each(0, 4)..8 {
+    for row in 0..8 { start.zones.paint(Cell { tier: :top, row, column }, :hot) }
+  }
+
+  planned = plan(Load.of(start)).plan
+  expect planned.waiting().is_empty() and planned.is_in_range(planned.pots[0])
+  expect planned.shelves.size == 3
 }
 
 fn batch(count: Size, foot: Length, rim: Length, height: Length) -> List<Pot> {
