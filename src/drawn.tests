@@ -120,6 +120,35 @@ pub fn draw_load(edit rng: Rng, pot_count: Size) -> Load {
   load
 }
 
+// A few waiting pots in a kiln where it takes three shelves or more to reach the heat that most of
+// them need, which may be at just one side. They're wide, so that there are few spots to try.
+pub fn draw_climb(edit rng: Rng) -> Load {
+  tallest_post = rng.between(50, 100)
+  shop = Workshop {
+    ..Workshop.typical(),
+    kiln_height: rng.between(7, 10) * tallest_post,
+    full_shelves: rng.between(0, 2),
+    half_shelves: rng.between(3, 5),
+    posts: Map.of_pairs([(tallest_post / 2, 12), (tallest_post, rng.between(12, 24))]),
+  }
+
+  var painted = Zones.all_even()
+  (from, to) = one_of(edit rng, [(0, 8), (0, 4), (4, 8)])
+  for column in from..to {
+    for row in 0..8 { painted.paint(Cell { tier: :top, row, column }, :hot) }
+  }
+
+  pots = List.filled_by(rng.between(1, 3), _ => Pot {
+    ..draw_pot(edit rng, shop),
+    foot: rng.between(180, 240),
+    glaze: if rng.chance(0.7) { 5 } else { rng.below(6) },
+    is_starred: rng.chance(0.4),
+  })
+
+  bare = Load.of(Plan { shop, zones: painted, glazes: glazes(), shelves: [], pots })
+  changes.add_shelf(bare, one_of(edit rng, Span.all)) catch _ { bare }
+}
+
 // Adds starred pots and others to wait, so wide that they compete for room.
 pub fn with_rivals(edit rng: Rng, load: Load, count: Size) -> Load {
   across = load.plan.shop.shelf_diameter

@@ -1,5 +1,5 @@
 import random
-import ./drawn { draw_load, loaded, with_only_stars_waiting, with_rivals }
+import ./drawn { draw_climb, draw_load, loaded, with_only_stars_waiting, with_rivals }
 import ./measure
 import ./printed { read_plan }
 import ./report
@@ -227,11 +227,13 @@ fn merit(load: Load) -> (Int, Int, Int) {
   (loaded(load).0, loaded(load).1, -load.plan.shelves.size)
 }
 
-fn expect_no_worse_than_full_shelves(load: Load, planned: Load) {
-  var stack = Load.of(Plan { ..load.plan, shelves: [] })
-  loop {
-    expect merit(planned) >= merit(suggest.for_all(stack))
-    stack = changes.add_shelf(stack, :full) catch _ { return }
+fn expect_no_worse_than_one_kind_of_shelf(load: Load, planned: Load) {
+  for span in Span.all {
+    var stack = Load.of(Plan { ..load.plan, shelves: [] })
+    loop {
+      expect merit(planned) >= merit(suggest.for_all(stack))
+      stack = changes.add_shelf(stack, span) catch _ { break }
+    }
   }
 }
 
@@ -247,7 +249,20 @@ test "in any kiln, A is fair, puts stars first, is no worse than S and leaves no
   expect loaded(planned).0 >= loaded(plan(with_only_stars_waiting(load))).0
   expect merit(planned) > merit(load) or planned.plan == load.plan
   expect merit(planned) >= merit(suggest.for_all(load))
-  if loaded(load).1 == 0 { expect_no_worse_than_full_shelves(load, planned) }
+  if loaded(load).1 == 0 { expect_no_worse_than_one_kind_of_shelf(load, planned) }
+}
+
+test "where it takes several shelves to reach a glaze's heat, A is no worse than S on one kind" (
+  seed: u64,
+) {
+  set_time_limit(120s)
+  var rng = random.new(seed)
+  load = draw_climb(edit rng)
+  planned = plan(load)
+  expect_no_worse_than_one_kind_of_shelf(load, planned)
+  expect_fair(load, planned)
+  expect_nothing_left_to_do(planned)
+  expect loaded(planned).0 >= loaded(plan(with_only_stars_waiting(load))).0
 }
 
 test "the same start gives the same plan, in whatever order the stacks are tried" {
