@@ -30,6 +30,8 @@
     Printing gives no pot another number or spot, and leaves my file as it was.
 11. A new file's workshop is never refused a stack that its posts would stand, whatever pots are on
     it.
+12. With no pot placed, `A` is never worse than `S` on any number of shelves of one kind alone:
+    full ones, left halves or right halves.
 
 ## Other rules
 - Lengths are whole millimetres, from 1 to 3000. The gap is 1 to 100, a shelf is at least 200
@@ -83,8 +85,7 @@
   has at most one for each shelf. Only `A` adds or removes shelves.
 - Of two plans, the better has more starred pots in the kiln, then more pots, then fewer shelves.
   `A` changes nothing unless it finds a better plan, and the same start always gives the same one.
-- `A` is never worse than `S` on the present stack, nor, if no pot is placed, than `S` on any number
-  of full shelves alone.
+- `A` is never worse than `S` on the present stack.
 - `A` leaves an empty shelf only if `X` on it would be refused, or would move a pot to where it's
   out of range. That's so even when no pot is waiting.
 - `m` moves nothing. A star is saved, and stays until it's taken off or its pot is deleted. New pots

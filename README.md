@@ -124,9 +124,10 @@ end of src/load.stet, and the loading order's at the end of src/rims.stet.
 - That no unstarred pot costs a starred one its place. On drawn loads, `S` and `A` are compared with
   what they place when no unstarred pot is waiting.
 - How good `A`'s plan is. On drawn loads, it's no worse than `S` on the present stack or, with no
-  pot placed, on full shelves alone. It leaves no empty shelf that `X` could remove without harm,
-  and no pot that an empty shelf or one more on top would take, and it changes nothing unless the
-  plan is better. slow/planned_kiln.sh measures its printed plan for 400 pots.
+  pot placed, on full shelves, left halves or right halves alone. It leaves no empty shelf that `X`
+  could remove without harm, and no pot that an empty shelf or one more on top would take, and it
+  changes nothing unless the plan is better. slow/planned_kiln.sh measures its printed plan for 400
+  pots.
 - That Esc, Ctrl-C and `u` leave the plan as it was before `A`, and that the answer of a search that
   was stopped is never used. test/stop_planning.py times the stop, with 999 pots.
 - That `u` on the zones and glazes screens takes back only what was done on that visit.

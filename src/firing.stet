@@ -73,15 +73,24 @@ pub fn plan(load: Load) -> Load {
   best
 }
 
+// A plan on half shelves alone has to beat the other once that's finished, which may add many pots.
+fn search(load: Load) -> Load {
+  if has_placed_pot(load) { return build_up(load) }
+  (built, on_halves) = tasks.all(() => build_up(load), () => best_on_halves_alone(load))
+  if rank(on_halves.plan) < rank(built.plan) { on_helper(() => finish(on_halves)) } else { built }
+}
+
+fn has_placed_pot(load: Load) -> Bool { load.plan.pots.any(pot => pot.spot is not none) }
+
 // It builds on the present stack, on what's left of that without its spare shelves, and on the
 // plan that it would make if no unstarred pot were waiting.
-fn search(load: Load) -> Load {
+fn build_up(load: Load) -> Load {
   var roots = [load, on_helper(() => cleared(load))].list()
   if stars.are_competing(load.plan) { roots.push(stars.place_alone(load, search)) }
   roots.dedup()
 
   (plain, mixed) = tasks.all(
-    () => tasks.map(roots, root => best_on_full_shelves(root)),
+    () => tasks.map(roots, root => best_on_one_kind(root, :full)),
     () => tasks.map(roots, root => best_on_any_shelves(root)),
   )
 
@@ -97,15 +106,20 @@ fn on_helper<R: Copy + Owned>(work: pure fn() -> R) -> R {
 // The load without the shelves that it can spare. With no pot placed that's all of them, even if
 // they couldn't be taken out one at a time.
 fn cleared(load: Load) -> Load {
-  if load.plan.pots.any(pot => pot.spot is not none) { return without_spare_shelves(load) }
+  if has_placed_pot(load) { return without_spare_shelves(load) }
   Load.of(Plan { ..load.plan, shelves: [] }) catch _ { panic("a bare kiln is safe") }
 }
 
-// Tries S on one more full shelf after another, until it places every pot or no more stand.
-fn best_on_full_shelves(root: Load) -> Load {
+fn best_on_halves_alone(load: Load) -> Load {
+  bare = on_helper(() => cleared(load))
+  best_of(tasks.map([Span.left_half, Span.right_half], span => best_on_one_kind(bare, span)))
+}
+
+// Tries S on one more such shelf after another, until it places every pot or no more stand.
+fn best_on_one_kind(root: Load, span: Span) -> Load {
   var stack = root, best = on_helper(() => fill(root))
   while not best.plan.waiting().is_empty() {
-    stack = on_helper(() => with_shelf(stack, :full)) else break
+    stack = on_helper(() => with_shelf(stack, span)) else break
     best = best_of([best, on_helper(() => fill(stack))])
   }
 
