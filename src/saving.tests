@@ -1,7 +1,7 @@
 // These tests run whole copies of the program on one simulated disk.
 import sim
 import server/scenarios {
-  HostProcess, main_host, read_file, run_command, start_command, wait, write_file,
+  HostProcess, main_host, read_file, read_file_bytes, run_command, start_command, wait, write_file,
 }
 import ./main
 import ./printed { wall_warning }
@@ -112,6 +112,59 @@ test "a save that failed is tried again, without a key" with scenarios {
 }
 
 const sample_file: [u8] = embed "../sample.json"
+
+// Takes the file from under its name, and keeps it as `new_name` if there is one.
+fn move_file(new_name: Text?) {
+  main_host().edit_disk(disk => {
+    bytes = disk.files.swap_remove("glost.json") else panic("there's no file")
+    if new_name is some(name) { disk.files[name] = bytes }
+  })
+}
+
+test "a file that's renamed or deleted while it's open is written afresh by the next save"
+    with scenarios {
+  new_name: Text? = each(some("old.json"), none)
+  scenarios.run(main.main, autostart: false, () => {
+    write_file("glost.json", sample_file)
+    potter = start_potter("")
+    move_file(new_name)
+    potter.type_text("b\r")
+    wait(1s)
+    expect not potter.terminal_output().contains("Not saved")
+    expect saved_plan().contains("#1 ") and saved_plan().contains("#23 Bowl")
+
+    potter.type_text("q")
+    expect potter.wait_for_exit(1m) == 0
+    expect new_name is none or read_file_bytes("old.json") == sample_file
+  })
+}
+
+test "a plan that's put in a renamed file's place isn't overwritten" with scenarios {
+  other = store.encode(samples.dishes_under_a_bowl())
+  scenarios.run(main.main, autostart: false, () => {
+    write_file("glost.json", sample_file)
+    potter = start_potter("")
+    move_file("old.json")
+    write_file("glost.json", other)
+    potter.type_text("b\r")
+    wait(1s)
+    expect potter.terminal_output().contains("Not saved")
+
+    potter.type_text("q")
+    expect potter.wait_for_exit(1m) == 1
+    expect read_file("glost.json") == other and read_file_bytes("old.json") == sample_file
+  })
+}
+
+test "quitting with nothing to save doesn't bring back a deleted file" with scenarios {
+  scenarios.run(main.main, autostart: false, () => {
+    potter = start_potter("b\r")
+    wait(1s)
+    move_file(none)
+    potter.type_text("q")
+    expect potter.wait_for_exit(1m) == 0 and read_file("glost.json") is none
+  })
+}
 
 test "in the sample, A places all 22 pots on three shelves at most, and u undoes it"
     with scenarios {
