@@ -34,8 +34,11 @@ test "--print needs a plan, and no terminal" with scenarios {
 }
 
 test "of two potters who change one file at once, one saves and the other is told" with scenarios {
+  is_deleted_once_open = each(false, true)
   scenarios.run(main.main, autostart: false, () => {
+    if is_deleted_once_open { expect start_potter("fq").wait_for_exit(1m) == 0 }
     potters = [start_potter(""), start_potter("")]
+    if is_deleted_once_open { move_file(none) }
     codes = simulate(only: [], () => {
       potters[0].type_text("b\rq")
       potters[1].type_text("j\rq")

@@ -57,7 +57,7 @@ type Version = Int where 0 <= it <= 2
 type DiskStep = Int where 0 <= it <= 7
 
 // The disk fails at that step of a save, if the save has so many.
-type Event = save(Version, failing_at: DiskStep?) | save_by_other
+type Event = save(Version, failing_at: DiskStep?) | save_by_other | removal
 
 fn version(pots: Version) -> Load { load_of([], List.filled(pots, bowl())) }
 
@@ -65,8 +65,14 @@ test "a save that returns has saved, and only a disk or another writer makes one
   events: [Event; 8],
 ) with Fs, Disk, FileInfo, FileControl = FakeDisk.new() {
   Fs.files["kiln.json"] = encode(version(0)).into_bytes()
-  var store = Store.open("kiln.json"), is_ours = true
+  var store = Store.open("kiln.json"), is_ours = true, last_saved = 0
   for event in events {
+    if event is :removal {
+      _ = Fs.files.swap_remove("kiln.json")
+      is_ours = true
+      continue
+    }
+
     :save(pots, failing_at) = event else {
       Fs.files["kiln.json"] = copy sample_file
       is_ours = false
@@ -78,9 +84,16 @@ test "a save that returns has saved, and only a disk or another writer makes one
     store.save("kiln.json", Frozen.of(version(pots))) catch _ { has_saved = false }
     if is_ours {
       expect has_saved or failing_at is not none
-      expect not has_saved or decode(Fs.files["kiln.json"]).plan == version(pots).plan
+      if Fs.files.get("kiln.json") is some(file) {
+        expect not has_saved or decode(file).plan == version(pots).plan
+      } else {
+        // The file stays missing if there was nothing new to save.
+        expect not has_saved or pots == last_saved
+      }
     } else {
       expect Fs.files["kiln.json"] == sample_file
     }
+
+    if has_saved { last_saved = pots }
   }
 }
