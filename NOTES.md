@@ -15,8 +15,8 @@
    lifting another pot's shelf.
 5. The printed plan runs from the bottom shelf up, and has every pot exactly once.
 6. I don't lose my work: a refused change alters nothing, `u` on the zones or the glazes screen takes
-   back only what I did there, and a file that can't be read, or that someone else has changed,
-   isn't overwritten.
+   back only what I did there, and a file that can't be read, or that someone else has changed or
+   made, isn't overwritten.
 7. I'm never told that there's no spot for a pot that an empty shelf would take. If I could put it
    down there by hand, in a way that a suggestion is allowed to, then `s` offers that shelf, and `S`
    doesn't end with that pot waiting and that shelf empty. Nor does `A`, which also leaves no pot
@@ -107,6 +107,8 @@
 - Each change is saved at once. If that fails, or finds that someone else has changed the file, the
   screen says so, and it's tried again. After a disk error, even undoing the change needs a save
   that works. If none has by the end, the program prints what it would have saved, and exits with 1.
+- A save that finds no file, as when it's been renamed or deleted, writes the whole plan afresh
+  under the name that I opened. It makes no folder, so it fails if the file's folder has gone.
 - Work that can't be saved goes to no second file, so it's lost if the terminal is closed while the
   screen says "Not saved".
 - Someone else's change to the file is only noticed by a save, and isn't read until the next run.

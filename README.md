@@ -23,6 +23,7 @@ goes with the first of those pots to be printed. Walls are taken as straight, so
 under a rim, the plan tells you to check the gap under each round bowl's.
 
 The plan is saved as it changes, in kiln.json or in a file that you name, as in `tmp/main glost.json`.
+If you rename or delete the file while it's open, the next save writes it again under the old name.
 A new file starts with a typical studio kiln, so press `w` first and enter your own. That form's
 last field lets a pad of wadding, up to 10 mm, level a full shelf where posts alone can't.
 
@@ -133,4 +134,5 @@ end of src/load.stet, and the loading order's at the end of src/rims.stet.
 - That `u` on the zones and glazes screens takes back only what was done on that visit.
 - That each change does what its key says, and warns if it puts a pot out of range.
 - The screens and the forms.
-- That the file has the latest plan, even with crashes, a failing disk or two copies on one file.
+- That the file has the latest plan, even with crashes, a failing disk, two copies on one file, or
+  a file that's renamed or deleted while it's open.

@@ -44,9 +44,10 @@ pub fn Store.save(edit self, path: Path, load: Frozen<Load>) {
   self = Store { seen: written, load }
 }
 
-// Anything else in the file is someone else's work.
+// Anything else in the file is someone else's work. If there's no file, there's none to lose.
 fn Store.replace_own_work(self, path: Path, bytes: [u8]) {
-  for own in [@seen] + @attempts {
+  no_file = Frozen.of(Snapshot { bytes: none })
+  for own in [@seen] + @attempts + [no_file] {
     own.replace_if_unchanged(path, bytes) catch io.Error { reason: :changed, .. } { continue }
     return
   }
