@@ -1,9 +1,7 @@
 # Notes
 
 ## Open questions
-- **Which pot should a piece name when it's under more than one rim?** The ticket would print it
-  before each of them, but rule 5 allows it one line. It's taken that it goes with the first of
-  those pots to be printed, and names only that one, so it's in the kiln before any of them.
+None.
 
 ## Rules that must always hold
 1. My pots keep the gap that I chose from each other, the posts and their pads of wadding, the
@@ -43,7 +41,9 @@
 - A new shelf goes on top of its side of the stack, even one that `A` adds. The lowest stands on
   posts too.
 - A full shelf stands on four legs and a half shelf on three, in fixed columns near the edge, so
-  that the weight goes straight down. The legs at one side of a shelf are alike.
+  that the weight goes straight down. On a full shelf, though, a half shelf's third post stands
+  beside the column below, and not over it. That's near enough. The legs at one side of a shelf are
+  alike.
 - A leg is one post, or two stacked. From the bottom up, each shelf gets the shortest single posts
   that clear its pots, or else stacked ones, so long as the shelves above can still stand. Between
   a left and a right half, the one that was added first picks first. A full shelf is stacked at one
@@ -63,6 +63,8 @@
 - The printed plan lists a shelf's pots that are under no rim by number. Just before any pot come
   the pieces under its rim, lowest number first, each with its own just before it. Such a line has
   "(under #1)" after its place, and before any "(OUTSIDE ITS GLAZE'S RANGE)".
+- A piece under several rims is printed once, with the first of those pots to be printed, and names
+  only that one.
 - Posts are picked again whenever the pots, the shelves or the workshop change. If the search gives
   up, as README.md says it may, the change is refused unless the present posts and pads will do.
   They never do for raising a shelf or letting it down.
@@ -72,7 +74,8 @@
   If a suggestion raised it, that height is the start of the tier that it was raised into. `A` may
   remove it if it's empty.
 - No rim hangs over a shelf's edge. On a half shelf, a pot also keeps the gap from the straight
-  edge.
+  edge. No pot stands across two half shelves, even level ones.
+- A suggestion may miss a very tight spot beside other pots.
 - Zones belong to the kiln and not to a shelf. It has three tiers, which start at each third of its
   height, rounded down, and each is an 8 by 8 grid of cool, even or hot squares. The squares'
   edges are at each eighth of a shelf's width, rounded to whole millimetres toward the left and the
@@ -111,4 +114,5 @@
   under the name that I opened. It makes no folder, so it fails if the file's folder has gone.
 - Work that can't be saved goes to no second file, so it's lost if the terminal is closed while the
   screen says "Not saved".
-- Someone else's change to the file is only noticed by a save, and isn't read until the next run.
+- Only a save looks at the file, so quitting with nothing to save writes nothing, even if the file
+  has gone. Someone else's change to it isn't read until the next run.
