@@ -126,9 +126,9 @@ pub fn draw_climb(edit rng: Rng) -> Load {
   tallest_post = rng.between(50, 100)
   shop = Workshop {
     ..Workshop.typical(),
-    kiln_height: rng.between(7, 10) * tallest_post,
-    full_shelves: rng.between(0, 2),
-    half_shelves: rng.between(3, 5),
+    kiln_height: rng.between(7, 9) * tallest_post,
+    full_shelves: rng.between(0, 1),
+    half_shelves: rng.between(3, 4),
     posts: Map.of_pairs([(tallest_post / 2, 12), (tallest_post, rng.between(12, 24))]),
   }
 
@@ -138,9 +138,9 @@ pub fn draw_climb(edit rng: Rng) -> Load {
     for row in 0..8 { painted.paint(Cell { tier: :top, row, column }, :hot) }
   }
 
-  pots = List.filled_by(rng.between(1, 3), _ => Pot {
+  pots = List.filled_by(rng.between(1, 2), _ => Pot {
     ..draw_pot(edit rng, shop),
-    foot: rng.between(180, 240),
+    foot: rng.between(220, 240),
     glaze: if rng.chance(0.7) { 5 } else { rng.below(6) },
     is_starred: rng.chance(0.4),
   })

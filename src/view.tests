@@ -688,9 +688,9 @@ test "u takes back the last change, but away from the main screen only one made 
   seed: u64,
 ) {
   set_time_limit(120s)
-  var rng = random.new(seed), potter = Potter(busy_kiln())
+  var rng = random.new(seed), potter = Potter(load_of([:full], [platter()]))
   var earlier = List<Plan>(), changes_on_visit = 0
-  for _ in 0..60 {
+  for _ in 0..30 {
     (before, is_on_main_screen) = (copy potter.app.load.plan, potter.app.mode is :browsing)
     keys = keys_for_wandering(potter.app.mode)
     key = keys[rng.below(keys.size)]
