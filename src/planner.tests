@@ -70,6 +70,20 @@ test "A warns of a starred pot that it leaves waiting, even if it changes nothin
   })
 }
 
+test "no bowl stands across two level halves, so A takes out the one that's empty" {
+  narrow = Pot { ..samples.bowl(), rim: 250, height: 100 }
+  shop = Workshop { ..Workshop.typical(), full_shelves: 0 }
+  at_the_kiln(empty_kiln(shop, [narrow, Pot { ..narrow, rim: 251 }]), (edit potter) => {
+    _ = potter.press("lrS")
+    potter.session.advance(1s)
+    expect potter.press("").contains("Placed 1 pot. Found no spot for 1.")
+    expect tops(potter.app.load.value) == [30, 30]
+    expect potter.app.load.plan.pots[0].spot is some(spot) and (spot.x.abs(), spot.y) == (135, 0)
+    expect potter.press_and_wait("A")
+      .contains("Placed 0 pots. Found no spot for 1. Now 0 full and 1 half shelves.")
+  })
+}
+
 test "other keys are ignored while A works" {
   at_the_kiln(empty_kiln(one_shelf_workshop(), [mug(), mug()]), (edit potter) => {
     expect potter.press("Admfu\x1b[BSAq\r").contains("Planning the firing…")

@@ -3,6 +3,7 @@ import sim
 import server/scenarios {
   HostProcess, main_host, read_file, read_file_bytes, run_command, start_command, wait, write_file,
 }
+import extra/tui
 import ./main
 import ./printed { wall_warning }
 import ./samples
@@ -21,6 +22,13 @@ fn saved_plan(file: Str = "glost.json") -> Text {
   printed.stdout
 }
 
+// What's on the terminal now, without what has been drawn over.
+fn screen_of(potter: HostProcess) -> Text {
+  var screen = tui.Pane.new(80, 24, 0)
+  _ = screen.push(potter.terminal_output())
+  screen.frame(0).text()
+}
+
 test "--print needs a plan, and no terminal" with scenarios {
   scenarios.run(main.main, autostart: false, () => {
     expect run_command("glost.json --print").exit_code == 1
@@ -30,6 +38,21 @@ test "--print needs a plan, and no terminal" with scenarios {
     wait(1s)
     potter.signal(:kill)
     expect saved_plan().contains("1 pot, 1 full and 0 half shelves")
+  })
+}
+
+test "quitting a new file at once prints an empty plan, and writes nothing" with scenarios {
+  scenarios.run(main.main, autostart: false, () => {
+    potter = start_potter("q", file: "")
+    expect potter.wait_for_exit(1m) == 0 and read_file("kiln.json") is none
+    expect potter.terminal_output().replace("\r", "").contains("""
+      Loading plan, from the bottom shelf up
+      0 pots, 0 full and 0 half shelves. Keep a gap of 10 mm.
+      """)
+
+    printed = run_command("--print")
+    expect printed.exit_code == 1 and printed.stdout == ""
+    expect printed.stderr == "kiln: there's no plan in kiln.json\n"
   })
 }
 
@@ -166,6 +189,36 @@ test "quitting with nothing to save doesn't bring back a deleted file" with scen
     move_file(none)
     potter.type_text("q")
     expect potter.wait_for_exit(1m) == 0 and read_file("glost.json") is none
+  })
+}
+
+// Moves a folder that holds just kiln.json.
+fn move_folder(from: Str, to: Str) {
+  main_host().edit_disk(disk => {
+    bytes = disk.files.swap_remove("{from}/kiln.json") else panic("there's no file")
+    _ = disk.folders.swap_remove(from)
+    disk.files["{to}/kiln.json"] = bytes
+  })
+}
+
+test "a save makes no folder, and works by itself once the file's folder is back" with scenarios {
+  scenarios.run(main.main, autostart: false, () => {
+    write_file("work/kiln.json", sample_file)
+    potter = start_potter("", "work/kiln.json")
+    move_folder("work", "away")
+    potter.type_text("b\r")
+    wait(1s)
+    expect screen_of(potter).contains("Not saved")
+    expect read_file_bytes("away/kiln.json") == sample_file
+    main_host().edit_disk(disk => { expect not disk.is_folder("work") })
+
+    move_folder("away", "work")
+    wait(1s)
+    expect not screen_of(potter).contains("Not saved")
+    expect saved_plan("work/kiln.json").contains("#23 Bowl")
+
+    potter.type_text("q")
+    expect potter.wait_for_exit(1m) == 0
   })
 }
 

@@ -82,6 +82,17 @@ test "taking off a marked pot warns of another that then sinks out of range" {
   expect screen.contains("!s2") and screen.contains("Pots marked ! are outside")
 }
 
+test "narrowing a glaze's range marks its pot, until that's undone in the glaze list" {
+  var potter = Potter(empty_kiln(Workshop.typical()))
+  expect potter.press("fj\r\r\rge{down}{left}\r")
+    .contains("Pots marked ! are outside their glaze's range.")
+  expect potter.press("").contains("hot only")
+  expect potter.printed()
+    .contains("#1 Jar, Clear, 110/90/150: in the middle (OUTSIDE ITS GLAZE'S RANGE)")
+  expect potter.press("u").contains("any heat") and not potter.printed().contains("OUTSIDE")
+  expect not potter.press(escape).contains("!")
+}
+
 test "choosing a pot shows its shelf" {
   var potter = Potter(load_of([:full, :full], [bowl(), placed(jar(), 1, -40)]))
   expect potter.press("").contains("#1 Bowl, 80/260/90 mm, Clear (any heat): waiting")
@@ -117,6 +128,17 @@ test "deleting pots says so, since F is easily typed for f" {
   var potter = Potter(load_of([:full], [placed(jar(), 0, 0), placed(dish(), 0, 120), bowl()]))
   expect potter.press("F").contains("Deleted 2 pots. Press u")
   expect potter.press("d").contains("Deleted 1 pot.")
+}
+
+test "F lets a raised shelf down, and u brings back both the pot and the height" {
+  var potter = Potter(empty_kiln(Workshop.typical()))
+  _ = potter.press("fj\r\r\r++")
+  expect potter.spots() == [Spot { shelf: 0, x: 0, y: 0 }] and potter.tops() == [65]
+  expect potter.press_and_wait("S").contains("No pots are waiting.")
+  expect potter.press("F").contains("Deleted 1 pot. Press u to undo that.")
+    and potter.tops() == [30]
+  expect potter.press("u").contains("65 mm up, bottom tier, raised")
+  expect potter.spots() == [Spot { shelf: 0, x: 0, y: 0 }]
 }
 
 test "the help opens and closes" {
@@ -197,6 +219,18 @@ test "suggestions are shown one by one, and only in the glaze's range" {
   expect potter.press("\r").contains("#2 Dish") and potter.app.load.plan == shown
   _ = potter.press("s{escape}")
   expect potter.app.load.plan == shown
+}
+
+test "taking a suggestion chooses the next waiting pot, or else the first, or else stays" {
+  var potter = Potter(empty_kiln(Workshop.typical()))
+  _ = potter.press("fj\rj\rj\r")
+  expect potter.app.pot == 2
+  _ = potter.press("s\r")
+  expect potter.app.load.plan.waiting() == [0, 1] and potter.app.pot == 0
+  _ = potter.press("s\r")
+  expect potter.app.load.plan.waiting() == [1] and potter.app.pot == 1
+  _ = potter.press("s\r")
+  expect potter.app.load.plan.waiting().is_empty() and potter.app.pot == 1
 }
 
 // Checks all that NOTES.md says of a suggestion, measuring it in the plan that would be printed.
@@ -399,6 +433,16 @@ test "a shelf that a new file's posts can't stand is still refused" {
   before = copy potter.app.load.plan
   expect potter.press("f").contains("Found no way to stand every shelf on the workshop's posts.")
   expect potter.app.load.plan == before and before.shelves.size == 4
+}
+
+test "five shelves that only just fit under the lid stand without wadding" {
+  shop = Workshop { ..Workshop.typical(), kiln_height: 170, max_wadding: 5 }
+  var potter = Potter(empty_kiln(shop))
+  _ = potter.press("ffllf")
+  expect potter.tops() == [40, 80, 110, 140, 170] and not potter.printed().contains("wadding")
+
+  potter = Potter(empty_kiln(Workshop { ..shop, kiln_height: 169, max_wadding: 0 }))
+  expect potter.press("ffllf").contains("Found no way to stand") and potter.tops().size == 4
 }
 
 test "a mug may go on an empty shelf that takes new posts for the whole stack" {
