@@ -4,7 +4,8 @@ import ./load { Problem }
 import ./plan { Plan }
 import ./shelves { Leg, Shelf, Side, Span, surface }
 import ./solids { Level }
-import ./workshop { Length, Wadding, Workshop, max_length }
+import ./tally { Tally }
+import ./workshop { Wadding, Workshop, max_length }
 
 // Sharing out scarce posts can take exponential time, so the search gives up after trying this many
 // legs, unless it's an exhaustive one.
@@ -33,9 +34,6 @@ data Demand {
 // The legs that the workshop's posts can make, by height.
 type Legs = Map<Int, List<Leg>>
 
-// A number of posts for each height, in the order that the workshop lists them.
-type Tally = List<Int>
-
 type Search {
   shop: Workshop,
   max_pad: Wadding,
@@ -45,7 +43,7 @@ type Search {
   demands: List<Demand>,
   lid_needs: List<Need>,
   chosen: List<Shelf> = [],
-  spare: Map<Length, Int>,
+  spare: Tally,
   tries: Int = 0,
   is_exhaustive: Bool,
   // What `fewest_posts` has found, by the number of shelves chosen and the levels at the two sides.
@@ -81,7 +79,7 @@ fn Search.new(plan: Plan, max_pad: Wadding) -> Search {
       demand(plan, index, if plan.shelves[index].span is :full { full_legs } else { half_legs })
     }),
     lid_needs: needs_under(plan, :full, plan.shelves.size),
-    spare: Map.of_pairs(plan.shop.posts.map((height, count) => (height, Int(count)))),
+    spare: Tally.owned_by(plan.shop),
     is_exhaustive: max_pad == 0 and is_within_typical(plan),
   }
 }
@@ -229,7 +227,9 @@ fn Search.spare_legs(self, possible: Legs, count: Int) -> List<Int> {
 }
 
 fn Search.can_make(self, leg: Leg, count: Int) -> Bool {
-  [leg.lower, leg.upper else leg.lower].all(post => @spare[post] >= count * leg.post_count(post))
+  [leg.lower, leg.upper else leg.lower].all(
+    post => @spare.count(post) >= count * leg.post_count(post)
+  )
 }
 
 // The levels, from `lowest` to the lid, that a shelf comes to on any of these bases and legs. Pads
@@ -257,11 +257,10 @@ fn Search.levels_over(self, bases: BitSet, legs: [Int], lowest: Int) -> BitSet {
 //
 // The chosen shelves clear the pots that they cover, so all that matters of them is their levels.
 fn Search.fewest_posts(edit self) -> Tally? {
-  if @chosen.size == @demands.size { return List.filled(@shop.posts.size, 0) }
+  if @chosen.size == @demands.size { return Tally.empty() }
   stage = (@chosen.size, surface(@chosen, :left), surface(@chosen, :right))
   if @known_fewest.get(stage) is some(known) { return known }
 
-  heights = @shop.posts.keys()
   var fewest: Tally? = none
   for shelf in @choices() {
     @chosen.push(shelf)
@@ -269,11 +268,8 @@ fn Search.fewest_posts(edit self) -> Tally? {
     _ = @chosen.pop()
 
     var tally = above else continue
-    for at, edit count in tally {
-      count += shelf.post_count(heights[at])
-      if fewest is some(other) { count = min(count, other[at]) }
-    }
-
+    tally.add_posts_of(shelf)
+    if fewest is some(other) { tally.keep_lower(other) }
     fewest = tally
   }
 
@@ -283,7 +279,7 @@ fn Search.fewest_posts(edit self) -> Tally? {
 
 fn Search.may_have_enough_posts(edit self) -> Bool {
   fewest = @fewest_posts() else return false
-  every at, height in @shop.posts.keys() { fewest[at] <= @spare[height] }
+  @spare.has_all(fewest)
 }
 
 // Chooses legs for the shelves that remain. If it can't, it leaves `chosen` as it was.
@@ -306,29 +302,15 @@ fn Search.finish(edit self) -> Bool {
     }
 
     @tries += 1
+    if not @spare.has_posts_for(shelf) { continue }
     @chosen.push(shelf)
-    has_posts = @adjust_spare(shelf, -1)
-    if has_posts and @may_fit_under_lid() and @finish() { return true }
-    _ = @adjust_spare(shelf, 1)
+    @spare.remove_posts_of(shelf)
+    if @may_fit_under_lid() and @finish() { return true }
+    @spare.add_posts_of(shelf)
     _ = @chosen.pop()
   }
 
   false
-}
-
-// Takes a shelf's posts from the spare ones, or returns them. It's false if there were too few.
-fn Search.adjust_spare(edit self, shelf: Shelf, sign: Int) -> Bool {
-  var is_enough = true
-  for side in Side.all {
-    leg = shelf.leg(side) else continue
-    for post in [some(leg.lower), leg.upper] {
-      edit spare = @spare.get(post else continue) else panic("legs are made of listed posts")
-      spare += sign * shelf.span.leg_count(side)
-      if spare < 0 { is_enough = false }
-    }
-  }
-
-  is_enough
 }
 
 // The ways to stand the next shelf clear of the pots, best first.

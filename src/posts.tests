@@ -6,7 +6,7 @@ import ./plan { Pot, Spot }
 import ./shelves { posts_used }
 import ./solids { Offset }
 import ./suggest
-import ./workshop { Count }
+import ./workshop { Count, Length }
 
 fn jar(shelf: Size, x: Offset, height: Length) -> Pot {
   Pot { name: "Jar", foot: 80, rim: 80, height, glaze: 0, spot: Spot { shelf, x, y: 0 } }
@@ -547,7 +547,8 @@ test "the search never turns back from the lower shelves of a stack that stands"
     expect search.may_fit_under_lid() and search.may_stand_level()
     expect search.may_stand_level(by_stretch: true)
     expect not search.is_exhaustive or search.may_have_enough_posts()
+    expect search.spare.has_posts_for(shelf)
     search.chosen.push(shelf)
-    expect search.adjust_spare(shelf, -1)
+    search.spare.remove_posts_of(shelf)
   }
 }
