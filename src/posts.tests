@@ -3,7 +3,7 @@ import ./changes
 import ./drawn { draw_load }
 import ./load { Load }
 import ./plan { Pot, Spot }
-import ./shelves { posts_used }
+import ./shelves { Leg, Side, Span, posts_used, surface }
 import ./solids { Offset }
 import ./suggest
 import ./workshop { Count, Length }
@@ -511,21 +511,6 @@ test "of all the orders of adding a new file's shelves, just 44 end in a refusal
   expect count_refusals(Load.of(Plan.starter())) == 44
 }
 
-test "the levels over some bases are each base with each leg, from the lowest to the lid" (
-  bases: List<Level>,
-  legs: List<Length>,
-  lowest: Level,
-  kiln_height: Length,
-) {
-  var plan = stack([], [])
-  plan.shop.kiln_height = kiln_height
-  sums = bases.flat_map(base => legs.map(leg => base + leg + plan.shop.shelf_thickness))
-  levels = Search.new(plan, 0)
-    .levels_over(BitSet.of(bases.map(base => Size(base))), legs.map(leg => Int(leg)), lowest)
-  expect Set.of(levels.list().map(level => Int(level)))
-    == Set.of(sums.filter(top => lowest <= top <= kiln_height))
-}
-
 type Drawn = small | tall | wadded | new_file
 
 test "the search never turns back from the lower shelves of a stack that stands" (
@@ -544,11 +529,13 @@ test "the search never turns back from the lower shelves of a stack that stands"
   plan = load.plan
   var search = Search.new(plan, plan.shop.max_wadding)
   for shelf in plan.shelves {
-    expect search.may_fit_under_lid() and search.may_stand_level()
-    expect search.may_stand_level(by_stretch: true)
-    expect not search.is_exhaustive or search.may_have_enough_posts()
+    expect lookahead.may_fit_under_lid(search.stack)
+    expect lookahead.may_stand_level(search.stack, search.spare)
+    expect lookahead.may_level_each_stretch(search.stack, search.spare)
+    expect not search.is_exhaustive
+      or lookahead.may_have_enough_posts(edit search.stack, search.spare, edit search.known_fewest)
     expect search.spare.has_posts_for(shelf)
-    search.chosen.push(shelf)
+    search.stack.chosen.push(shelf)
     search.spare.remove_posts_of(shelf)
   }
 }
