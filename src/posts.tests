@@ -532,8 +532,10 @@ test "the search never turns back from the lower shelves of a stack that stands"
     expect lookahead.may_fit_under_lid(search.stack)
     expect lookahead.may_stand_level(search.stack, search.spare)
     expect lookahead.may_level_each_stretch(search.stack, search.spare)
-    expect not search.is_exhaustive
-      or lookahead.may_have_enough_posts(edit search.stack, search.spare, edit search.known_fewest)
+    if edit search.effort is :exhaustive(known) {
+      expect lookahead.may_have_enough_posts(edit search.stack, search.spare, edit known)
+    }
+
     expect search.spare.has_posts_for(shelf)
     search.stack.chosen.push(shelf)
     search.spare.remove_posts_of(shelf)
