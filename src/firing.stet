@@ -1,10 +1,11 @@
 // Plans a whole firing, shelves and all. Nothing that it finds is kept until
-// `keeps_placed_pots` has passed it.
+// harm.keeps_placed_pots has passed it.
 import cores
 import tasks
 import ./changes
+import ./harm
 import ./load { Load }
-import ./plan { Plan, Pot, Spot }
+import ./plan { Plan }
 import ./rules { may_be_planned }
 import ./shelves { Span }
 import ./stars { best_of, rank }
@@ -18,58 +19,13 @@ const max_rounds_without_gain = 2
 // The caller's task was canceled.
 pub data Stopped {}
 
-// Like suggest.does_no_harm, but shelves may have come and gone, which renumbers the others.
-pub fn keeps_placed_pots(before: Plan, after: Plan) -> Bool {
-  claim result == may_be_planned(before, after)
-
-  before.shop == after.shop
-    and before.zones == after.zones
-    and before.glazes == after.glazes
-    and before.pots.size == after.pots.size
-    and every index in 0..before.pots.size { keeps_pot(before, after, index) }
-}
-
-fn keeps_pot(before: Plan, after: Plan, index: Size) -> Bool {
-  require index < before.pots.size, before.pots.size == after.pots.size
-  claim result == rules.is_pot_planned(before, after, index)
-
-  (was, now) = (before.pots[index], after.pots[index])
-  if now != (Pot { ..was, spot: now.spot }) { return false }
-  if after.solid(now) != before.solid(was) and not after.is_in_range(now) { return false }
-
-  from = was.spot else return true
-  to = now.spot else return false
-  to == Spot { ..from, shelf: to.shelf }
-    and after.shelves.get(to.shelf)?.span == before.shelves.get(from.shelf)?.span
-    and every other in 0..before.pots.size {
-      is_before(before.pots[other], from.shelf) == is_before(after.pots[other], to.shelf)
-        or before.pots[other].spot is none
-    }
-}
-
-fn is_before(pot: Pot, shelf: Size) -> Bool { pot.spot is some(spot) and spot.shelf < shelf }
-
-// A pot that was waiting, or in range, ends up with no point outside its glaze's range. Two placed
-// pots share a shelf just if they did before.
-pub proof fn planning_harms_no_pot(before: Plan, after: Plan, index: Size, other: Size) {
-  require may_be_planned(before, after), index < before.pots.size, other < before.pots.size
-  claim if rules.is_in_range(before, before.pots[index]) {
-    rules.is_in_range(after, after.pots[index])
-  }
-
-  claim if before.pots[index].spot is some(first) and before.pots[other].spot is some(second) {
-    (first.shelf == second.shelf)
-      == (after.pots[index].spot?.shelf == after.pots[other].spot?.shelf)
-  }
-}
-
 // Returns the best plan that it finds, which is this one unless it finds a better. All the long
 // work is on helper threads, so other tasks keep running, and a cancel stops it at once.
 pub fn plan(load: Load) -> Load {
   claim if succeeds { may_be_planned(load.plan, result.plan) }
 
   best = search(load)
-  if not keeps_placed_pots(load.plan, best.plan) { panic("planning moved or harmed a pot") }
+  if not harm.keeps_placed_pots(load.plan, best.plan) { panic("planning moved or harmed a pot") }
   best
 }
 
@@ -159,7 +115,7 @@ fn trial(stack: Load) -> Trial {
 // It's none if the shelf would be refused, or if the new posts would put a pot out of range.
 fn with_shelf(below: Load, span: Span) -> Load? {
   stack = changes.add_shelf(below, span) catch _ { return none }
-  if suggest.does_no_harm(below.plan, stack.plan) { stack } else { none }
+  if harm.does_no_harm(below.plan, stack.plan) { stack } else { none }
 }
 
 // Each way to put one more shelf on one of these stacks.
@@ -202,9 +158,9 @@ fn without_spare_shelves(take load: Load) -> Load {
 
 fn without_a_spare_shelf(load: Load) -> Load? {
   for shelf in reverse 0..load.plan.shelves.size {
-    if not suggest.is_empty(load.plan, shelf) { continue }
+    if not load.plan.is_shelf_empty(shelf) { continue }
     fewer = changes.remove_shelf(load, shelf) catch _ { continue }
-    if keeps_placed_pots(load.plan, fewer.plan) { return fewer }
+    if harm.keeps_placed_pots(load.plan, fewer.plan) { return fewer }
   }
 
   none
@@ -216,7 +172,7 @@ fn with_one_more_shelf(load: Load) -> Load? {
     var taller = (changes.add_shelf(load, span) catch _ { return none }).plan
 
     // If the new posts harm a pot, harm still has to be judged from where the pots are now.
-    if not suggest.does_no_harm(load.plan, taller) {
+    if not harm.does_no_harm(load.plan, taller) {
       taller.shelves = load.plan.shelves + taller.shelves.last_items(1)
     }
 

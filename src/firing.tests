@@ -1,6 +1,7 @@
 import random
 import ./drawn { draw_climb, draw_load, loaded, with_only_stars_waiting, with_rivals }
 import ./measure
+import ./plan { Pot, Spot }
 import ./printed { read_plan }
 import ./report
 import ./samples { blue, copper, dish, empty_kiln, jar, load_of, mug, plate, starred, tops }
@@ -125,7 +126,7 @@ test "no shelf is added if its posts would let a pot sink out of range" {
 
 test "moving a placed pot, or changing its shelf, is noticed" {
   before = load_of([:full, :full, :full], [on(1, dish()), on(2, dish(), 99), jar(blue)]).plan
-  expect keeps_placed_pots(before, changes.remove_shelf(Load.of(before), 0).plan)
+  expect harm.keeps_placed_pots(before, changes.remove_shelf(Load.of(before), 0).plan)
 
   var after = copy before
   match each(0..7) {
@@ -138,7 +139,7 @@ test "moving a placed pot, or changing its shelf, is noticed" {
     else => after.pots[2].is_starred = true
   }
 
-  expect not keeps_placed_pots(before, after)
+  expect not harm.keeps_placed_pots(before, after)
 }
 
 // A partly loaded kiln or an empty one, with too many pots for its shelves. It has few shelves to

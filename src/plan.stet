@@ -74,6 +74,10 @@ pub fn Plan.is_in_range(self, pot: Pot) -> Bool {
   @zones.suit(@shop, solid, @glazes[pot.glaze].range)
 }
 
+pub fn Plan.is_shelf_empty(self, shelf: Size) -> Bool {
+  not @pots.any(pot => pot.spot?.shelf == shelf)
+}
+
 // The positions of the pots that are on no shelf.
 pub fn Plan.waiting(self) -> List<Size> {
   var positions = List<Size>()

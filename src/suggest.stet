@@ -1,6 +1,7 @@
 // Finds spots for waiting pots. The search is free to be clever, since nothing that it finds is
-// offered until `does_no_harm` and Load.of have passed it.
+// offered until harm.stet and Load.of have passed it.
 import cores
+import ./harm
 import ./load { Load }
 import ./plan { Plan, Pot, Spot }
 import ./posts
@@ -15,32 +16,6 @@ import ./zones { Heat, Tier }
 // Spots are tried on a grid with about this many steps from the middle of a shelf to its edge.
 const steps_to_edge = 50
 
-// Nothing has changed but the shelves and the spots of waiting pots, and every pot that has been
-// placed or moved is in its glaze's range. So one that was left out of range by hand either stays
-// where it is or comes into range.
-pub fn does_no_harm(before: Plan, after: Plan) -> Bool {
-  claim result == may_be_suggested(before, after)
-
-  before.shop == after.shop
-    and before.zones == after.zones
-    and before.glazes == after.glazes
-    and before.pots.size == after.pots.size
-    and every index in 0..before.pots.size {
-      was = before.pots[index]
-      now = after.pots[index]
-      now == Pot { ..was, spot: was.spot else now.spot }
-        and (after.solid(now) == before.solid(was) or after.is_in_range(now))
-    }
-}
-
-// A pot that was waiting, or in range, ends up with no point outside its glaze's range.
-pub proof fn suggestions_keep_pots_in_range(before: Plan, after: Plan, index: Size) {
-  require may_be_suggested(before, after), index < before.pots.size
-  claim if rules.is_in_range(before, before.pots[index]) {
-    rules.is_in_range(after, after.pots[index])
-  }
-}
-
 // Returns the load with this waiting pot in it, once for each shelf that has a spot, best first.
 pub fn for_pot(load: Load, index: Size) -> List<Load> {
   require index < load.plan.pots.size and load.plan.pots[index].spot is none
@@ -49,14 +24,17 @@ pub fn for_pot(load: Load, index: Size) -> List<Load> {
   var no_posts = DeadEnds(), picks = Picks()
   var all = find_on_each_shelf(load.plan, index, edit no_posts)
   for shelf in 0..load.plan.shelves.size {
-    if not is_empty(load.plan, shelf) or all.any(found => found.spot.shelf == shelf) { continue }
+    if not load.plan.is_shelf_empty(shelf) or all.any(found => found.spot.shelf == shelf) {
+      continue
+    }
+
     if find_on_empty_shelf(load.plan, index, shelf, edit picks) is some(found) { all.push(found) }
   }
 
   all
     .sorted_by(found => found.cost())
     .map(found => found.load)
-    .filter(after => does_no_harm(load.plan, after.plan))
+    .filter(after => harm.does_no_harm(load.plan, after.plan))
 }
 
 // Which pots get the first pick of the room.
@@ -93,7 +71,7 @@ fn place_all(load: Load, starts: [Start], finish_each: fn([Packing]) -> List<Loa
     best = stars.best_of([best, pack(with_stars, starts, finish_each)])
   }
 
-  if not does_no_harm(load.plan, best.plan) { panic("packing put a pot out of its range") }
+  if not harm.does_no_harm(load.plan, best.plan) { panic("packing put a pot out of its range") }
   best
 }
 
@@ -120,17 +98,13 @@ pub fn for_overlooked(plan: Plan) -> Load? {
   var picks = Picks()
   waiting = plan.waiting().sorted_by(index => not plan.pots[index].is_starred)
   for shelf in 0..plan.shelves.size {
-    if not is_empty(plan, shelf) { continue }
+    if not plan.is_shelf_empty(shelf) { continue }
     for index in waiting {
       if find_on_empty_shelf(plan, index, shelf, edit picks) is some(found) { return found.load }
     }
   }
 
   none
-}
-
-pub fn is_empty(plan: Plan, shelf: Size) -> Bool {
-  not plan.pots.any(pot => pot.spot?.shelf == shelf)
 }
 
 // One way of packing, and how far it has got.
@@ -149,7 +123,7 @@ fn Packing.finish(take self) -> Load {
 fn Packing.fill_each_shelf(edit self) {
   for shelf in 0..@load.plan.shelves.size {
     @fill_shelf(shelf, may_raise: false)
-    if @start is :raising_empty_shelves and is_empty(@load.plan, shelf) {
+    if @start is :raising_empty_shelves and @load.plan.is_shelf_empty(shelf) {
       @fill_shelf(shelf, may_raise: true)
     }
   }
@@ -211,7 +185,7 @@ data Found {
 // Puts the pot on this spot in `plan`, which has the posts for it, unless that's unsafe or harmful.
 fn Found.of(before: Plan, take plan: Plan, index: Size, spot: Spot) -> Found? {
   plan.pots[index].spot = spot
-  if not does_no_harm(before, plan) { return none }
+  if not harm.does_no_harm(before, plan) { return none }
 
   (pot, shelf) = (plan.pots[index], plan.shelves[spot.shelf])
   solid = pot.solid_at(spot, shelf)

@@ -1,6 +1,7 @@
 import random { Rng }
 import ./changes
 import ./drawn { draw_load, loaded, with_only_stars_waiting, with_rivals }
+import ./harm
 import ./samples { blue, bowl, copper, dish, jar, load_of, tops }
 import ./shelves { surface }
 import ./zones { Cell, Zones }
@@ -83,18 +84,6 @@ test "an empty shelf is offered if new posts would bring the pot into range" {
   plan.shelves[0].raised_to = 0
   load = with_tier(Load.of(plan), :bottom, :hot)
   expect tops(load) == [215] and for_pot(load, 0).map(tops) == [[30]]
-}
-
-test "harm is noticed" {
-  spot = Spot { shelf: 0, x: 0, y: 0 }
-  before = load_of([:full], [Pot { ..jar(), spot }, jar(blue)]).plan
-  expect does_no_harm(before, before)
-  expect not does_no_harm(before, Plan { ..before, pots: [before.pots[0]] })
-  expect not does_no_harm(before, Plan { ..before, pots: [jar(), jar(blue)] })
-  expect not does_no_harm(before, Plan {
-    ..before,
-    pots: [before.pots[0], Pot { ..jar(blue), spot }],
-  })
 }
 
 test "all the pots are placed from the bottom up, each in its own tier" {
@@ -186,7 +175,7 @@ test "a shelf is offered if a spot on the grid would do without moving any shelf
 // The load with this waiting pot put down by hand, if that's a change that may be suggested.
 fn by_hand(load: Load, index: Size, spot: Spot) -> Load? {
   after = changes.move_pot(load, index, spot) catch _ { return none }
-  if does_no_harm(load.plan, after.plan) { after } else { none }
+  if harm.does_no_harm(load.plan, after.plan) { after } else { none }
 }
 
 // Widens a waiting pot for as long as it can be nudged to a spot on the shelf by hand. That leaves
