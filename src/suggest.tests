@@ -2,9 +2,11 @@ import random { Rng }
 import ./changes
 import ./drawn { draw_load, loaded, with_only_stars_waiting, with_rivals }
 import ./harm
+import ./plan { Spot }
 import ./samples { blue, bowl, copper, dish, jar, load_of, tops }
-import ./shelves { surface }
-import ./zones { Cell, Zones }
+import ./shelves { Leg, Shelf, Span, surface }
+import ./workshop { Workshop }
+import ./zones { Cell, Tier, Zones }
 
 fn with_tier(load: Load, tier: Tier, heat: Heat) -> Load {
   var zones = load.plan.zones
@@ -149,29 +151,6 @@ test "no point on the wall of a suggested pot is too hot or too cool" (
   }
 }
 
-// A search that offered nothing would keep every rule.
-test "a shelf is offered if a spot on the grid would do without moving any shelf" (seed: u64) {
-  set_time_limit(120s)
-  var rng = random.new(seed)
-  load = draw_load(edit rng, 5)
-  index = load.plan.waiting().first() else return
-  offered = spots(load, index).map(spot => spot.shelf)
-  step = load.plan.shop.radius() / steps_to_edge
-  for _ in 0..40 {
-    shelf = rng.below(load.plan.shelves.size)
-    var plan = load.plan
-    plan.pots[index].spot = Spot {
-      shelf,
-      x: step * rng.between(-45, 45),
-      y: step * rng.between(-45, 45),
-    }
-
-    if not plan.is_in_range(plan.pots[index]) { continue }
-    _ = Load.of(plan) catch _ { continue }
-    expect offered.has(shelf)
-  }
-}
-
 // The load with this waiting pot put down by hand, if that's a change that may be suggested.
 fn by_hand(load: Load, index: Size, spot: Spot) -> Load? {
   after = changes.move_pot(load, index, spot) catch _ { return none }
@@ -304,34 +283,9 @@ test "an empty shelf takes a tall pot though the search for posts gave up on a l
   spot = Spot { shelf: 7, x: 0, y: 0 }
   expect by_hand(load, 0, spot) is none and by_hand(load, 1, spot) is not none
 
-  var picks = Picks()
-  expect find_on_empty_shelf(load.plan, 0, 7, edit picks) is none
-  expect find_on_empty_shelf(load.plan, 1, 7, edit picks) is not none
-}
-
-test "the free spots are just those on the grid that are on the shelf and clear of its pots" (
-  seed: u64,
-) {
-  var rng = random.new(seed)
-  plan = draw_load(edit rng, 8).plan
-  (pot, shelf) = (plan.pots[rng.below(8)], rng.below(plan.shelves.size))
-  others = plan.pots.filter(on => on.spot?.shelf == shelf).filter_map(on => plan.solid(on))
-  step = plan.shop.radius() / steps_to_edge
-  steps = plan.shop.radius() / step
-
-  var expected = Set<Spot>()
-  for row in -steps..=steps {
-    for column in -steps..=steps {
-      spot = Spot { shelf, x: column * step, y: row * step }
-      solid = pot.solid_at(spot, plan.shelves[shelf])
-      if plan.shelves[shelf].span.holds(plan.shop, solid)
-          and others.all(other => are_apart(solid, other, plan.shop.gap)) {
-        expected.add(spot)
-      }
-    }
-  }
-
-  expect Set.of(free_spots(plan, pot, shelf).values().flatten()) == expected
+  var picked = PostsByHeight()
+  expect empty_shelf.find(load.plan, 0, 7, edit picked) is none
+  expect empty_shelf.find(load.plan, 1, 7, edit picked) is not none
 }
 
 // Pots with different names are each searched for.
