@@ -5,6 +5,7 @@ import tasks
 import ./changes
 import ./harm
 import ./load { Load }
+import ./packing
 import ./plan { Plan }
 import ./rules { may_be_planned }
 import ./shelves { Span }
@@ -176,7 +177,7 @@ fn with_one_more_shelf(load: Load) -> Load? {
       taller.shelves = load.plan.shelves + taller.shelves.last_items(1)
     }
 
-    suggest.for_overlooked(taller).map(fill)
+    packing.place_overlooked(taller).map(fill)
   })
 
   if options.is_empty() { none } else { best_of(options) }

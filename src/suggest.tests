@@ -2,11 +2,11 @@ import random { Rng }
 import ./changes
 import ./drawn { draw_load, loaded, with_only_stars_waiting, with_rivals }
 import ./harm
-import ./plan { Spot }
+import ./plan { Plan, Pot, Spot }
 import ./samples { blue, bowl, copper, dish, jar, load_of, tops }
 import ./shelves { Leg, Shelf, Span, surface }
 import ./workshop { Workshop }
-import ./zones { Cell, Tier, Zones }
+import ./zones { Cell, Heat, Tier, Zones }
 
 fn with_tier(load: Load, tier: Tier, heat: Heat) -> Load {
   var zones = load.plan.zones
