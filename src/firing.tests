@@ -1,22 +1,14 @@
 import random
 import ./drawn { draw_climb, draw_load, loaded, with_only_stars_waiting, with_rivals }
 import ./measure
-import ./plan { Pot, Spot }
+import ./plan { Pot }
 import ./printed { read_plan }
 import ./report
-import ./samples { blue, copper, dish, empty_kiln, jar, load_of, mug, plate, starred, tops }
+import ./samples {
+  blue, dish, empty_kiln, jar, load_of, mug, narrow_dish, placed, plate, starred, tops, with_tier,
+}
 import ./workshop { Length, Workshop }
-import ./zones { Cell, Heat, Tier }
-
-fn on(shelf: Size, take pot: Pot, x: Int = 0) -> Pot {
-  Pot { ..pot, spot: Spot { shelf, x, y: 0 } }
-}
-
-fn with_tier(load: Load, tier: Tier, heat: Heat) -> Load {
-  var zones = load.plan.zones
-  zones.paint_tier(tier, heat)
-  changes.set_zones(load, zones)
-}
+import ./zones { Cell }
 
 fn empty_shelves(load: Load) -> List<Size> {
   used = load.plan.pots.filter_map(pot => pot.spot?.shelf)
@@ -37,7 +29,7 @@ test "twelve plates get shelves of their own, and none is left empty" {
 }
 
 test "an empty shelf is added if only that lifts a dish into the hot tier" {
-  var start = load_of([], [Pot { ..dish(), foot: 45, glaze: blue }]).plan
+  var start = load_of([], [narrow_dish(blue)]).plan
   start.shop = Workshop { ..start.shop, half_shelves: 0, posts: Map.of_pairs([(150, 16)]) }
   planned = plan(with_tier(Load.of(start), :top, :hot))
   expect planned.plan.shelves.map(shelf => shelf.span) == [:full, :full]
@@ -101,15 +93,15 @@ test "with its plates starred, all six go in, and at least 44 pots in all" {
 }
 
 test "empty shelves go, raised or not, even when no pot is waiting" {
-  var load = load_of([:full, :full, :full], [on(1, mug())])
+  var load = load_of([:full, :full, :full], [placed(mug(), 1)])
   if each(false, true) { load = changes.raise_shelf(load, 0) }
   planned = plan(load)
-  expect tops(planned) == [30] and planned.plan.pots == [on(0, mug())]
+  expect tops(planned) == [30] and planned.plan.pots == [placed(mug(), 0)]
   expect plan(load_of([:full, :left_half], [])).plan.shelves.is_empty()
 }
 
 test "an empty shelf stays if a pot would sink out of range without it" {
-  low = changes.hold_shelf_at(load_of([:full, :full], [on(1, jar(blue))]), 0, 215)
+  low = changes.hold_shelf_at(load_of([:full, :full], [placed(jar(blue), 1)]), 0, 215)
   load = with_tier(low, :middle, :hot)
   expect tops(load) == [215, 245] and plan(load).plan == load.plan
 
@@ -118,28 +110,11 @@ test "an empty shelf stays if a pot would sink out of range without it" {
 }
 
 test "no shelf is added if its posts would let a pot sink out of range" {
-  var start = changes.hold_shelf_at(load_of([:full], [on(0, jar(blue)), plate(500)]), 0, 240).plan
+  var start =
+    changes.hold_shelf_at(load_of([:full], [placed(jar(blue), 0), plate(500)]), 0, 240).plan
   start.shelves[0].raised_to = 0
   load = with_tier(Load.of(start), :middle, :hot)
   expect load.plan.is_in_range(load.plan.pots[0]) and plan(load).plan == load.plan
-}
-
-test "moving a placed pot, or changing its shelf, is noticed" {
-  before = load_of([:full, :full, :full], [on(1, dish()), on(2, dish(), 99), jar(blue)]).plan
-  expect harm.keeps_placed_pots(before, changes.remove_shelf(Load.of(before), 0).plan)
-
-  var after = copy before
-  match each(0..7) {
-    0 => after.pots[0].spot = none
-    1 => after.pots[0] = on(1, dish(), 1)
-    2 => after.pots[0] = on(2, dish())
-    3 => (after.pots[0], after.pots[1]) = (on(2, dish()), on(1, dish(), 99))
-    4 => after.shelves[2].span = :right_half
-    5 => after.pots[2] = on(0, jar(blue))
-    else => after.pots[2].is_starred = true
-  }
-
-  expect not harm.keeps_placed_pots(before, after)
 }
 
 // A partly loaded kiln or an empty one, with too many pots for its shelves. It has few shelves to

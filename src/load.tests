@@ -1,6 +1,7 @@
-import ./shelves { Leg, Span }
-import ./solids { Level, Offset }
 import ./plan { Spot }
+import ./samples { bowl, jar, placed }
+import ./shelves { Leg, Span }
+import ./solids { Level }
 
 // Shelves are 15 mm thick.
 fn shelf(span: Span, base: Level, post: Length) -> Shelf {
@@ -89,9 +90,7 @@ test "a shelf is below the lid" {
   expect Load.of(plan) fails :too_tall
 }
 
-fn jar(on: Size, x: Offset, y: Offset, height: Length = 90) -> Pot {
-  Pot { name: "Jar", foot: 100, rim: 100, height, glaze: 0, spot: Spot { shelf: on, x, y } }
-}
+const low_jar = jar(height: 90)
 
 fn problem(take shelves: List<Shelf>, take pots: List<Pot>) -> Problem? {
   _ = Load.of(Plan { ..stacked(shelves), pots }) catch e { return e }
@@ -99,23 +98,24 @@ fn problem(take shelves: List<Shelf>, take pots: List<Pot>) -> Problem? {
 }
 
 test "pots keep the gap from each other" {
-  expect problem([shelf(:full, 0, 25)], [jar(0, 0, 0), jar(0, 66, 88)]) is none
-  expect problem([shelf(:full, 0, 25)], [jar(0, 0, 0), jar(0, 66, 87)]) == :near_pot(1, 0)
+  expect problem([shelf(:full, 0, 25)], [placed(low_jar, 0), placed(low_jar, 0, 66, 88)]) is none
+  expect problem([shelf(:full, 0, 25)], [placed(low_jar, 0), placed(low_jar, 0, 66, 87)])
+    == :near_pot(1, 0)
 }
 
 test "a pot keeps the gap from the shelf above and from the lid" {
   two: List<Shelf> = [shelf(:full, 0, 25), shelf(:full, 40, 100)]
-  expect problem(two, [jar(0, 0, 0, 90), jar(1, 0, 0, 515)]) is none
-  expect problem(two, [jar(0, 0, 0, 91)]) == :near_shelf(0)
-  expect problem(two, [jar(1, 0, 0, 516)]) == :near_lid(0)
+  expect problem(two, [placed(jar(height: 90), 0), placed(jar(height: 515), 1)]) is none
+  expect problem(two, [placed(jar(height: 91), 0)]) == :near_shelf(0)
+  expect problem(two, [placed(jar(height: 516), 1)]) == :near_lid(0)
 }
 
 test "a pot keeps the gap from the posts beside it, but may stand over those under its shelf" {
   two: List<Shelf> = [shelf(:full, 0, 25), shelf(:full, 40, 100)]
-  expect problem(two, [jar(0, 155, 0)]) is none  // The far right post's middle is at 235.
-  expect problem(two, [jar(0, 156, 0)]) == :near_post(0)
+  expect problem(two, [placed(low_jar, 0, 155)]) is none  // The far right post's middle is at 235.
+  expect problem(two, [placed(low_jar, 0, 156)]) == :near_post(0)
 
-  var plan = Plan { ..stacked(two), pots: [jar(1, 210, 0)] }
+  var plan = Plan { ..stacked(two), pots: [placed(low_jar, 1, 210)] }
   plan.shop.gap = 50
   _ = Load.of(plan)
 }
@@ -126,7 +126,7 @@ test "a flaring rim keeps the gap from a pad, as from its post" {
   (plan.shop.max_wadding, plan.shop.gap) = (10, 1)
 
   // Without the pad, it could stand 40 mm closer.
-  plan.pots = [Pot { ..jar(0, 84, 0, 24), foot: 20, rim: 260 }]
+  plan.pots = [placed(bowl(20, 260, 24), 0, 84)]
   _ = Load.of(plan)
   plan.pots[0].spot = Spot { shelf: 0, x: 85, y: 0 }
   expect Load.of(plan) fails :near_post(0)
@@ -134,20 +134,20 @@ test "a flaring rim keeps the gap from a pad, as from its post" {
 
 test "a tall pot may rise past a half shelf" {
   stepped: List<Shelf> = [shelf(:full, 0, 25), shelf(:right_half, 40, 100)]
-  expect problem(stepped, [jar(0, -60, 0, 300), jar(1, 60, 0)]) is none
-  expect problem(stepped, [jar(0, -59, 0, 300)]) == :near_shelf(0)
+  expect problem(stepped, [placed(jar(height: 300), 0, -60), placed(low_jar, 1, 60)]) is none
+  expect problem(stepped, [placed(jar(height: 300), 0, -59)]) == :near_shelf(0)
 }
 
 test "a pot is wholly on a shelf that exists" {
-  expect problem([shelf(:full, 0, 25)], [jar(0, 0, 210)]) is none
-  expect problem([shelf(:full, 0, 25)], [jar(0, 0, 211)]) == :off_shelf(0)
-  expect problem([shelf(:left_half, 0, 25)], [jar(0, -60, 0)]) is none
-  expect problem([shelf(:left_half, 0, 25)], [jar(0, -59, 0)]) == :off_shelf(0)
-  expect problem([shelf(:right_half, 0, 25)], [jar(0, -100, 0)]) == :off_shelf(0)
-  expect problem([shelf(:full, 0, 25)], [Pot { ..jar(0, 0, 0), rim: 900 }]) == :off_shelf(0)
-  expect problem([], [jar(0, 0, 0)]) == :off_shelf(0)
+  expect problem([shelf(:full, 0, 25)], [placed(low_jar, 0, 0, 210)]) is none
+  expect problem([shelf(:full, 0, 25)], [placed(low_jar, 0, 0, 211)]) == :off_shelf(0)
+  expect problem([shelf(:left_half, 0, 25)], [placed(low_jar, 0, -60)]) is none
+  expect problem([shelf(:left_half, 0, 25)], [placed(low_jar, 0, -59)]) == :off_shelf(0)
+  expect problem([shelf(:right_half, 0, 25)], [placed(low_jar, 0, -100)]) == :off_shelf(0)
+  expect problem([shelf(:full, 0, 25)], [placed(Pot { ..low_jar, rim: 900 }, 0)]) == :off_shelf(0)
+  expect problem([], [placed(low_jar, 0)]) == :off_shelf(0)
 }
 
 test "even a waiting pot has a glaze that exists" {
-  expect problem([], [Pot { ..jar(0, 0, 0), glaze: 1, spot: none }]) == :unknown_glaze(0)
+  expect problem([], [Pot { ..low_jar, glaze: 1 }]) == :unknown_glaze(0)
 }

@@ -1,15 +1,10 @@
 import ./changes
-import ./plan { Pot, Spot }
-import ./samples { blue, bowl, dish, jar, load_of }
+import ./samples { blue, bowl, dish, jar, load_of, placed }
 
 fn sample() -> Plan {
   load = load_of(
     [:full, :right_half],
-    [
-      Pot { ..bowl(), spot: Spot { shelf: 0, x: 60, y: 0 } },
-      Pot { ..dish(), spot: Spot { shelf: 0, x: 60, y: 110 } },
-      Pot { ..jar(blue), height: 300, spot: Spot { shelf: 0, x: -150, y: 0 } },
-    ],
+    [placed(bowl(), 0, 60), placed(dish(), 0, 60, 110), placed(jar(blue, height: 300), 0, -150)],
   )
   var zones = copy load.plan.zones
   zones.paint_tier(:top, :hot)

@@ -1,6 +1,8 @@
 // These tests run the view and the search side by side, as main does.
 import ./plan { Pot, Spot }
-import ./samples { empty_kiln, load_of, mug, one_shelf_workshop, platter, starred, tops }
+import ./samples {
+  deep_bowl, empty_kiln, load_of, mug, one_shelf_workshop, placed, platter, starred, tops,
+}
 import ./view
 import ./workshop { Workshop }
 
@@ -49,7 +51,7 @@ test "A places a starred platter ahead of thirty mugs, and reports as S does" {
 }
 
 test "a second A changes nothing and says so, and one u undoes the first" {
-  start = load_of([:full, :full, :full], [Pot { ..mug(), spot: Spot { shelf: 1, x: 0, y: 0 } }])
+  start = load_of([:full, :full, :full], [placed(mug(), 1)])
   at_the_kiln(start, (edit potter) => {
     expect potter.press_and_wait("]]A").contains("Placed 0 pots. Now 1 full and 0 half shelves.")
     expect tops(potter.app.load.value) == [30]
@@ -71,9 +73,8 @@ test "A warns of a starred pot that it leaves waiting, even if it changes nothin
 }
 
 test "no bowl stands across two level halves, so A takes out the one that's empty" {
-  narrow = Pot { ..samples.bowl(), rim: 250, height: 100 }
   shop = Workshop { ..Workshop.typical(), full_shelves: 0 }
-  at_the_kiln(empty_kiln(shop, [narrow, Pot { ..narrow, rim: 251 }]), (edit potter) => {
+  at_the_kiln(empty_kiln(shop, [deep_bowl(250), deep_bowl(251)]), (edit potter) => {
     _ = potter.press("lrS")
     potter.session.advance(1s)
     expect potter.press("").contains("Placed 1 pot. Found no spot for 1.")

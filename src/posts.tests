@@ -2,15 +2,11 @@ import random { Rng }
 import ./changes
 import ./drawn { draw_load }
 import ./load { Load }
-import ./plan { Pot, Spot }
+import ./plan { Pot }
+import ./samples { beaker, placed }
 import ./shelves { Leg, Side, Span, posts_used, surface }
-import ./solids { Offset }
 import ./suggest
 import ./workshop { Count, Length }
-
-fn jar(shelf: Size, x: Offset, height: Length) -> Pot {
-  Pot { name: "Jar", foot: 80, rim: 80, height, glaze: 0, spot: Spot { shelf, x, y: 0 } }
-}
 
 fn stack(spans: [Span], take pots: List<Pot>) -> Plan {
   Plan { ..Plan.starter(), shelves: spans.map(span => Shelf { span }), pots }
@@ -22,27 +18,32 @@ fn tops(plan: Plan) -> List<Int> {
 }
 
 test "a shelf gets the shortest single posts that clear the pots" {
-  expect tops(stack([:full, :full], [jar(0, 0, 90)])) == [30, 145]
-  expect tops(stack([:full, :full], [jar(0, 0, 91)])) == [30, 195]
+  expect tops(stack([:full, :full], [placed(beaker(90), 0)])) == [30, 145]
+  expect tops(stack([:full, :full], [placed(beaker(91), 0)])) == [30, 195]
 }
 
 test "posts are stacked if none is tall enough, or if single ones would reach the lid" {
-  expect tops(stack([:full, :full], [jar(0, 0, 210)])) == [30, 270]
-  expect tops(stack([:full, :full], [jar(0, 0, 91), jar(1, 0, 500)])) == [30, 160]
+  expect tops(stack([:full, :full], [placed(beaker(210), 0)])) == [30, 270]
+  expect tops(stack([:full, :full], [placed(beaker(91), 0), placed(beaker(500), 1)])) == [30, 160]
 }
 
 test "a half shelf ignores a tall pot at the other side" {
-  expect tops(stack([:full, :right_half], [jar(0, -100, 300), jar(0, 100, 60)])) == [30, 120]
-  expect tops(stack([:full, :right_half], [jar(0, -49, 300)])) == [30, 395]
+  expect tops(
+    stack([:full, :right_half], [placed(beaker(300), 0, -100), placed(beaker(60), 0, 100)])
+  ) == [30, 120]
+  expect tops(stack([:full, :right_half], [placed(beaker(300), 0, -49)])) == [30, 395]
 }
 
 test "a full shelf is levelled over a half shelf and a tall pot" {
-  plan = stack([:full, :right_half, :full], [jar(0, -100, 200), jar(0, 100, 90), jar(1, 100, 60)])
+  plan = stack(
+    [:full, :right_half, :full],
+    [placed(beaker(200), 0, -100), placed(beaker(90), 0, 100), placed(beaker(60), 1, 100)],
+  )
   expect tops(plan) == [30, 145, 260]
 }
 
 test "a full shelf is stacked at one side rather than both, even if that's higher" {
-  var plan = stack([:left_half, :full], [jar(0, -100, 30)])
+  var plan = stack([:left_half, :full], [placed(beaker(30), 0, -100)])
   plan.shop.posts = Map.of_pairs([(15, 3), (20, 4), (35, 4), (100, 2)])
   expect tops(plan) == [30, 115]
   plan.shop.posts[100] = 0
@@ -66,7 +67,7 @@ test "a lower shelf gives up its shortest posts to spare a higher one its waddin
 }
 
 test "a pad may be what clears a pot, where taller posts would reach the lid" {
-  var plan = stack([:left_half, :right_half, :full], [jar(1, 100, 45)])
+  var plan = stack([:left_half, :right_half, :full], [placed(beaker(45), 1, 100)])
   plan.shop.posts = Map.of_pairs([(10, 3), (15, 3), (50, 4), (200, 4)])
   plan.shop.kiln_height = 95
   expect pick(plan) fails :too_tall
@@ -81,14 +82,16 @@ test "a raised shelf goes up to the next posts" {
 }
 
 test "a lower shelf gives up posts that a higher one needs" {
-  var plan = stack([:full, :left_half], [jar(0, -100, 90)])
+  var plan = stack([:full, :left_half], [placed(beaker(90), 0, -100)])
   plan.shop.posts = Map.of_pairs([(100, 4), (40, 2), (45, 2), (5, 2)])
   expect tops(plan) == [60, 175]
 }
 
 test "it says whether height or posts ran out" {
-  expect pick(stack([:full, :full], [jar(0, 0, 300), jar(1, 0, 330)])) fails :too_tall
-  expect pick(stack([:full, :full], [jar(0, 0, 400)])) fails :no_posts_found
+  expect pick(
+    stack([:full, :full], [placed(beaker(300), 0), placed(beaker(330), 1)])
+  ) fails :too_tall
+  expect pick(stack([:full, :full], [placed(beaker(400), 0)])) fails :no_posts_found
 
   var plan = stack([:full, :full], [])
   plan.shop.posts = Map.of_pairs([(50, 7)])
@@ -217,7 +220,7 @@ test "posts are found for a small stack whenever any would do" (
   set_time_limit(120s)
   var plan = stack(spans, List.filled_by(3, index => {
     is_left = spans[index] is :left_half or (spans[index] is :full and are_left[index])
-    jar(index, if is_left { -100 } else { 100 }, heights[index])
+    placed(beaker(heights[index]), index, if is_left { -100 } else { 100 })
   }))
 
   plan.shop.posts = Map.of_pairs([(15, owned[0]), (50, owned[1]), (100, owned[2])])
@@ -338,7 +341,7 @@ fn build_up(edit rng: Rng, edit plan: Plan, span: Span, height: Length) {
     below = plan.shelves.find_last_where(other => other.span.covers(side)) else continue
     if height > 20 and rng.chance(0.6) {
       x = if side is :left { -100 } else { 100 }
-      plan.pots.push(jar(below, x, rng.between(10, height - plan.shop.gap)))
+      plan.pots.push(placed(beaker(rng.between(10, height - plan.shop.gap)), below, x))
     }
   }
 
@@ -461,19 +464,19 @@ fn draw_new_file_shelves(edit rng: Rng) -> Plan {
   }
 }
 
-// Such a stack, with some shelves held where they are, and jars that often only just fit.
+// Such a stack, with some shelves held where they are, and pots that often only just fit.
 fn draw_new_file_stack(edit rng: Rng) -> Load {
   var plan = draw_new_file_shelves(edit rng)
-  share_with_jars = rng.float()
+  share_with_pots = rng.float()
   for index, shelf in copy plan.shelves {
     if rng.chance(0.1) { plan.shelves[index].raised_to = shelf.top }
     for side in Side.all.filter(side => shelf.span.covers(side)) {
       above = plan.shelves[index + 1..].first_where(other => other.span.covers(side))
       ceiling = above.map(it => it.top - plan.shop.shelf_thickness) else plan.shop.kiln_height
       tallest = ceiling - shelf.top - plan.shop.gap
-      if tallest < 1 or not rng.chance(share_with_jars) { continue }
+      if tallest < 1 or not rng.chance(share_with_pots) { continue }
       height = if rng.chance(0.5) { tallest } else { rng.between(1, tallest) }
-      plan.pots.push(jar(index, if side is :left { -100 } else { 100 }, height))
+      plan.pots.push(placed(beaker(height), index, if side is :left { -100 } else { 100 }))
     }
   }
 

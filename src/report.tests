@@ -2,20 +2,15 @@ import random
 import ./changes
 import ./drawn { draw_load }
 import ./measure
-import ./plan { Pot, Spot }
+import ./plan { Spot }
 import ./printed { Place, Printed, read_plan }
-import ./samples { blue, bowl, dish, jar, load_of }
+import ./samples { blue, bowl, deep_bowl, dish, jar, load_of, narrow_dish, placed }
 import ./shelves { Shelf, Span }
 
 test "the plan runs from the bottom shelf up, whatever order the shelves were added in" {
   load = load_of(
     [:full, :left_half, :right_half, :full],
-    [
-      Pot { ..jar(blue), spot: Spot { shelf: 0, x: -100, y: 40 } },
-      bowl(),
-      Pot { ..dish(), spot: Spot { shelf: 2, x: 90, y: -5 } },
-      Pot { ..bowl(), spot: Spot { shelf: 3, x: 0, y: 0 } },
-    ],
+    [placed(jar(blue), 0, -100, 40), bowl(), placed(dish(), 2, 90, -5), placed(bowl(), 3)],
   )
   expect lines(load).join("\n") == """
     Loading plan, from the bottom shelf up
@@ -66,8 +61,7 @@ test "a side's wadding is printed with its posts, and isn't a post to fetch" {
 }
 
 test "the plan warns of round bowls just when a piece is under a rim" {
-  covering = Pot { ..bowl(), height: 100, spot: Spot { shelf: 0, x: 0, y: 0 } }
-  load = load_of([:full], [covering, Pot { ..dish(), foot: 45 }])
+  load = load_of([:full], [placed(deep_bowl(), 0), narrow_dish()])
   expect lines(changes.move_pot(load, 1, Spot { shelf: 0, x: 159, y: 0 }))[4..6] == [
     "Walls are taken as straight. Check the gap under each round bowl's rim.",
     "Posts to fetch: 4 x 15 mm",
@@ -156,10 +150,10 @@ test "printed wadding is within the limit, and only at one side of a full shelf"
 
 test "every pot is printed once, with its own glaze, size, shelf and place" (seed: u64) {
   (plan, printed) = draw_and_print(seed)
-  placed = printed.shelves.flat_map(shelf => shelf.pots)
-  expect printed.summary.starts_with("{placed.size} pot")
-  expect (placed + printed.waiting).map(piece => piece.number).sorted() == [1, 2, 3, 4, 5, 6, 7, 8]
-  for piece in placed + printed.waiting {
+  loaded = printed.shelves.flat_map(shelf => shelf.pots)
+  expect printed.summary.starts_with("{loaded.size} pot")
+  expect (loaded + printed.waiting).map(piece => piece.number).sorted() == [1, 2, 3, 4, 5, 6, 7, 8]
+  for piece in loaded + printed.waiting {
     pot = plan.pots[piece.number - 1]
     expect piece.glaze == plan.glazes[pot.glaze].name
     expect piece.foot == pot.foot and piece.rim == pot.rim and piece.height == pot.height

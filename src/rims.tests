@@ -2,22 +2,10 @@ import random
 import ./changes
 import ./load { Load }
 import ./measure
-import ./plan { Pot, Spot }
+import ./plan { Pot }
 import ./printed { read_plan }
 import ./report
-import ./samples { blue, clear, load_of, mug }
-import ./solids { Offset }
-import ./workshop { Length }
-
-fn bowl(foot: Length = 80, rim: Length = 260, height: Length = 100) -> Pot {
-  Pot { name: "Bowl", foot, rim, height, glaze: clear }
-}
-
-fn dish(glaze: Size = clear) -> Pot { Pot { name: "Dish", foot: 45, rim: 60, height: 20, glaze } }
-
-fn at(take pot: Pot, x: Offset, y: Offset = 0, shelf: Size = 0) -> Pot {
-  Pot { ..pot, spot: Spot { shelf, x, y } }
-}
+import ./samples { blue, bowl, clear, deep_bowl, load_of, mug, narrow_dish, placed }
 
 fn pot_lines(load: Load) -> List<Text> {
   report.lines(load).filter(line => line.starts_with("  #"))
@@ -45,63 +33,79 @@ test "the pieces under a rim come just before its pot, and name it" {
 }
 
 test "a piece moves down to a pot with a higher number" {
-  expect order_on_one_shelf([at(dish(), 120), at(mug(), -200), at(bowl(), 0)])
-    == "#2, #1 (under #3), #3"
+  expect order_on_one_shelf([
+    placed(narrow_dish(), 0, 120),
+    placed(mug(), 0, -200),
+    placed(deep_bowl(), 0),
+  ]) == "#2, #1 (under #3), #3"
 }
 
 test "a piece that's exactly half of both widths away isn't under, and nothing is rounded" {
-  load = load_of([:full], [at(bowl(), 0), at(dish(), 160), at(dish(), 0, 159)])
+  load = load_of(
+    [:full],
+    [placed(deep_bowl(), 0), placed(narrow_dish(), 0, 160), placed(narrow_dish(), 0, 0, 159)],
+  )
   expect order_of(load) == "#3 (under #1), #1, #2"
-  expect order_of(changes.replace_pot(load, 0, at(bowl(rim: 261), 0)))
+  expect order_of(changes.replace_pot(load, 0, placed(deep_bowl(rim: 261), 0)))
     == "#2 (under #1), #3 (under #1), #1"
 
   // They're 160.6 mm apart, which would be under if the rim's half were rounded up.
-  expect order_on_one_shelf([at(bowl(rim: 261), 0), at(dish(), 160, 14)]) == "#1, #2"
+  expect order_on_one_shelf([placed(deep_bowl(rim: 261), 0), placed(narrow_dish(), 0, 160, 14)])
+    == "#1, #2"
 }
 
 test "a piece is under a rim if only its foot is" {
   inkwell = Pot { name: "Inkwell", foot: 100, rim: 60, height: 30, glaze: clear }
-  expect order_on_one_shelf([at(bowl(), 0), at(inkwell, 175)]) == "#2 (under #1), #1"
+  expect order_on_one_shelf([placed(deep_bowl(), 0), placed(inkwell, 0, 175)])
+    == "#2 (under #1), #1"
 }
 
 test "a piece under a rim has its own lower pieces just before it" {
   expect order_on_one_shelf([
-    at(bowl(height: 150), -100),
-    at(bowl(50, 150, 60), 80),
-    at(dish(), 175),
+    placed(bowl(height: 150), 0, -100),
+    placed(bowl(50, 150, 60), 0, 80),
+    placed(narrow_dish(), 0, 175),
   ]) == "#3 (under #2), #2 (under #1), #1"
 }
 
 test "a piece isn't under a rim on another shelf" {
-  expect order_of(load_of([:full, :full], [at(bowl(), 0, shelf: 1), at(dish(), 120)])) == "#2, #1"
+  expect order_of(load_of([:full, :full], [placed(deep_bowl(), 1), placed(narrow_dish(), 0, 120)]))
+    == "#2, #1"
 }
 
 test "the warning about a glaze's range comes after the rim that a piece is under" {
-  expect pot_lines(load_of([:full], [at(bowl(), 0), at(dish(blue), 120)])) == [
-    "  #2 Dish, Blue, 45/60/20: 120 right (under #1) (OUTSIDE ITS GLAZE'S RANGE)",
-    "  #1 Bowl, Clear, 80/260/100: in the middle",
-  ]
+  expect pot_lines(load_of([:full], [placed(deep_bowl(), 0), placed(narrow_dish(blue), 0, 120)]))
+    == [
+      "  #2 Dish, Blue, 45/60/20: 120 right (under #1) (OUTSIDE ITS GLAZE'S RANGE)",
+      "  #1 Bowl, Clear, 80/260/100: in the middle",
+    ]
 }
 
 test "a piece under two rims is printed once, with the first of them, whichever is taller" {
-  (left, right) = (bowl(rim: 200), bowl(rim: 200, height: each(90, 100, 110)))
-  expect order_on_one_shelf([at(left, -110), at(right, 110), at(dish(), 0)])
-    == "#3 (under #1), #1, #2"
+  (left, right) = (deep_bowl(rim: 200), bowl(rim: 200, height: each(90, 100, 110)))
+  expect order_on_one_shelf([
+    placed(left, 0, -110),
+    placed(right, 0, 110),
+    placed(narrow_dish(), 0),
+  ]) == "#3 (under #1), #1, #2"
 }
 
 test "the first of two rims is the first to be printed, and not the lower number" {
   pots = [
-    at(bowl(50, 150, 60), 40),
-    at(bowl(40, 100, 60), 175),
-    at(Pot { ..dish(), foot: 20, rim: 20 }, 120),
-    at(bowl(height: 150), -128),
+    placed(bowl(50, 150, 60), 0, 40),
+    placed(bowl(40, 100, 60), 0, 175),
+    placed(Pot { ..narrow_dish(), foot: 20, rim: 20 }, 0, 120),
+    placed(bowl(height: 150), 0, -128),
   ]
   expect order_on_one_shelf(pots) == "#3 (under #2), #2, #1 (under #4), #4"
 }
 
 test "a piece under a rim and a lower one beneath it goes with the lower, whatever their numbers" {
-  (large, small, piece) =
-    (at(bowl(height: 150), -100), at(bowl(50, 150, 60), 80), at(dish(), 25, 75))
+  (large, small, piece) = (
+    placed(bowl(height: 150), 0, -100),
+    placed(bowl(50, 150, 60), 0, 80),
+    placed(narrow_dish(), 0, 25, 75),
+  )
   expect order_on_one_shelf([large, small, piece]) == "#3 (under #2), #2 (under #1), #1"
   expect order_on_one_shelf([large, piece, small]) == "#2 (under #3), #3 (under #1), #1"
 }
@@ -115,7 +119,8 @@ fn draw_crowded(seed: u64) -> Load {
     tallest = if tried < 10 { 200 } else if tried < 50 { 70 } else { 20 }
     height = rng.between(tallest / 2, tallest)
     pot = bowl(rng.between(1, 30), rng.between(height, 2 * height), height)
-    plan.pots.push(at(pot, rng.between(-150, 150), rng.between(-150, 150), rng.below(2)))
+    (x, y) = (rng.between(-150, 150), rng.between(-150, 150))
+    plan.pots.push(placed(pot, rng.below(2), x, y))
     _ = Load.of(plan) catch _ {
       _ = plan.pots.pop()
       continue

@@ -1,25 +1,35 @@
 // Pots and loads for other modules' tests.
-import ./load { Load }
 import ./changes
+import ./load { Load }
 import ./plan { Glaze, Plan, Pot, Spot }
 import ./shelves { Shelf, Span }
+import ./solids { Offset }
 import ./workshop { Length, Workshop }
+import ./zones { Heat, Tier }
 
 // Positions in a sample load's glazes.
 pub const clear = 0
 pub const blue = 1
 pub const copper = 2
 
-pub fn bowl() -> Pot {
-  Pot { name: "Bowl", foot: 80, rim: 260, height: 90, glaze: clear }
+pub fn bowl(foot: Length = 80, rim: Length = 260, height: Length = 90) -> Pot {
+  Pot { name: "Bowl", foot, rim, height, glaze: clear }
 }
+
+pub fn deep_bowl(rim: Length = 260) -> Pot { bowl(rim: rim, height: 100) }
 
 pub fn dish() -> Pot {
   Pot { name: "Dish", foot: 50, rim: 60, height: 20, glaze: clear }
 }
 
-pub fn jar(glaze: Size = clear) -> Pot {
-  Pot { name: "Jar", foot: 100, rim: 100, height: 130, glaze }
+pub fn narrow_dish(glaze: Size = clear) -> Pot { Pot { ..dish(), foot: 45, glaze } }
+
+pub fn jar(glaze: Size = clear, height: Length = 130) -> Pot {
+  Pot { name: "Jar", foot: 100, rim: 100, height, glaze }
+}
+
+pub fn beaker(height: Length) -> Pot {
+  Pot { name: "Beaker", foot: 80, rim: 80, height, glaze: clear }
 }
 
 pub fn plate(rim: Length) -> Pot {
@@ -35,6 +45,12 @@ pub fn platter() -> Pot {
 }
 
 pub fn starred(take pot: Pot) -> Pot { Pot { ..pot, is_starred: true } }
+
+pub fn spot_on(shelf: Size, x: Offset = 0, y: Offset = 0) -> Spot { Spot { shelf, x, y } }
+
+pub fn placed(take pot: Pot, shelf: Size, x: Offset = 0, y: Offset = 0) -> Pot {
+  Pot { ..pot, spot: spot_on(shelf, x, y) }
+}
 
 // A 21 inch kiln, with posts that are sold by the inch.
 pub fn inch_workshop() -> Workshop {
@@ -71,16 +87,21 @@ pub fn load_of(spans: [Span], take pots: List<Pot>) -> Load {
   changes.settle(plan) catch e { panic("the sample isn't a load: {e}") }
 }
 
+pub fn with_tier(load: Load, tier: Tier, heat: Heat) -> Load {
+  var zones = load.plan.zones
+  zones.paint_tier(tier, heat)
+  changes.set_zones(load, zones)
+}
+
 // A bowl, a mug that's clear of it, and then two dishes under its rim.
 pub fn dishes_under_a_bowl() -> Load {
-  low = Pot { ..dish(), foot: 45 }
   load_of(
     [:full],
     [
-      Pot { ..bowl(), height: 100, spot: Spot { shelf: 0, x: 0, y: 0 } },
-      Pot { ..mug(), spot: Spot { shelf: 0, x: -200, y: 0 } },
-      Pot { ..low, spot: Spot { shelf: 0, x: 120, y: 0 } },
-      Pot { ..low, spot: Spot { shelf: 0, x: 0, y: 120 } },
+      placed(deep_bowl(), 0),
+      placed(mug(), 0, -200),
+      placed(narrow_dish(), 0, 120),
+      placed(narrow_dish(), 0, 0, 120),
     ],
   )
 }

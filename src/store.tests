@@ -1,7 +1,6 @@
 import system { FakeDisk }
 import ./changes
-import ./plan { Pot, Spot }
-import ./samples { bowl, empty_kiln, inch_workshop, jar, load_of }
+import ./samples { bowl, empty_kiln, inch_workshop, jar, load_of, placed }
 import ./shelves { Span }
 import ./suggest
 import ./workshop { Workshop }
@@ -9,7 +8,7 @@ import ./workshop { Workshop }
 const sample_file: [u8] = embed "../sample.json"
 
 fn sample() -> Load {
-  load_of([:full, :left_half], [bowl(), Pot { ..jar(), spot: Spot { shelf: 0, x: -90, y: 0 } }])
+  load_of([:full, :left_half], [bowl(), placed(jar(), 0, -90)])
 }
 
 test "a load reads back as it was saved" { expect decode(encode(sample())).plan == sample().plan }

@@ -1,26 +1,18 @@
 import random { Rng }
 import ./changes
 import ./drawn { draw_load, loaded, with_only_stars_waiting, with_rivals }
-import ./harm
 import ./plan { Plan, Pot, Spot }
-import ./samples { blue, bowl, copper, dish, jar, load_of, tops }
+import ./samples { blue, bowl, copper, dish, jar, load_of, placed, tops, with_tier }
 import ./shelves { Leg, Shelf, Span, surface }
 import ./workshop { Workshop }
 import ./zones { Cell, Heat, Tier, Zones }
-
-fn with_tier(load: Load, tier: Tier, heat: Heat) -> Load {
-  var zones = load.plan.zones
-  zones.paint_tier(tier, heat)
-  changes.set_zones(load, zones)
-}
 
 fn spots(load: Load, index: Size) -> List<Spot> {
   for_pot(load, index).map(after => after.plan.pots[index].spot else panic("it has no spot"))
 }
 
 test "a pot is offered each shelf, first the one that keeps the load lowest" {
-  load =
-    load_of([:full, :full, :full], [Pot { ..jar(), spot: Spot { shelf: 1, x: 0, y: 0 } }, jar()])
+  load = load_of([:full, :full, :full], [placed(jar(), 1), jar()])
   expect spots(load, 1).map(spot => spot.shelf) == [1, 2, 0]
   expect for_pot(load_of([], [jar()]), 0).is_empty()
 }
@@ -44,19 +36,19 @@ test "a shelf is raised to reach the tier that a glaze needs" {
 }
 
 test "a spot isn't offered if it would lift another pot out of its range" {
-  placed = Pot { ..jar(copper), spot: Spot { shelf: 1, x: 0, y: 0 } }
-  load = load_of([:full, :full], [placed, jar()])
+  upper = placed(jar(copper), 1)
+  load = load_of([:full, :full], [upper, jar()])
   expect spots(load, 1).size == 2
   expect spots(with_tier(load, :middle, :hot), 1).map(spot => spot.shelf) == [1]
 }
 
 test "a pot that's a little out of range isn't lifted into a tier that's wrong for all of it" {
-  placed = Pot { ..jar(copper), spot: Spot { shelf: 1, x: 0, y: 0 } }
-  tall = Pot { ..jar(), height: 180 }
+  upper = placed(jar(copper), 1)
+  tall = jar(height: 180)
   var zones = Zones.all_even()
   zones.paint(Cell { tier: :bottom, row: 4, column: 4 }, :hot)
-  load = changes.set_zones(load_of([:full, :full], [placed, tall]), zones)
-  expect not load.plan.is_in_range(placed)
+  load = changes.set_zones(load_of([:full, :full], [upper, tall]), zones)
+  expect not load.plan.is_in_range(upper)
 
   // It may be lifted into its range, or stay where it is.
   expect spots(load, 1).map(spot => spot.shelf).sorted() == [0, 1]
@@ -65,13 +57,13 @@ test "a pot that's a little out of range isn't lifted into a tier that's wrong f
 }
 
 test "a dish is tucked under a rim that covers the whole shelf" {
-  platter = Pot { ..bowl(), rim: 520, spot: Spot { shelf: 0, x: 0, y: 0 } }
+  platter = placed(Pot { ..bowl(), rim: 520 }, 0)
   load = load_of([:full], [platter, dish(), jar()])
   expect spots(load, 1).size == 1 and spots(load, 2).is_empty()
 }
 
 test "a tall pot goes beside a half shelf rather than lifting it" {
-  load = load_of([:full, :left_half], [Pot { ..jar(), height: 300 }])
+  load = load_of([:full, :left_half], [jar(height: 300)])
   best = for_pot(load, 0)[0]
   expect tops(best) == [30, 60] and best.plan.pots[0].spot?.shelf == 0
 }
@@ -272,8 +264,8 @@ fn short_of_posts(take waiting: List<Pot>) -> Load {
     })
   }
 
-  plan.pots.push(Pot { ..dish(), height: 105, spot: Spot { shelf: 4, x: 100, y: 0 } })
-  plan.pots.push(Pot { ..dish(), height: 15, spot: Spot { shelf: 8, x: -100, y: 0 } })
+  plan.pots.push(placed(Pot { ..dish(), height: 105 }, 4, 100))
+  plan.pots.push(placed(Pot { ..dish(), height: 15 }, 8, -100))
   Load.of(plan)
 }
 

@@ -8,14 +8,12 @@ import ./measure
 import ./plan { Pot, Spot }
 import ./printed { read_plan }
 import ./samples {
-  blue, bowl, dish, empty_kiln, inch_workshop, jar, load_of, mug, one_shelf_workshop, plate,
-  platter, starred, tops,
+  blue, bowl, dish, empty_kiln, inch_workshop, jar, load_of, mug, one_shelf_workshop, placed, plate,
+  platter, starred, tops, with_tier,
 }
 import ./shelves { Leg }
-import ./solids
 import ./store
 import ./workshop { Workshop }
-import ./zones
 
 const up = "\x1b[A"
 const down = "\x1b[B"
@@ -39,10 +37,6 @@ fn Potter.press(edit self, typed: Str) -> Text {
 
 fn Potter.spots(self) -> List<Spot?> { @app.load.plan.pots.map(pot => pot.spot) }
 
-fn placed(take pot: Pot, shelf: Size, x: solids.Offset) -> Pot {
-  Pot { ..pot, spot: Spot { shelf, x, y: 0 } }
-}
-
 test "shelves are added on top, and the screen says what each stands on" {
   var potter = Potter(load_of([], []))
   expect potter.press("").contains("Empty kiln") and potter.press("X").contains("Add a shelf first")
@@ -60,10 +54,8 @@ test "a refused change says why, and alters nothing" {
 }
 
 test "raising a shelf warns of the pots that it lifts out of range" {
-  load = load_of([:full], [placed(jar(samples.copper), 0, 0)])
-  var painted = copy load.plan.zones
-  painted.paint_tier(:middle, :hot)
-  var potter = Potter(changes.set_zones(load, painted))
+  load = load_of([:full], [placed(jar(samples.copper), 0)])
+  var potter = Potter(with_tier(load, :middle, :hot))
   expect not potter.press("+++").contains("!")
   expect potter.press("+").contains("Pots marked ! are outside")
     and potter.press("").contains("!s1")
@@ -71,11 +63,9 @@ test "raising a shelf warns of the pots that it lifts out of range" {
 }
 
 test "taking off a marked pot warns of another that then sinks out of range" {
-  tall = Pot { ..jar(blue), height: 180 }
-  load = load_of([:full, :full], [placed(tall, 0, 0), placed(jar(blue), 1, 0)])
-  var painted = copy load.plan.zones
-  painted.paint_tier(:middle, :hot)
-  var potter = Potter(changes.set_zones(load, painted))
+  tall = jar(blue, height: 180)
+  load = load_of([:full, :full], [placed(tall, 0), placed(jar(blue), 1)])
+  var potter = Potter(with_tier(load, :middle, :hot))
   expect potter.press("").contains("!s1") and not potter.press("").contains("!s2")
 
   screen = potter.press(each("x", "d"))
@@ -101,7 +91,7 @@ test "choosing a pot shows its shelf" {
 }
 
 test "every change can be undone" {
-  start = load_of([:full, :full], [placed(jar(), 0, 0), placed(dish(), 1, 0), bowl()])
+  start = load_of([:full, :full], [placed(jar(), 0), placed(dish(), 1), bowl()])
   var potter = Potter(start)
   _ = potter.press(each("x", "d", "U", "F", "X", "+", "l", "m"))
   expect potter.app.load.plan != start.plan
@@ -125,7 +115,7 @@ test "on the zones screen, u doesn't take back what was painted on an earlier vi
 }
 
 test "deleting pots says so, since F is easily typed for f" {
-  var potter = Potter(load_of([:full], [placed(jar(), 0, 0), placed(dish(), 0, 120), bowl()]))
+  var potter = Potter(load_of([:full], [placed(jar(), 0), placed(dish(), 0, 120), bowl()]))
   expect potter.press("F").contains("Deleted 2 pots. Press u")
   expect potter.press("d").contains("Deleted 1 pot.")
 }
@@ -168,7 +158,7 @@ test "a form that's refused stays open and says why, and Esc drops it" {
 }
 
 test "making a pot taller picks taller posts" {
-  var potter = Potter(load_of([:full, :full], [placed(jar(), 0, 0)]))
+  var potter = Potter(load_of([:full, :full], [placed(jar(), 0)]))
   expect tops(potter.app.load.value) == [30, 195]
   _ = potter.press("e{down}{down}{down}{clear_field}141\r")
   expect tops(potter.app.load.value) == [30, 245]
@@ -183,7 +173,7 @@ test "a pot is carried to its place by hand" {
 }
 
 test "a low dish can be put down under a rim, but not against the wall" {
-  var potter = Potter(load_of([:full], [dish(), placed(bowl(), 0, 0)]))
+  var potter = Potter(load_of([:full], [dish(), placed(bowl(), 0)]))
   expect potter.press("\r{right.repeat(10)}\r").contains("#2 Bowl would be too close to #1 Dish")
   expect potter.spots()[0] is none and potter.app.mode is :holding(_)
 
@@ -346,7 +336,7 @@ test "a change warns just when it puts out of range a pot that wasn't" (seed: u6
 }
 
 test "it says so when there's nothing to suggest" {
-  var potter = Potter(load_of([:full], [jar(blue), placed(dish(), 0, 0)]))
+  var potter = Potter(load_of([:full], [jar(blue), placed(dish(), 0)]))
   expect potter.press("s").contains("Found no spot")
   expect potter.press("{down}s").contains("has a spot already")
 }
@@ -384,7 +374,7 @@ test "placing all the pots is one change" {
 }
 
 test "zones are painted by the square or by the tier" {
-  var potter = Potter(load_of([:full], [placed(jar(samples.copper), 0, 0)]))
+  var potter = Potter(load_of([:full], [placed(jar(samples.copper), 0)]))
   expect potter.press("zh").contains("[+]") and potter.press("").contains("Pots marked !")
   _ = potter.press("u{up.repeat(9)}{left.repeat(9)}c[He{escape}")
 
@@ -397,7 +387,7 @@ test "zones are painted by the square or by the tier" {
 }
 
 test "the workshop's gap and stock decide the posts" {
-  var potter = Potter(load_of([:full, :full], [placed(jar(), 0, 0)]))
+  var potter = Potter(load_of([:full, :full], [placed(jar(), 0)]))
   expect potter.press("w").contains("8x15, 8x25")
   expect potter.press("{clear_field}30{down.repeat(7)}{clear_field}4x20, 4x159\r")
     .contains("Found no way to stand every shelf")
@@ -493,7 +483,7 @@ test "a pad counts toward a pot's headroom" {
 }
 
 test "a suggestion may pick new pads" {
-  var potter = wadded_kiln([Pot { ..jar(), height: 45 }])
+  var potter = wadded_kiln([jar(height: 45)])
   _ = potter.press("s")
   :choosing_spot(offered) = copy potter.app.mode else panic("nothing was offered")
   lowest = offered.options.first_where(load => load.plan.pots[0].spot?.shelf == 0)
@@ -548,7 +538,7 @@ fn Potter.stars(self) -> List<Bool> { @app.load.plan.pots.map(pot => pot.is_star
 
 test "m stars or unstars the chosen pot, and doesn't pick the posts again" {
   // The shelf is higher than it would be on new posts.
-  var plan = changes.hold_shelf_at(load_of([:full], [placed(jar(), 0, 0), dish()]), 0, 200).plan
+  var plan = changes.hold_shelf_at(load_of([:full], [placed(jar(), 0), dish()]), 0, 200).plan
   plan.shelves[0].raised_to = 0
   var potter = Potter(Load.of(plan))
   expect not potter.press("").contains("*")
@@ -569,14 +559,14 @@ test "the pot form's last field stars every pot that it adds or edits, and start
 }
 
 test "a star stays with its pot" {
-  var potter = Potter(load_of([:full], [starred(placed(jar(), 0, 0)), starred(dish())]))
+  var potter = Potter(load_of([:full], [starred(placed(jar(), 0)), starred(dish())]))
   (keys, count) = each(("es\r", 2), ("x", 2), ("X", 2), ("U", 2), ("F", 1), ("\r{left}\r", 2))
   _ = potter.press(keys)
   expect potter.app.past.size == 1 and potter.stars() == List.filled(count, true)
 }
 
 test "the printed plan marks the starred pots that are waiting" {
-  potter = Potter(load_of([:full], [starred(placed(jar(), 0, 0)), starred(dish()), bowl()]))
+  potter = Potter(load_of([:full], [starred(placed(jar(), 0)), starred(dish()), bowl()]))
   expect potter.printed().ends_with("""
       #1 Jar, Clear, 100/100/130: in the middle
 
@@ -614,7 +604,7 @@ test "S fills up with other pots once the starred ones are in" {
 }
 
 test "S names the starred pots that it leaves waiting, even if there's no shelf" {
-  tall = starred(Pot { ..jar(), height: 700 })
+  tall = starred(jar(height: 700))
   var potter = Potter(load_of([], [tall, jar(blue), starred(dish()), tall]))
   (keys, text, numbers) = each(
     ("S", "Add a shelf first, with f, l or r.", "#1, #3, #4."),
@@ -677,8 +667,8 @@ test "p warns of round bowls for as long as a piece is under a rim" {
 }
 
 test "p wraps a line that its marks make too long, and cuts nothing off" {
-  tucked = Pot { ..dish(), glaze: blue, spot: Spot { shelf: 0, x: 100, y: 100 } }
-  var potter = Potter(load_of([:full], [placed(bowl(), 0, 0), tucked]))
+  tucked = placed(Pot { ..dish(), glaze: blue }, 0, 100, 100)
+  var potter = Potter(load_of([:full], [placed(bowl(), 0), tucked]))
   screen = potter.press("p")
   expect screen.contains("100 front (under #1) (OUTSIDE") and screen.contains("RANGE)")
 }
@@ -697,7 +687,7 @@ const phrases: List<Text> = "bjemsSAxdUF[]flrX+-gzwpu?ahcHCE05".chars.map(key =>
 type Phrase = Int where 0 <= it < phrases.size
 
 fn busy_kiln() -> Load {
-  load_of([:full, :left_half], [placed(bowl(), 0, 0), jar(blue), jar(samples.copper), dish()])
+  load_of([:full, :left_half], [placed(bowl(), 0), jar(blue), jar(samples.copper), dish()])
 }
 
 test "no keys break the screen or the file, and undo goes back to the start" (

@@ -1,7 +1,8 @@
 // Its cells are 50 mm across, and its tiers 200 mm high.
 const shop = Workshop { ..Workshop.typical(), shelf_diameter: 400, kiln_height: 600 }
 
-fn jar(x: solids.Offset, y: solids.Offset, base: solids.Level = 40) -> Solid {
+// It's 100 mm across and 100 mm high.
+fn pot_at(x: solids.Offset, y: solids.Offset, base: solids.Level = 40) -> Solid {
   Solid { x, y, base, height: 100, foot: 100, rim: 100 }
 }
 
@@ -13,23 +14,23 @@ test "each range has just the heats that its title names" {
 test "a pot may touch a wrong cell, but not reach into it" {
   var zones = Zones.all_even()
   zones.paint(Cell { tier: :bottom, row: 4, column: 6 }, :hot)  // x is 100 to 150, and y 0 to 50.
-  expect zones.suit(shop, jar(50, 25), :even_only)
-  expect not zones.suit(shop, jar(51, 25), :even_only)
-  expect zones.suit(shop, jar(51, 25), :even_to_hot)
-  expect zones.suit(shop, jar(25, 100), :even_only)
+  expect zones.suit(shop, pot_at(50, 25), :even_only)
+  expect not zones.suit(shop, pot_at(51, 25), :even_only)
+  expect zones.suit(shop, pot_at(51, 25), :even_to_hot)
+  expect zones.suit(shop, pot_at(25, 100), :even_only)
 
   // A round pot passes the cell's corner.
-  expect zones.suit(shop, jar(70, -40), :even_only)
-  expect not zones.suit(shop, jar(70, -39), :even_only)
+  expect zones.suit(shop, pot_at(70, -40), :even_only)
+  expect not zones.suit(shop, pot_at(70, -39), :even_only)
 }
 
 test "a tall pot has to suit both tiers that it's in" {
   var zones = Zones.all_even()
   zones.paint_tier(:middle, :hot)
-  expect zones.suit(shop, jar(0, 0, 100), :even_only)
-  expect not zones.suit(shop, jar(0, 0, 101), :even_only)
-  expect not zones.suit(shop, jar(0, 0, 199), :hot_only)
-  expect zones.suit(shop, jar(0, 0, 200), :hot_only)
+  expect zones.suit(shop, pot_at(0, 0, 100), :even_only)
+  expect not zones.suit(shop, pot_at(0, 0, 101), :even_only)
+  expect not zones.suit(shop, pot_at(0, 0, 199), :hot_only)
+  expect zones.suit(shop, pot_at(0, 0, 200), :hot_only)
 }
 
 test "the cells fill the kiln" (any_shop: Workshop) {
