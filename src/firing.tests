@@ -159,13 +159,8 @@ fn moves_only_into_range(before: Load, after: Load) -> Bool {
 
 // Checks what NOTES.md says must hold of A, measuring it in the plan that would be printed.
 fn expect_fair(before: Load, after: Load) {
-  shop = before.plan.shop
   (was, now) = (read_plan(report.lines(before)), read_plan(report.lines(after)))
-  measure.expect_moved_pots_in_range(shop, before.plan.zones, was, now)
-  measure.expect_pots_on_shelves(shop, now)
-  measure.expect_gaps_kept(shop, now)
-  measure.expect_low_pieces_first(now)
-  measure.expect_warning_just_if_under_a_rim(now)
+  measure.expect_sound_suggestion(before.plan.shop, before.plan.zones, was, now)
 
   for index, pot in before.plan.pots {
     from = pot.spot else continue

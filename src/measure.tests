@@ -118,7 +118,7 @@ fn Printed.body(self, number: Int) -> Body? {
 }
 
 // Every pot that's somewhere new, even if it was only lifted, is in its glaze's range.
-pub fn expect_moved_pots_in_range(shop: Workshop, zones: Zones, before: Printed, after: Printed) {
+fn expect_moved_pots_in_range(shop: Workshop, zones: Zones, before: Printed, after: Printed) {
   for shelf in after.shelves {
     for piece in shelf.pots {
       pot = body_of(shelf, piece)
@@ -167,4 +167,13 @@ pub fn expect_low_pieces_first(printed: Printed) {
 pub fn expect_warning_just_if_under_a_rim(printed: Printed) {
   expect printed.warns_of_walls
     == printed.shelves.any(shelf => shelf.pots.any(piece => not rims_over(shelf, piece).is_empty()))
+}
+
+// All that can be measured of what `s`, `S` or `A` has made of a plan.
+pub fn expect_sound_suggestion(shop: Workshop, zones: Zones, before: Printed, after: Printed) {
+  expect_moved_pots_in_range(shop, zones, before, after)
+  expect_pots_on_shelves(shop, after)
+  expect_gaps_kept(shop, after)
+  expect_low_pieces_first(after)
+  expect_warning_just_if_under_a_rim(after)
 }

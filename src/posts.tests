@@ -3,7 +3,7 @@ import ./changes
 import ./drawn { draw_load }
 import ./load { Load }
 import ./plan { Pot }
-import ./samples { beaker, placed }
+import ./samples { beaker, placed, stand_shelf }
 import ./shelves { Leg, Side, Span, posts_used, surface }
 import ./suggest
 import ./workshop { Count, Length }
@@ -332,12 +332,7 @@ const post_sets: List<List<Length>> = [
 
 // Adds a shelf on single posts, and often a pot under it that it clears.
 fn build_up(edit rng: Rng, edit plan: Plan, span: Span, height: Length) {
-  var shelf = Shelf { span }
   for side in Side.all.filter(side => span.covers(side)) {
-    leg = Leg { base: surface(plan.shelves, side), lower: height }
-    if side is :left { shelf.left = leg } else { shelf.right = leg }
-    shelf.top = leg.base + height + plan.shop.shelf_thickness
-
     below = plan.shelves.find_last_where(other => other.span.covers(side)) else continue
     if height > 20 and rng.chance(0.6) {
       x = if side is :left { -100 } else { 100 }
@@ -345,7 +340,7 @@ fn build_up(edit rng: Rng, edit plan: Plan, span: Span, height: Length) {
     }
   }
 
-  plan.shelves.push(shelf)
+  stand_shelf(edit plan, span, height)
 }
 
 // Up to twelve shelves that are known to stand: runs of half shelves, between full ones. The

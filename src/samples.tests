@@ -2,7 +2,7 @@
 import ./changes
 import ./load { Load }
 import ./plan { Glaze, Plan, Pot, Spot }
-import ./shelves { Shelf, Span }
+import ./shelves { Leg, Shelf, Span }
 import ./solids { Offset }
 import ./workshop { Length, Workshop }
 import ./zones { Heat, Tier }
@@ -78,6 +78,27 @@ pub fn one_shelf_workshop() -> Workshop {
 
 pub fn empty_kiln(take shop: Workshop, take pots: List<Pot> = []) -> Load {
   Load.of(Plan { ..Plan.starter(), shop, pots })
+}
+
+// Puts a shelf on top of its side, on single posts of this height. All of a full shelf's legs start
+// at the level of its left side. Nothing is checked.
+pub fn stand_shelf(edit plan: Plan, span: Span, post: Length) {
+  other_half = if span is :right_half { Span.left_half } else { Span.right_half }
+  base = plan.shelves.last_where(shelf => shelf.span != other_half)?.top else 0
+  leg = Leg { base, lower: post }
+  plan.shelves.push(Shelf {
+    span,
+    top: base + post + plan.shop.shelf_thickness,
+    left: if span is :right_half { none } else { leg },
+    right: if span is :left_half { none } else { leg },
+  })
+}
+
+// A new file with these shelves, each on the posts that are given. Its shelves are 15 mm thick.
+pub fn stood_on(posts: [(Span, Length)]) -> Plan {
+  var plan = Plan.starter()
+  for (span, post) in posts { stand_shelf(edit plan, span, post) }
+  plan
 }
 
 pub fn load_of(spans: [Span], take pots: List<Pot>) -> Load {

@@ -2,8 +2,8 @@ import random { Rng }
 import ./changes
 import ./drawn { draw_load, loaded, with_only_stars_waiting, with_rivals }
 import ./plan { Plan, Pot, Spot }
-import ./samples { blue, bowl, copper, dish, jar, load_of, placed, tops, with_tier }
-import ./shelves { Leg, Shelf, Span, surface }
+import ./samples { blue, bowl, copper, dish, jar, load_of, placed, stand_shelf, tops, with_tier }
+import ./shelves { Shelf, Span }
 import ./workshop { Workshop }
 import ./zones { Cell, Heat, Tier, Zones }
 
@@ -249,20 +249,12 @@ fn short_of_posts(take waiting: List<Pot>) -> Load {
     posts: Map.of_pairs([(10, 8), (20, 13), (50, 4), (100, 8), (150, 12), (200, 6)]),
   }
 
-  spans = [Span.full]
-    + List.filled(3, Span.left_half)
-    + List.filled(3, Span.right_half)
-    + List.filled(3, Span.full)
-  for at, lower in [10, 20, 150, 150, 20, 150, 150, 20, 10, 50] {
-    (span, is_right) = (spans[at], spans[at] is :right_half)
-    leg = Leg { base: surface(plan.shelves, if is_right { :right } else { :left }), lower }
-    plan.shelves.push(Shelf {
-      span,
-      top: leg.base + lower + plan.shop.shelf_thickness,
-      left: if span.covers(:left) { leg } else { none },
-      right: if span.covers(:right) { leg } else { none },
-    })
+  stand_shelf(edit plan, :full, 10)
+  for span in [Span.left_half, Span.right_half] {
+    for post in [20, 150, 150] { stand_shelf(edit plan, span, post) }
   }
+
+  for post in [20, 10, 50] { stand_shelf(edit plan, :full, post) }
 
   plan.pots.push(placed(Pot { ..dish(), height: 105 }, 4, 100))
   plan.pots.push(placed(Pot { ..dish(), height: 15 }, 8, -100))

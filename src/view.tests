@@ -234,11 +234,7 @@ fn expect_fair_suggestion(before: Plan, after: Plan) {
 
   was = read_plan(report.lines(Load.of(before)))
   now = read_plan(report.lines(Load.of(after)))
-  measure.expect_moved_pots_in_range(before.shop, before.zones, was, now)
-  measure.expect_pots_on_shelves(before.shop, now)
-  measure.expect_gaps_kept(before.shop, now)
-  measure.expect_low_pieces_first(now)
-  measure.expect_warning_just_if_under_a_rim(now)
+  measure.expect_sound_suggestion(before.shop, before.zones, was, now)
 }
 
 test "in any kiln that's partly loaded, s offers only fair spots, and Enter takes the one shown" (
