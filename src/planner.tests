@@ -1,42 +1,15 @@
 // These tests run the view and the search side by side, as main does.
 import ./plan { Pot, Spot }
+import ./potter { Potter, down, escape }
 import ./samples {
-  deep_bowl, empty_kiln, load_of, mug, one_shelf_workshop, placed, platter, starred, tops,
+  deep_bowl, empty_kiln, load_of, mug, one_shelf_workshop, placed, platter, starred,
 }
-import ./view
 import ./workshop { Workshop }
-
-const escape = "\x1b"
-
-type Potter { app: App, session: ui.Session }
-
-// Returns the text on the screen after these keys. The search gets no time to run.
-fn Potter.press(edit self, typed: Str) -> Text {
-  @session.send_keys(typed, uses_alt: false)
-  @session
-    .render((edit provider) => with ui.View = edit provider {
-      view.show(edit @app)
-      attend(edit @app)
-    })
-    .text()
-}
-
-// Returns the text on the screen once any search is done.
-fn Potter.press_and_wait(edit self, typed: Str) -> Text {
-  _ = @press(typed)
-  while @app.mode is :planning {
-    _ = tasks.sleep(time_between_looks)
-    @session.advance(time_between_looks)
-    _ = @press("")
-  }
-
-  @press("")
-}
 
 with Planner = Desk {}
 
 fn at_the_kiln(take load: Load, work: fn(edit Potter)) {
-  var potter = Potter { app: App.new(load), session: ui.Session.new((80, 24)) }
+  var potter = Potter(load)
   tasks.cancel_when(() => work(edit potter), serve)
 }
 
@@ -54,7 +27,7 @@ test "a second A changes nothing and says so, and one u undoes the first" {
   start = load_of([:full, :full, :full], [placed(mug(), 1)])
   at_the_kiln(start, (edit potter) => {
     expect potter.press_and_wait("]]A").contains("Placed 0 pots. Now 1 full and 0 half shelves.")
-    expect tops(potter.app.load.value) == [30]
+    expect potter.tops() == [30]
     expect potter.app.load.plan.pots[0].spot == Spot { shelf: 0, x: 0, y: 0 }
     expect potter.press_and_wait("A").contains("Found no better plan, so nothing changed.")
     _ = potter.press("u")
@@ -75,10 +48,8 @@ test "A warns of a starred pot that it leaves waiting, even if it changes nothin
 test "no bowl stands across two level halves, so A takes out the one that's empty" {
   shop = Workshop { ..Workshop.typical(), full_shelves: 0 }
   at_the_kiln(empty_kiln(shop, [deep_bowl(250), deep_bowl(251)]), (edit potter) => {
-    _ = potter.press("lrS")
-    potter.session.advance(1s)
-    expect potter.press("").contains("Placed 1 pot. Found no spot for 1.")
-    expect tops(potter.app.load.value) == [30, 30]
+    expect potter.press_and_wait("lrS").contains("Placed 1 pot. Found no spot for 1.")
+    expect potter.tops() == [30, 30]
     expect potter.app.load.plan.pots[0].spot is some(spot) and (spot.x.abs(), spot.y) == (135, 0)
     expect potter.press_and_wait("A")
       .contains("Placed 0 pots. Found no spot for 1. Now 0 full and 1 half shelves.")
@@ -87,7 +58,7 @@ test "no bowl stands across two level halves, so A takes out the one that's empt
 
 test "other keys are ignored while A works" {
   at_the_kiln(empty_kiln(one_shelf_workshop(), [mug(), mug()]), (edit potter) => {
-    expect potter.press("Admfu\x1b[BSAq\r").contains("Planning the firing…")
+    expect potter.press("Admfu{down}SAq\r").contains("Planning the firing…")
     expect potter.app.past.is_empty() and potter.app.pot == 0 and not potter.session.has_quit()
     expect potter.press_and_wait("").contains("Placed 2 pots.") and potter.app.past.size == 1
   })
@@ -99,8 +70,7 @@ test "Esc changes nothing, whether the search has yet to start, is running or ha
     _ = potter.press("A")
     wait_for_stage(each(0..3))
     expect potter.press(escape).contains("Stopped. Nothing has changed.")
-    _ = tasks.sleep(1s)
-    potter.session.advance(1s)
+    potter.wait(1s)
     expect potter.press("u").contains("nothing to undo") and potter.app.load.plan == start.plan
   })
 }

@@ -5,6 +5,7 @@ import server/scenarios {
 }
 import extra/tui
 import ./main
+import ./potter { clear_field, down, escape, right }
 import ./printed { wall_warning }
 import ./samples
 import ./store
@@ -253,7 +254,7 @@ test "one u too many on the zones screen leaves a planned firing in the file" wi
     wait(1s)
     expect read_file("glost.json") == planned and saved_plan().contains("22 pots, ")
 
-    potter.type_text("\x1b")
+    potter.type_text(escape)
     wait(1s)
     potter.type_text("uq")
     expect potter.wait_for_exit(1m) == 0 and saved_plan() == before
@@ -261,9 +262,10 @@ test "one u too many on the zones screen leaves a planned firing in the file" wi
 }
 
 test "a starred vase that A can't place is still starred after the firing" with scenarios {
-  (down, right, clear) = ("\x1b[B", "\x1b[C", "\x15")
-  vase = "j{down}{clear}100{down}{clear}120{down}{clear}700{down.repeat(3)}{right}\r"
-  mugs = "j{down}{clear}80{down}{clear}85{down}{clear}100{down.repeat(2)}{clear}3\r"
+  vase = "j{down}{clear_field}100{down}{clear_field}120{down}{clear_field}700"
+    + "{down.repeat(3)}{right}\r"
+  mugs = "j{down}{clear_field}80{down}{clear_field}85{down}{clear_field}100"
+    + "{down.repeat(2)}{clear_field}3\r"
   scenarios.run(main.main, autostart: false, () => {
     potter = start_potter("{vase}{mugs}A")
     wait(5s)

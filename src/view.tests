@@ -1,4 +1,3 @@
-// A Session runs the view with no terminal.
 import json
 import random
 import ./changes
@@ -6,36 +5,18 @@ import ./drawn { draw_load }
 import ./load { Load }
 import ./measure
 import ./plan { Pot, Spot }
+import ./planner { Desk, Planner }
+import ./potter { Potter, clear_field, down, escape, left, right, shift_left, up }
 import ./printed { read_plan }
 import ./samples {
   blue, bowl, dish, empty_kiln, inch_workshop, jar, load_of, mug, one_shelf_workshop, placed, plate,
-  platter, starred, tops, with_tier,
+  platter, starred, with_tier,
 }
 import ./shelves { Leg }
 import ./store
 import ./workshop { Workshop }
 
-const up = "\x1b[A"
-const down = "\x1b[B"
-const right = "\x1b[C"
-const left = "\x1b[D"
-const shift_left = "\x1b[1;2D"
-const escape = "\x1b"
-const clear_field = "\x15"
-
-type Potter { app: App, session: ui.Session }
-
-fn Potter.new(take load: Load) -> Potter {
-  Potter { app: App.new(load), session: ui.Session.new((80, 24)) }
-}
-
-// Returns the text on the screen after these keys.
-fn Potter.press(edit self, typed: Str) -> Text {
-  @session.send_keys(typed, uses_alt: false)
-  @session.render((edit provider) => with ui.View = edit provider { show(edit @app) }).text()
-}
-
-fn Potter.spots(self) -> List<Spot?> { @app.load.plan.pots.map(pot => pot.spot) }
+with Planner = Desk {}
 
 test "shelves are added on top, and the screen says what each stands on" {
   var potter = Potter(load_of([], []))
@@ -59,7 +40,7 @@ test "raising a shelf warns of the pots that it lifts out of range" {
   expect not potter.press("+++").contains("!")
   expect potter.press("+").contains("Pots marked ! are outside")
     and potter.press("").contains("!s1")
-  expect not potter.press("-").contains("!") and tops(potter.app.load.value) == [30]
+  expect not potter.press("-").contains("!") and potter.tops() == [30]
 }
 
 test "taking off a marked pot warns of another that then sinks out of range" {
@@ -159,9 +140,9 @@ test "a form that's refused stays open and says why, and Esc drops it" {
 
 test "making a pot taller picks taller posts" {
   var potter = Potter(load_of([:full, :full], [placed(jar(), 0)]))
-  expect tops(potter.app.load.value) == [30, 195]
+  expect potter.tops() == [30, 195]
   _ = potter.press("e{down}{down}{down}{clear_field}141\r")
-  expect tops(potter.app.load.value) == [30, 245]
+  expect potter.tops() == [30, 245]
 }
 
 test "a pot is carried to its place by hand" {
@@ -275,9 +256,7 @@ test "in any kiln that's partly loaded, S is fair too, and the list marks just t
   var rng = random.new(seed)
   before = draw_load(edit rng, 5)
   var potter = Potter(before)
-  _ = potter.press("S")
-  potter.session.advance(1s)
-  screen = potter.press("")
+  screen = potter.press_and_wait("S")
   plan = copy potter.app.load.plan
   expect_fair_suggestion(before.plan, plan)
 
@@ -339,9 +318,7 @@ test "it says so when there's nothing to suggest" {
 
 test "S puts a dinner plate on each half shelf of a 21 inch kiln" {
   var potter = Potter(empty_kiln(inch_workshop(), [plate(254), plate(254)]))
-  _ = potter.press("lrS")
-  potter.session.advance(1s)
-  expect potter.press("").contains("Placed 2 pots.")
+  expect potter.press_and_wait("lrS").contains("Placed 2 pots.")
   expect potter.spots().filter_map(spot => spot?.shelf).sorted() == [0, 1]
 }
 
@@ -354,17 +331,14 @@ test "s offers a plate its only spot, and nothing to one that's a millimetre wid
 
 test "S finds a plate's only spot in the usual kiln" {
   var potter = Potter(empty_kiln(Workshop { ..Workshop.typical(), gap: 8 }, [plate(252)]))
-  _ = potter.press("lS")
-  potter.session.advance(1s)
-  expect potter.press("").contains("Placed 1 pot.")
+  expect potter.press_and_wait("lS").contains("Placed 1 pot.")
   expect potter.spots() == [Spot { shelf: 0, x: -134, y: 0 }]
 }
 
 test "placing all the pots is one change" {
   var potter = Potter(load_of([:full], [bowl(), jar(blue), dish()]))
   expect potter.press("S").contains("Placing the waiting pots")
-  potter.session.advance(1s)
-  expect potter.press("").contains("Placed 2 pots. Found no spot for 1.")
+  expect potter.press_and_wait("").contains("Placed 2 pots. Found no spot for 1.")
   expect potter.press("u").contains("3 waiting")
   expect potter.press("SF").contains("1 waiting") and potter.app.load.plan.pots == [jar(blue)]
 }
@@ -390,15 +364,11 @@ test "the workshop's gap and stock decide the posts" {
   expect potter.app.load.plan.shop.gap == 10
 
   _ = potter.press(", 4x160\r")
-  expect tops(potter.app.load.value) == [35, 210] and potter.app.mode is :browsing
+  expect potter.tops() == [35, 210] and potter.app.mode is :browsing
 }
 
 // The keys that set the limit on wadding.
 fn allow_wadding(limit: Int) -> Text { "w{down.repeat(8)}{clear_field}{limit}\r" }
-
-fn Potter.tops(self) -> List<Int> { tops(@app.load.value) }
-
-fn Potter.printed(self) -> Text { report.lines(@app.load.value).join("\n") }
 
 // Each shelf's posts, in the order that the shelves were added.
 fn Potter.posts(self) -> Text { @app.load.plan.shelves.map(posts_text).join("; ") }
@@ -570,13 +540,6 @@ test "the printed plan marks the starred pots that are waiting" {
       #2 Dish, Clear, 50/60/20 (MUST GO IN)
       #3 Bowl, Clear, 80/260/90
     """)
-}
-
-// Returns the text on the screen once S, the last of these keys, is done.
-fn Potter.press_and_wait(edit self, typed: Str) -> Text {
-  _ = @press(typed)
-  @session.advance(1s)
-  @press("")
 }
 
 fn platter_and_mugs() -> Potter {
