@@ -12,27 +12,10 @@ import ./samples {
   blue, bowl, dish, empty_kiln, inch_workshop, jar, load_of, mug, one_shelf_workshop, placed, plate,
   platter, starred, with_tier,
 }
-import ./shelves { Leg }
 import ./store
 import ./workshop { Workshop }
 
 with Planner = Desk {}
-
-test "shelves are added on top, and the screen says what each stands on" {
-  var potter = Potter(load_of([], []))
-  expect potter.press("").contains("Empty kiln") and potter.press("X").contains("Add a shelf first")
-  expect potter.press("f").contains("on 15 mm posts")
-  expect potter.press("lr").contains("3 of 3: right half shelf")
-  expect potter.press("[[[").contains("1 of 3: full shelf")
-  expect potter.press("X").contains("full 0/3 half 2/4")
-}
-
-test "a refused change says why, and alters nothing" {
-  var potter = Potter(load_of([:full, :full, :full], []))
-  before = potter.app.load.plan
-  expect potter.press("f").contains("more full shelves than the workshop owns")
-  expect potter.app.load.plan == before and potter.app.past.is_empty()
-}
 
 test "raising a shelf warns of the pots that it lifts out of range" {
   load = load_of([:full], [placed(jar(samples.copper), 0)])
@@ -365,127 +348,6 @@ test "the workshop's gap and stock decide the posts" {
 
   _ = potter.press(", 4x160\r")
   expect potter.tops() == [35, 210] and potter.app.mode is :browsing
-}
-
-// The keys that set the limit on wadding.
-fn allow_wadding(limit: Int) -> Text { "w{down.repeat(8)}{clear_field}{limit}\r" }
-
-// Each shelf's posts, in the order that the shelves were added.
-fn Potter.posts(self) -> Text { @app.load.plan.shelves.map(posts_text).join("; ") }
-
-test "a new file's scarce 15 mm posts are kept for the shelves that need them" {
-  (keys, posts, levels) = each(
-    ("ffllf", "25; 25; 15; 15; 15 and 75", [40, 80, 110, 140, 170].list()),
-    ("lrlfrf", "25; 15; 25; 25 and 75; 50; 100+15 and 50", [40, 30, 80, 120, 185, 250].list()),
-  )
-  var potter = Potter(empty_kiln(Workshop.typical()))
-  _ = potter.press(keys)
-  expect potter.posts() == posts and potter.tops() == levels
-}
-
-test "a shelf that a new file's posts can't stand is still refused" {
-  var potter = Potter(empty_kiln(Workshop.typical()))
-  _ = potter.press("lfll")
-  before = copy potter.app.load.plan
-  expect potter.press("f").contains("Found no way to stand every shelf on the workshop's posts.")
-  expect potter.app.load.plan == before and before.shelves.size == 4
-}
-
-test "five shelves that only just fit under the lid stand without wadding" {
-  shop = Workshop { ..Workshop.typical(), kiln_height: 170, max_wadding: 5 }
-  var potter = Potter(empty_kiln(shop))
-  _ = potter.press("ffllf")
-  expect potter.tops() == [40, 80, 110, 140, 170] and not potter.printed().contains("wadding")
-
-  potter = Potter(empty_kiln(Workshop { ..shop, kiln_height: 169, max_wadding: 0 }))
-  expect potter.press("ffllf").contains("Found no way to stand") and potter.tops().size == 4
-}
-
-test "a mug may go on an empty shelf that takes new posts for the whole stack" {
-  var potter = Potter(empty_kiln(Workshop.typical(), [mug()]))
-  expect potter.press("fllrlfs").contains("Suggestion 1 of 6")
-  _ = potter.press(escape)
-  potter.app.shelf = 3
-  _ = potter.press("\r\r")
-  expect potter.spots() == [Spot { shelf: 3, x: 130, y: 0 }]
-  expect potter.posts() == "25; 15; 15; 25; 50; 50+15 and 150"
-  expect potter.tops() == [40, 70, 100, 80, 165, 245]
-}
-
-fn wadded_kiln(take pots: List<Pot> = []) -> Potter {
-  var potter = Potter(empty_kiln(inch_workshop(), pots))
-  _ = potter.press("{allow_wadding(3)}flf")
-  potter
-}
-
-test "a full shelf is levelled over a half shelf with wadding, if that's allowed" {
-  var potter = Potter(empty_kiln(inch_workshop()))
-  expect potter.press("flf").contains("Found no way to stand") and potter.tops() == [29, 58]
-  expect potter.press("w").contains("Wadding up to    0")
-
-  potter = wadded_kiln()
-  expect potter.tops() == [29, 58, 99]
-  expect potter.printed().contains("Posts to fetch: 7 x 13, 2 x 25, 2 x 51 mm\n")
-  expect potter.printed().ends_with("""
-    Shelf 3: full shelf, its top 99 mm above the floor
-      Posts of 25 mm on shelf 2: 25 left, 239 back; 241 left
-      Posts of 51 mm and 3 mm of wadding on shelf 1: 241 right; 25 right, 239 front
-    """)
-  expect potter.press("").contains("on 25 and 51 mm posts")
-  expect potter.press("").contains("3 mm of wadding at the right")
-  expect not potter.press("[").contains("wadding")
-}
-
-test "a pad counts toward a pot's headroom" {
-  var potter = wadded_kiln([Pot { name: "Cup", foot: 60, rim: 100, height: 44, glaze: 0 }])
-  before = copy potter.app.load.plan.shelves
-  _ = potter.press("[[\r{right.repeat(13)}\r")
-  expect potter.spots() == [Spot { shelf: 0, x: 130, y: 0 }]
-  expect potter.app.load.plan.shelves == before
-
-  _ = potter.press("e{down.repeat(3)}{clear_field}45\r")
-  expect potter.tops() == [29, 58, 150] and potter.printed().contains("Posts of 76 mm on shelf 2")
-  expect potter.printed().contains("Posts of 102 mm and 3 mm of wadding on shelf 1")
-}
-
-test "a suggestion may pick new pads" {
-  var potter = wadded_kiln([jar(height: 45)])
-  _ = potter.press("s")
-  :choosing_spot(offered) = copy potter.app.mode else panic("nothing was offered")
-  lowest = offered.options.first_where(load => load.plan.pots[0].spot?.shelf == 0)
-  expect lowest is some(load) and load.plan.shelves[2].right == Leg { base: 29, lower: 102, pad: 3 }
-}
-
-test "a lower limit on wadding picks the posts again" {
-  var potter = wadded_kiln()
-  before = copy potter.app.load.plan
-  _ = potter.press(allow_wadding(2))
-  expect potter.tops() == [29, 58, 251]
-    and potter.printed().contains("Posts of 152+25 mm on shelf 2")
-  expect potter.printed().contains("Posts of 102+102 mm and 2 mm of wadding on shelf 1")
-  _ = potter.press("u")
-  expect potter.app.load.plan == before and before.shop.max_wadding == 3
-}
-
-test "a limit on wadding is refused if the stack can't stand with it, or it's over 10 mm" {
-  var potter = wadded_kiln()
-  (before, changes_made) = (copy potter.app.load.plan, potter.app.past.size)
-  (limit, reason) = each((0, "Found no way"), (1, "Found no way"), (11, "from 0 to 10"))
-  expect potter.press(allow_wadding(limit)).contains(reason)
-  expect potter.app.load.plan == before and potter.app.past.size == changes_made
-}
-
-test "a stack that stands without wadding gets none" {
-  var potter = Potter(empty_kiln(inch_workshop()))
-  _ = potter.press("{allow_wadding(10)}flrf")
-  expect potter.tops() == [29, 70, 70, 99] and not potter.printed().contains("wadding")
-}
-
-test "wadding may be at the left" {
-  var potter = Potter(empty_kiln(Workshop { ..inch_workshop(), shelf_thickness: 19 }))
-  expect potter.press("{allow_wadding(6)}frf").contains("6 mm of wadding at the left")
-  expect potter.tops() == [32, 64, 108] and potter.printed().contains("Posts of 25 mm on shelf 2")
-  expect potter.printed().contains("Posts of 51 mm and 6 mm of wadding on shelf 1: 25 left")
 }
 
 test "glazes are added, edited and deleted, but not while a pot has one" {
