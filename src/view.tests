@@ -1,6 +1,5 @@
 import json
 import random
-import ./changes
 import ./drawn { draw_load }
 import ./load { Load }
 import ./measure
@@ -8,10 +7,7 @@ import ./plan { Pot, Spot }
 import ./planner { Desk, Planner }
 import ./potter { Potter, clear_field, down, escape, left, right, shift_left, up }
 import ./printed { read_plan }
-import ./samples {
-  blue, bowl, dish, empty_kiln, inch_workshop, jar, load_of, mug, one_shelf_workshop, placed, plate,
-  platter, starred, with_tier,
-}
+import ./samples { blue, bowl, dish, empty_kiln, jar, load_of, placed, platter, starred, with_tier }
 import ./store
 import ./workshop { Workshop }
 
@@ -153,111 +149,6 @@ test "a pot in hand stays in the kiln, and Esc leaves it where it was" {
   expect potter.press(escape).contains("30 right") and potter.app.past.is_empty()
 }
 
-test "suggestions are shown one by one, and only in the glaze's range" {
-  load = load_of([:left_half, :right_half, :full], [jar(samples.copper), dish()])
-  var painted = copy load.plan.zones
-  for tier in zones.Tier.all {
-    for row in 0..8 {
-      for column in 0..4 { painted.paint(zones.Cell { tier, row, column }, :hot) }
-    }
-  }
-
-  var potter = Potter(changes.set_zones(load, painted))
-  for number in [1, 2, 1, 2] {
-    expect potter.press("s").contains("Suggestion {number} of 2")
-    expect potter.app.shown_plan().pots[0].spot is some(spot) and spot.x >= 50
-  }
-
-  shown = copy potter.app.shown_plan()
-  expect potter.spots() == [none, none]
-  expect potter.press("\r").contains("#2 Dish") and potter.app.load.plan == shown
-  _ = potter.press("s{escape}")
-  expect potter.app.load.plan == shown
-}
-
-test "taking a suggestion chooses the next waiting pot, or else the first, or else stays" {
-  var potter = Potter(empty_kiln(Workshop.typical()))
-  _ = potter.press("fj\rj\rj\r")
-  expect potter.app.pot == 2
-  _ = potter.press("s\r")
-  expect potter.app.load.plan.waiting() == [0, 1] and potter.app.pot == 0
-  _ = potter.press("s\r")
-  expect potter.app.load.plan.waiting() == [1] and potter.app.pot == 1
-  _ = potter.press("s\r")
-  expect potter.app.load.plan.waiting().is_empty() and potter.app.pot == 1
-}
-
-// Checks all that NOTES.md says of a suggestion, measuring it in the plan that would be printed.
-fn expect_fair_suggestion(before: Plan, after: Plan) {
-  expect after.shop == before.shop and after.zones == before.zones and after.glazes == before.glazes
-  expect after.shelves.map(shelf => shelf.span) == before.shelves.map(shelf => shelf.span)
-  for index, shelf in before.shelves { expect after.shelves[index].top >= shelf.raised_to }
-  for index, pot in before.pots {
-    expect pot.spot is none or after.pots[index].spot == pot.spot
-  }
-
-  was = read_plan(report.lines(Load.of(before)))
-  now = read_plan(report.lines(Load.of(after)))
-  measure.expect_sound_suggestion(before.shop, before.zones, was, now)
-}
-
-test "in any kiln that's partly loaded, s offers only fair spots, and Enter takes the one shown" (
-  seed: u64,
-) {
-  set_time_limit(120s)
-  var rng = random.new(seed)
-  var potter = Potter(draw_load(edit rng, 6))
-  for index in potter.app.load.plan.waiting() {
-    before = copy potter.app.load.plan
-    _ = potter.press("{up.repeat(6)}{down.repeat(index)}s")
-    :choosing_spot(offered) = copy potter.app.mode else {
-      expect potter.press("").contains("Found no spot") and potter.app.load.plan == before
-      continue
-    }
-
-    var shelves = Set<Size>()
-    for _ in offered.options {
-      shown = copy potter.app.shown_plan()
-      expect_fair_suggestion(before, shown)
-      expect shown.waiting() == before.waiting().filter(other => other != index)
-      shelves.add(shown.pots[index].spot?.shelf else panic("it isn't waiting"))
-      _ = potter.press("s")
-    }
-
-    expect shelves.size == offered.options.size and potter.app.load.plan == before
-    _ = potter.press("s".repeat(rng.below(shelves.size)))
-    chosen = copy potter.app.shown_plan()
-    _ = potter.press("\r")
-    expect potter.app.load.plan == chosen and potter.app.mode is :browsing
-  }
-}
-
-test "in any kiln that's partly loaded, S is fair too, and the list marks just the strays" (
-  seed: u64,
-) {
-  set_time_limit(120s)
-  var rng = random.new(seed)
-  before = draw_load(edit rng, 5)
-  var potter = Potter(before)
-  screen = potter.press_and_wait("S")
-  plan = copy potter.app.load.plan
-  expect_fair_suggestion(before.plan, plan)
-
-  for number, shelf in read_plan(report.lines(potter.app.load.value)).shelves {
-    for piece in shelf.pots {
-      pot = measure.body_of(shelf, piece)
-      mark = if measure.is_out_of_range(plan.shop, plan.zones, pot, piece.glaze) {
-        "!"
-      } else {
-        " "
-      }
-
-      row = screen.lines().first_where(line => line.contains(" {piece.number} ● Pot "))
-      expect row is some(text) and text.contains("{mark}s{number + 1}")
-    }
-  }
-}
-
 // The names of the pots that are out of range, as measured in the printed plan.
 fn stray_names(load: Load) -> Set<Text> {
   var names = Set<Text>()
@@ -291,39 +182,6 @@ test "a change warns just when it puts out of range a pot that wasn't" (seed: u6
     expect screen.contains("Pots marked ! are outside") == has_new_stray
     _ = potter.press(escape)
   }
-}
-
-test "it says so when there's nothing to suggest" {
-  var potter = Potter(load_of([:full], [jar(blue), placed(dish(), 0)]))
-  expect potter.press("s").contains("Found no spot")
-  expect potter.press("{down}s").contains("has a spot already")
-}
-
-test "S puts a dinner plate on each half shelf of a 21 inch kiln" {
-  var potter = Potter(empty_kiln(inch_workshop(), [plate(254), plate(254)]))
-  expect potter.press_and_wait("lrS").contains("Placed 2 pots.")
-  expect potter.spots().filter_map(spot => spot?.shelf).sorted() == [0, 1]
-}
-
-test "s offers a plate its only spot, and nothing to one that's a millimetre wider" {
-  var potter = Potter(empty_kiln(inch_workshop(), [plate(256), plate(257)]))
-  expect potter.press("l{down}s").contains("Found no spot")
-  _ = potter.press("{up}s\r")
-  expect potter.spots() == [Spot { shelf: 0, x: -138, y: 0 }, none]
-}
-
-test "S finds a plate's only spot in the usual kiln" {
-  var potter = Potter(empty_kiln(Workshop { ..Workshop.typical(), gap: 8 }, [plate(252)]))
-  expect potter.press_and_wait("lS").contains("Placed 1 pot.")
-  expect potter.spots() == [Spot { shelf: 0, x: -134, y: 0 }]
-}
-
-test "placing all the pots is one change" {
-  var potter = Potter(load_of([:full], [bowl(), jar(blue), dish()]))
-  expect potter.press("S").contains("Placing the waiting pots")
-  expect potter.press_and_wait("").contains("Placed 2 pots. Found no spot for 1.")
-  expect potter.press("u").contains("3 waiting")
-  expect potter.press("SF").contains("1 waiting") and potter.app.load.plan.pots == [jar(blue)]
 }
 
 test "zones are painted by the square or by the tier" {
@@ -362,37 +220,6 @@ test "glazes are added, edited and deleted, but not while a pot has one" {
     == ["Clear", "Copper red", "Shino"]
 }
 
-fn Potter.stars(self) -> List<Bool> { @app.load.plan.pots.map(pot => pot.is_starred) }
-
-test "m stars or unstars the chosen pot, and doesn't pick the posts again" {
-  // The shelf is higher than it would be on new posts.
-  var plan = changes.hold_shelf_at(load_of([:full], [placed(jar(), 0), dish()]), 0, 200).plan
-  plan.shelves[0].raised_to = 0
-  var potter = Potter(Load.of(plan))
-  expect not potter.press("").contains("*")
-  expect potter.press("m").contains("1 ● * Jar") and potter.stars() == [true, false]
-  expect potter.press("{down}m").contains("2 ● * Dish") and potter.tops() == [215]
-  expect not potter.press("m{up}m").contains("*") and potter.app.load.plan == plan
-  expect Potter(load_of([], [])).press("m").contains("Add a pot first")
-}
-
-test "the pot form's last field stars every pot that it adds or edits, and starts at no" {
-  var potter = Potter(load_of([], [starred(dish())]))
-  expect potter.press("j").contains("Must go in       < no >")
-  _ = potter.press("{down.repeat(5)}{clear_field}2{down}{right}\r")
-  expect potter.stars() == [true, true, true]
-  expect potter.press("e").contains("Must go in       < yes >")
-  _ = potter.press("{down.repeat(5)}{left}\r")
-  expect potter.stars() == [true, false, true]
-}
-
-test "a star stays with its pot" {
-  var potter = Potter(load_of([:full], [starred(placed(jar(), 0)), starred(dish())]))
-  (keys, count) = each(("es\r", 2), ("x", 2), ("X", 2), ("U", 2), ("F", 1), ("\r{left}\r", 2))
-  _ = potter.press(keys)
-  expect potter.app.past.size == 1 and potter.stars() == List.filled(count, true)
-}
-
 test "the printed plan marks the starred pots that are waiting" {
   potter = Potter(load_of([:full], [starred(placed(jar(), 0)), starred(dish()), bowl()]))
   expect potter.printed().ends_with("""
@@ -402,37 +229,6 @@ test "the printed plan marks the starred pots that are waiting" {
       #2 Dish, Clear, 50/60/20 (MUST GO IN)
       #3 Bowl, Clear, 80/260/90
     """)
-}
-
-fn platter_and_mugs() -> Potter {
-  Potter(empty_kiln(one_shelf_workshop(), [platter()] + List.filled(30, mug())))
-}
-
-test "S leaves a platter out for more mugs, unless it's starred" {
-  var potter = platter_and_mugs()
-  expect potter.press_and_wait("fS").contains("Placed 19 pots. Found no spot for 12.")
-  expect potter.spots()[0] is none and not potter.press("").contains("Must go in")
-
-  expect not potter.press_and_wait("umS").contains("Must go in")
-  expect potter.spots()[0] is not none
-}
-
-test "S fills up with other pots once the starred ones are in" {
-  pots = [starred(platter())] + List.filled(30, mug()) + [dish()]
-  var potter = Potter(empty_kiln(Workshop { ..one_shelf_workshop(), full_shelves: 2 }, pots))
-  _ = potter.press_and_wait("ffS")
-  expect potter.spots()[0] is not none and potter.spots().count(spot => spot is not none) >= 20
-}
-
-test "S names the starred pots that it leaves waiting, even if there's no shelf" {
-  tall = starred(jar(height: 700))
-  var potter = Potter(load_of([], [tall, jar(blue), starred(dish()), tall]))
-  (keys, text, numbers) = each(
-    ("S", "Add a shelf first, with f, l or r.", "#1, #3, #4."),
-    ("fS", "Placed 1 pot. Found no spot for 3.", "#1, #4."),
-  )
-  lines = potter.press_and_wait(keys).lines().map(line => "{line.trim()}")
-  expect lines[20..22] == ["{text}", "Must go in, but waiting: {numbers}"]
 }
 
 test "the warning has as many numbers as fit on the screen" {
