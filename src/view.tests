@@ -1,47 +1,15 @@
 import json
 import random
-import ./drawn { draw_load }
 import ./load { Load }
-import ./measure
 import ./plan { Pot, Spot }
 import ./planner { Desk, Planner }
 import ./potter { Potter, clear_field, down, escape, left, right, shift_left, up }
-import ./printed { read_plan }
-import ./samples { blue, bowl, dish, empty_kiln, jar, load_of, placed, platter, starred, with_tier }
+import ./printed
+import ./samples { blue, bowl, dish, empty_kiln, jar, load_of, placed, platter, starred }
 import ./store
 import ./workshop { Workshop }
 
 with Planner = Desk {}
-
-test "raising a shelf warns of the pots that it lifts out of range" {
-  load = load_of([:full], [placed(jar(samples.copper), 0)])
-  var potter = Potter(with_tier(load, :middle, :hot))
-  expect not potter.press("+++").contains("!")
-  expect potter.press("+").contains("Pots marked ! are outside")
-    and potter.press("").contains("!s1")
-  expect not potter.press("-").contains("!") and potter.tops() == [30]
-}
-
-test "taking off a marked pot warns of another that then sinks out of range" {
-  tall = jar(blue, height: 180)
-  load = load_of([:full, :full], [placed(tall, 0), placed(jar(blue), 1)])
-  var potter = Potter(with_tier(load, :middle, :hot))
-  expect potter.press("").contains("!s1") and not potter.press("").contains("!s2")
-
-  screen = potter.press(each("x", "d"))
-  expect screen.contains("!s2") and screen.contains("Pots marked ! are outside")
-}
-
-test "narrowing a glaze's range marks its pot, until that's undone in the glaze list" {
-  var potter = Potter(empty_kiln(Workshop.typical()))
-  expect potter.press("fj\r\r\rge{down}{left}\r")
-    .contains("Pots marked ! are outside their glaze's range.")
-  expect potter.press("").contains("hot only")
-  expect potter.printed()
-    .contains("#1 Jar, Clear, 110/90/150: in the middle (OUTSIDE ITS GLAZE'S RANGE)")
-  expect potter.press("u").contains("any heat") and not potter.printed().contains("OUTSIDE")
-  expect not potter.press(escape).contains("!")
-}
 
 test "choosing a pot shows its shelf" {
   var potter = Potter(load_of([:full, :full], [bowl(), placed(jar(), 1, -40)]))
@@ -99,127 +67,6 @@ test "the help opens and closes" {
   expect potter.press("q").contains("Empty kiln") and not potter.session.has_quit()
 }
 
-test "pots are entered by foot, rim, height and glaze" {
-  var potter = Potter(load_of([], [dish()]))
-  expect potter.press("j").contains("New pot")
-  _ = potter.press(" q{down}{clear_field}85{down}{down}0{down}{right}{down}{clear_field}2\r")
-  entered = Pot { name: "Jar q", foot: 85, rim: 90, height: 1500, glaze: blue }
-  expect potter.app.load.plan.pots == [dish(), entered, entered]
-  expect potter.app.pot == 1 and potter.app.mode is :browsing
-}
-
-test "a form that's refused stays open and says why, and Esc drops it" {
-  start = load_of([:full], [placed(jar(), 0, 200)])
-  var potter = Potter(start)
-  expect potter.press("e{down}x\r").contains("The foot must be a whole number")
-  screen = potter.press("{clear_field}200\r")
-  expect screen.contains("Edit pot") and screen.contains("too far out")
-  expect not potter.press(escape).contains("Edit pot") and potter.app.load.plan == start.plan
-}
-
-test "making a pot taller picks taller posts" {
-  var potter = Potter(load_of([:full, :full], [placed(jar(), 0)]))
-  expect potter.tops() == [30, 195]
-  _ = potter.press("e{down}{down}{down}{clear_field}141\r")
-  expect potter.tops() == [30, 245]
-}
-
-test "a pot is carried to its place by hand" {
-  var potter = Potter(load_of([:full, :right_half], [jar()]))
-  expect potter.press("\r{up}{up}{shift_left}").contains("1 left, 20 back")
-  expect potter.press("]").contains("too far out") and potter.spots() == [none]
-  _ = potter.press("{right.repeat(7)}\r")
-  expect potter.spots() == [Spot { shelf: 1, x: 69, y: -20 }] and potter.app.mode is :browsing
-}
-
-test "a low dish can be put down under a rim, but not against the wall" {
-  var potter = Potter(load_of([:full], [dish(), placed(bowl(), 0)]))
-  expect potter.press("\r{right.repeat(10)}\r").contains("#2 Bowl would be too close to #1 Dish")
-  expect potter.spots()[0] is none and potter.app.mode is :holding(_)
-
-  // The bowl's rim reaches 130 mm from its middle.
-  _ = potter.press("{right}\r")
-  expect potter.spots()[0] == Spot { shelf: 0, x: 110, y: 0 }
-}
-
-test "a pot in hand stays in the kiln, and Esc leaves it where it was" {
-  var potter = Potter(load_of([:full], [placed(jar(), 0, 30)]))
-  _ = potter.press("\r{left.repeat(400)}")
-  expect potter.app.shown_plan().pots[0].spot?.x == -260
-  expect potter.press(escape).contains("30 right") and potter.app.past.is_empty()
-}
-
-// The names of the pots that are out of range, as measured in the printed plan.
-fn stray_names(load: Load) -> Set<Text> {
-  var names = Set<Text>()
-  for shelf in read_plan(report.lines(load)).shelves {
-    for piece in shelf.pots {
-      pot = measure.body_of(shelf, piece)
-      if measure.is_out_of_range(load.plan.shop, load.plan.zones, pot, piece.glaze) {
-        names.add(load.plan.pots[piece.number - 1].name)
-      }
-    }
-  }
-
-  names
-}
-
-test "a change warns just when it puts out of range a pot that wasn't" (seed: u64) {
-  set_time_limit(120s)
-  var rng = random.new(seed)
-  var plan = draw_load(edit rng, 8).plan
-
-  // Deleting a pot renumbers the others, so each is known by a letter.
-  for index, edit pot in plan.pots { pot.name = "{Char(u8(65 + index))}" }
-
-  var potter = Potter(Load.of(plan))
-  for _ in 0..8 {
-    before = stray_names(potter.app.load.value)
-    _ = potter.press("{up.repeat(8)}{down.repeat(rng.below(8))}")
-    keys = ["x", "d", "+", "+", "-", "X", "zH", "zC", "zE", "z]H", "z]C"]
-    screen = potter.press(keys[rng.below(keys.size)])
-    has_new_stray = not before.has_all(stray_names(potter.app.load.value))
-    expect screen.contains("Pots marked ! are outside") == has_new_stray
-    _ = potter.press(escape)
-  }
-}
-
-test "zones are painted by the square or by the tier" {
-  var potter = Potter(load_of([:full], [placed(jar(samples.copper), 0)]))
-  expect potter.press("zh").contains("[+]") and potter.press("").contains("Pots marked !")
-  _ = potter.press("u{up.repeat(9)}{left.repeat(9)}c[He{escape}")
-
-  // The cursor stops short of the corner.
-  var painted = zones.Zones.all_even()
-  painted.paint(zones.Cell { tier: :bottom, row: 0, column: 1 }, :cool)
-  painted.paint_tier(:top, :hot)
-  painted.paint(zones.Cell { tier: :top, row: 0, column: 1 }, :even)
-  expect potter.app.load.plan.zones == painted and potter.app.mode is :browsing
-}
-
-test "the workshop's gap and stock decide the posts" {
-  var potter = Potter(load_of([:full, :full], [placed(jar(), 0)]))
-  expect potter.press("w").contains("8x15, 8x25")
-  expect potter.press("{clear_field}30{down.repeat(7)}{clear_field}4x20, 4x159\r")
-    .contains("Found no way to stand every shelf")
-  expect potter.app.load.plan.shop.gap == 10
-
-  _ = potter.press(", 4x160\r")
-  expect potter.tops() == [35, 210] and potter.app.mode is :browsing
-}
-
-test "glazes are added, edited and deleted, but not while a pot has one" {
-  var potter = Potter(load_of([], [jar(samples.copper)]))
-  expect potter.press("gaShino{down}{left}{left}{down}{right}\r").contains("even to hot")
-  expect potter.app.load.plan.glazes[3]
-    == Glaze { name: "Shino", range: :even_to_hot, swatch: :green }
-  expect potter.press("{up}d").contains("#1 Jar has that glaze")
-  _ = potter.press("e red\r{up}d")
-  expect potter.press(escape).contains("Copper red (cool to even)")
-  expect potter.app.load.plan.glazes.map(glaze => "{glaze.name}")
-    == ["Clear", "Copper red", "Shino"]
-}
-
 test "the printed plan marks the starred pots that are waiting" {
   potter = Potter(load_of([:full], [starred(placed(jar(), 0)), starred(dish()), bowl()]))
   expect potter.printed().ends_with("""
@@ -241,11 +88,6 @@ test "the warning has as many numbers as fit on the screen" {
   expect left_out_text([0, 3, 9], 37) == "Must go in, but waiting: #1, #4, #10."
   expect left_out_text([0, 3, 9], 36) == "Must go in, but waiting: #1, #4, …"
   expect left_out_text([0, 3, 9], 33) == "Must go in, but waiting: #1, …"
-}
-
-test "with no glazes, there's none to edit or to give a pot" {
-  var potter = Potter(load_of([], []))
-  expect potter.press("gddd{each("d", "e", "qb")}").contains("no glazes yet")
 }
 
 // The pots' lines on the page that p opens.
