@@ -1,6 +1,9 @@
 // These tests run the view and the search side by side, as main does.
+import server/scenarios { wait, write_file }
+import ./commands { sample_file, saved_plan, start_potter }
+import ./main
 import ./plan { Pot, Spot }
-import ./potter { Potter, down, escape }
+import ./potter { Potter, clear_field, down, escape, right }
 import ./samples {
   deep_bowl, empty_kiln, load_of, mug, one_shelf_workshop, placed, platter, starred,
 }
@@ -94,4 +97,36 @@ test "a search that panics changes nothing" {
   var app = App { ..App.new(load_of([], [mug()])), mode: :planning }
   app.accept_firing(none)
   expect app.mode is :browsing and app.past.is_empty() and app.notice?.is_warning == true
+}
+
+test "in the sample, A places all 22 pots on three shelves at most, and u undoes it"
+    with scenarios {
+  set_time_limit(120s)
+  scenarios.run(main.main, autostart: false, () => {
+    write_file("glost.json", sample_file)
+    before = saved_plan()
+    potter = start_potter("A")
+    wait(5s)
+    expect saved_plan().contains("22 pots, ") and not saved_plan().contains("Shelf 4")
+
+    potter.type_text("uq")
+    expect potter.wait_for_exit(1m) == 0 and saved_plan() == before
+  })
+}
+
+test "a starred vase that A can't place is still starred after the firing" with scenarios {
+  vase = "j{down}{clear_field}100{down}{clear_field}120{down}{clear_field}700"
+    + "{down.repeat(3)}{right}\r"
+  mugs = "j{down}{clear_field}80{down}{clear_field}85{down}{clear_field}100"
+    + "{down.repeat(2)}{clear_field}3\r"
+  scenarios.run(main.main, autostart: false, () => {
+    potter = start_potter("{vase}{mugs}A")
+    wait(5s)
+    expect saved_plan().contains("3 pots, 1 full and 0 half shelves")
+    expect saved_plan().ends_with("#1 Jar, Clear, 100/120/700 (MUST GO IN)\n")
+
+    potter.type_text("Fq")
+    expect potter.wait_for_exit(1m) == 0 and not saved_plan().contains("#2")
+    expect saved_plan().ends_with("#1 Jar, Clear, 100/120/700 (MUST GO IN)\n")
+  })
 }

@@ -1,34 +1,10 @@
-// These tests run whole copies of the program on one simulated disk.
+// What ends up in the file, when whole copies of the program run on one simulated disk.
 import sim
-import server/scenarios {
-  HostProcess, main_host, read_file, read_file_bytes, run_command, start_command, wait, write_file,
-}
-import extra/tui
+import server/scenarios { main_host, read_file, read_file_bytes, run_command, wait, write_file }
+import ./commands { sample_file, saved_plan, screen_of, start_potter }
 import ./main
-import ./potter { clear_field, down, escape, right }
-import ./printed { wall_warning }
 import ./samples
 import ./store
-
-fn start_potter(keys: Str, file: Str = "glost.json") -> HostProcess {
-  potter = start_command(file, has_terminal: true)
-  wait(1s)
-  potter.type_text(keys)
-  potter
-}
-
-fn saved_plan(file: Str = "glost.json") -> Text {
-  printed = run_command("{file} --print")
-  expect printed.exit_code == 0
-  printed.stdout
-}
-
-// What's on the terminal now, without what has been drawn over.
-fn screen_of(potter: HostProcess) -> Text {
-  var screen = tui.Pane.new(80, 24, 0)
-  _ = screen.push(potter.terminal_output())
-  screen.frame(0).text()
-}
 
 test "--print needs a plan, and no terminal" with scenarios {
   scenarios.run(main.main, autostart: false, () => {
@@ -138,8 +114,6 @@ test "a save that failed is tried again, without a key" with scenarios {
   })
 }
 
-const sample_file: [u8] = embed "../sample.json"
-
 // Takes the file from under its name, and keeps it as `new_name` if there is one.
 fn move_file(new_name: Text?) {
   main_host().edit_disk(disk => {
@@ -220,80 +194,5 @@ test "a save makes no folder, and works by itself once the file's folder is back
 
     potter.type_text("q")
     expect potter.wait_for_exit(1m) == 0
-  })
-}
-
-test "in the sample, A places all 22 pots on three shelves at most, and u undoes it"
-    with scenarios {
-  set_time_limit(120s)
-  scenarios.run(main.main, autostart: false, () => {
-    write_file("glost.json", sample_file)
-    before = saved_plan()
-    potter = start_potter("A")
-    wait(5s)
-    expect saved_plan().contains("22 pots, ") and not saved_plan().contains("Shelf 4")
-
-    potter.type_text("uq")
-    expect potter.wait_for_exit(1m) == 0 and saved_plan() == before
-  })
-}
-
-test "one u too many on the zones screen leaves a planned firing in the file" with scenarios {
-  set_time_limit(120s)
-  scenarios.run(main.main, autostart: false, () => {
-    write_file("glost.json", sample_file)
-    before = saved_plan()
-    potter = start_potter("A")
-    wait(5s)
-    planned = read_file("glost.json")
-    potter.type_text("zh")
-    wait(1s)
-    expect read_file("glost.json") != planned
-
-    potter.type_text("uu")
-    wait(1s)
-    expect read_file("glost.json") == planned and saved_plan().contains("22 pots, ")
-
-    potter.type_text(escape)
-    wait(1s)
-    potter.type_text("uq")
-    expect potter.wait_for_exit(1m) == 0 and saved_plan() == before
-  })
-}
-
-test "a starred vase that A can't place is still starred after the firing" with scenarios {
-  vase = "j{down}{clear_field}100{down}{clear_field}120{down}{clear_field}700"
-    + "{down.repeat(3)}{right}\r"
-  mugs = "j{down}{clear_field}80{down}{clear_field}85{down}{clear_field}100"
-    + "{down.repeat(2)}{clear_field}3\r"
-  scenarios.run(main.main, autostart: false, () => {
-    potter = start_potter("{vase}{mugs}A")
-    wait(5s)
-    expect saved_plan().contains("3 pots, 1 full and 0 half shelves")
-    expect saved_plan().ends_with("#1 Jar, Clear, 100/120/700 (MUST GO IN)\n")
-
-    potter.type_text("Fq")
-    expect potter.wait_for_exit(1m) == 0 and not saved_plan().contains("#2")
-    expect saved_plan().ends_with("#1 Jar, Clear, 100/120/700 (MUST GO IN)\n")
-  })
-}
-
-test "quitting and --print put low pieces first, warn of round bowls, and leave the file as it was"
-    with scenarios {
-  expected = """
-      #3 Dish, Clear, 45/60/20: 120 right (under #1)
-      #4 Dish, Clear, 45/60/20: 120 front (under #1)
-      #1 Bowl, Clear, 80/260/100: in the middle
-      #2 Mug, Clear, 80/85/100: 200 left
-    """
-  file = store.encode(samples.dishes_under_a_bowl())
-  scenarios.run(main.main, autostart: false, () => {
-    write_file("glost.json", file)
-    potter = start_potter("q")
-    expect potter.wait_for_exit(1m) == 0
-    expect potter.terminal_output().replace("\r", "").ends_with("{expected}\n")
-    expect saved_plan().ends_with("{expected}\n")
-    expect potter.terminal_output().contains(wall_warning) and saved_plan().contains(wall_warning)
-    expect read_file("glost.json") == file
   })
 }
