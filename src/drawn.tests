@@ -6,7 +6,7 @@ import ./load { Load }
 import ./plan { Glaze, Plan, Pot, Spot }
 import ./shelves { Span }
 import ./workshop { Count, Length, Workshop }
-import ./zones { Cell, Heat, Tier, Zones }
+import ./zones { Cell, Heat, HeatRange, Tier, Zones }
 
 // There's a glaze for each range, whose name lists the heats that suit it.
 fn glazes() -> List<Glaze> {
@@ -19,6 +19,12 @@ fn glazes() -> List<Glaze> {
     Glaze { name: "hot", range: :hot_only, swatch: :red },
   ]
 }
+
+fn glaze_for(range: HeatRange) -> Size {
+  glazes().find_where(glaze => glaze.range == range) else panic("each range has a glaze")
+}
+
+fn draw_glaze(edit rng: Rng) -> Size { rng.below(glazes().size) }
 
 fn one_of<T: Copy>(edit rng: Rng, items: [T]) -> T { items[rng.below(items.size)] }
 
@@ -66,7 +72,7 @@ fn draw_pot(edit rng: Rng, shop: Workshop) -> Pot {
     foot: rng.between(10, shop.shelf_diameter / 5),
     rim: rng.between(10, shop.shelf_diameter * 2 / 5),
     height: rng.between(5, one_of(edit rng, [30, 90, 180])),
-    glaze: rng.below(6),
+    glaze: draw_glaze(edit rng),
   }
 }
 
@@ -141,7 +147,7 @@ pub fn draw_climb(edit rng: Rng) -> Load {
   pots = List.filled_by(rng.between(1, 2), _ => Pot {
     ..draw_pot(edit rng, shop),
     foot: rng.between(220, 240),
-    glaze: if rng.chance(0.7) { 5 } else { rng.below(6) },
+    glaze: if rng.chance(0.7) { glaze_for(:hot_only) } else { draw_glaze(edit rng) },
     is_starred: rng.chance(0.4),
   })
 
@@ -155,7 +161,7 @@ pub fn with_rivals(edit rng: Rng, load: Load, count: Size) -> Load {
   changes.add_pots(load, List.filled_by(count, _ => Pot {
     ..draw_pot(edit rng, load.plan.shop),
     foot: rng.between(across / 4, across * 3 / 4),
-    glaze: if rng.chance(0.6) { 0 } else { rng.below(6) },
+    glaze: if rng.chance(0.6) { glaze_for(:any_heat) } else { draw_glaze(edit rng) },
     is_starred: rng.chance(0.4),
   }))
 }

@@ -193,7 +193,8 @@ fn expect_nothing_left_to_do(load: Load) {
   }
 }
 
-// Higher is better, by the ticket's words.
+// Of two plans, the better has more starred pots in the kiln, then more pots, then fewer shelves.
+// It's the higher here. This doesn't use stars.rank, which is what A goes by.
 fn merit(load: Load) -> (Int, Int, Int) {
   (loaded(load).0, loaded(load).1, -load.plan.shelves.size)
 }

@@ -5,7 +5,7 @@ import ./measure
 import ./plan { Spot }
 import ./printed { Place, Printed, read_plan }
 import ./samples { blue, bowl, deep_bowl, dish, jar, load_of, narrow_dish, placed }
-import ./shelves { Shelf, Span }
+import ./shelves { Shelf }
 
 test "the plan runs from the bottom shelf up, whatever order the shelves were added in" {
   load = load_of(
@@ -69,28 +69,6 @@ test "the plan warns of round bowls just when a piece is under a rim" {
 
   for other in [load, changes.move_pot(load, 1, Spot { shelf: 0, x: 160, y: 0 })] {
     expect not lines(other).any(line => line.contains("Walls"))
-  }
-}
-
-test "each pot is printed once, under its own shelf" (spans: [Span; 3], shelves: [u8?; 4]) {
-  var load = load_of(spans, List.filled(4, dish()))
-  for index, choice in shelves {
-    shelf = Int(choice else continue) % 3
-    x = if spans[shelf] is :left_half { -100 } else { 100 }
-    load = changes.move_pot(load, index, Spot { shelf, x, y: index * 70 - 105 })
-  }
-
-  printed = lines(load)
-  for index, pot in load.plan.pots {
-    expect printed.count(line => line.starts_with("  #{index + 1} ")) == 1
-    at = printed.find_where(line => line.starts_with("  #{index + 1} ")) else panic("it's counted")
-    title = printed[..at].last_where(line => line.starts_with("S")) else panic("it has no title")
-    if pot.spot is some(spot) {
-      shelf = load.plan.shelves[spot.shelf]
-      expect title.contains(": {shelf.span.title}, its top {shelf.top} mm")
-    } else {
-      expect title == "Still waiting"
-    }
   }
 }
 
@@ -160,6 +138,7 @@ test "every pot is printed once, with its own glaze, size, shelf and place" (see
     expect piece.place == pot.spot.map(spot => Place { x: spot.x, y: spot.y })
   }
 
+  expect printed.waiting.all(piece => plan.pots[piece.number - 1].spot is none)
   for shelf in printed.shelves {
     for piece in shelf.pots {
       own = plan.shelves[plan.pots[piece.number - 1].spot?.shelf else panic("it's waiting")]
