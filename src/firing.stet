@@ -30,31 +30,52 @@ pub fn plan(load: Load) -> Load {
   best
 }
 
-// A plan on half shelves alone has to beat the other once that's finished, which may add many pots.
+// The stars' own search has no unstarred pot waiting, so it needs no such start itself.
 fn search(load: Load) -> Load {
-  if has_placed_pot(load) { return build_up(load) }
-  (built, on_halves) = tasks.all(() => build_up(load), () => best_on_halves_alone(load))
-  if rank(on_halves.plan) < rank(built.plan) { on_helper(() => finish(on_halves)) } else { built }
+  if not stars.are_competing(load.plan) { return try_stacks(load, () => none) }
+  try_stacks(load, () => stars.place_alone(load, alone => try_stacks(alone, () => none)))
+}
+
+// These are all the stacks that A tries. It starts from three loads:
+// - The present one. Filling that as it stands makes A no worse than S.
+// - That load, cleared of the shelves that it can spare.
+// - The plan for the starred pots alone, if others are waiting too. Starting from there means that
+//   no unstarred pot costs a starred one its place. The half shelves needn't wait for that plan, so
+//   it's given as a function.
+//
+// On each of those it adds full shelves alone, and shelves of any kind. The second keeps no
+// promise, but finds the stacks that pack best. If no pot is placed, the cleared kiln is bare, and
+// also gets left halves alone and right halves alone. With the full ones, that makes A no worse
+// than S on any number of shelves of one kind.
+//
+// Whichever wins goes through `finish`, which leaves no shelf to spare and no pot that an empty
+// shelf or a further one would take.
+fn try_stacks<E>(load: Load, plan_stars: fn() -> Load? fails E) -> Load {
+  cleared = on_helper(() => clear(load))
+  halves: List<Span> = if has_placed_pot(load) { [] } else { [:left_half, :right_half] }
+  (built, on_halves) = tasks.all(
+    () => {
+      var starts: List<Load> = [load, cleared]
+      if plan_stars() is some(with_stars) { starts.push(with_stars) }
+      starts.dedup()
+
+      (on_full, on_any) = tasks.all(
+        () => tasks.map(starts, start => best_on_one_kind(start, :full)),
+        () => tasks.map(starts, start => best_on_any_shelves(start)),
+      )
+
+      // The present stack is first, so that it wins a tie.
+      on_helper(() => finish(best_of(on_full + on_any)))
+    },
+    () => tasks.map(halves, span => best_on_one_kind(cleared, span)),
+  )
+
+  // Finishing may add many pots, so half shelves alone only win if they beat the finished plan.
+  better = on_halves.filter(tried => rank(tried.plan) < rank(built.plan))
+  if better.is_empty() { built } else { on_helper(() => finish(best_of(better))) }
 }
 
 fn has_placed_pot(load: Load) -> Bool { load.plan.pots.any(pot => pot.spot is not none) }
-
-// It builds on the present stack, on what's left of that without its spare shelves, and on the
-// plan that it would make if no unstarred pot were waiting.
-fn build_up(load: Load) -> Load {
-  var roots = [load, on_helper(() => cleared(load))].list()
-  if stars.are_competing(load.plan) { roots.push(stars.place_alone(load, search)) }
-  roots.dedup()
-
-  (plain, mixed) = tasks.all(
-    () => tasks.map(roots, root => best_on_one_kind(root, :full)),
-    () => tasks.map(roots, root => best_on_any_shelves(root)),
-  )
-
-  // The present stack is first, so that it wins a tie.
-  best = best_of(plain + mixed)
-  on_helper(() => finish(best))
-}
 
 fn on_helper<R: Copy + Owned>(work: pure fn() -> R) -> R {
   cores.compute(work) else fail Stopped {}
@@ -62,19 +83,15 @@ fn on_helper<R: Copy + Owned>(work: pure fn() -> R) -> R {
 
 // The load without the shelves that it can spare. With no pot placed that's all of them, even if
 // they couldn't be taken out one at a time.
-fn cleared(load: Load) -> Load {
+fn clear(load: Load) -> Load {
   if has_placed_pot(load) { return without_spare_shelves(load) }
   Load.of(Plan { ..load.plan, shelves: [] }) catch _ { panic("a bare kiln is safe") }
 }
 
-fn best_on_halves_alone(load: Load) -> Load {
-  bare = on_helper(() => cleared(load))
-  best_of(tasks.map([Span.left_half, Span.right_half], span => best_on_one_kind(bare, span)))
-}
-
-// Tries S on one more such shelf after another, until it places every pot or no more stand.
-fn best_on_one_kind(root: Load, span: Span) -> Load {
-  var stack = root, best = on_helper(() => fill(root))
+// Tries S on the start as it is, and then with one more such shelf after another, until it places
+// every pot or no more stand.
+fn best_on_one_kind(start: Load, span: Span) -> Load {
+  var stack = start, best = on_helper(() => fill(start))
   while not best.plan.waiting().is_empty() {
     stack = on_helper(() => with_shelf(stack, span)) else break
     best = best_of([best, on_helper(() => fill(stack))])
@@ -89,8 +106,8 @@ data Trial { stack: Load, filled: Load }
 
 // Builds up mixed stacks a shelf at a time. One that gains nothing may still lead somewhere, as
 // when a half shelf needs its pair, or an empty one lifts the next into another tier.
-fn best_on_any_shelves(root: Load) -> Load {
-  var best = on_helper(() => trial(root)), kept: List<Load> = [root], rounds_without_gain = 0
+fn best_on_any_shelves(start: Load) -> Load {
+  var best = on_helper(() => trial(start)), kept: List<Load> = [start], rounds_without_gain = 0
   while rounds_without_gain < max_rounds_without_gain
       and not best.filled.plan.waiting().is_empty() {
     trials = tasks
@@ -169,16 +186,21 @@ fn without_a_spare_shelf(load: Load) -> Load? {
 
 // The load with a further shelf on top, filled, if one would take a waiting pot.
 fn with_one_more_shelf(load: Load) -> Load? {
-  options = Span.all.filter_map(span => {
-    var taller = (changes.add_shelf(load, span) catch _ { return none }).plan
-
-    // If the new posts harm a pot, harm still has to be judged from where the pots are now.
-    if not harm.does_no_harm(load.plan, taller) {
-      taller.shelves = load.plan.shelves + taller.shelves.last_items(1)
-    }
-
-    packing.place_overlooked(taller).map(fill)
-  })
-
+  options = Span.all.filter_map(
+    span => packing.place_overlooked(try draft_with_shelf(load, span)).map(fill)
+  )
   if options.is_empty() { none } else { best_of(options) }
+}
+
+// A plan with a further shelf on top, to put a pot on. It's none if that shelf would be refused.
+//
+// The posts for the taller stack may move a pot out of range, and yet those that are picked once
+// the new pot is in may not. In that case the lower shelves keep their present posts here, so that
+// harm is judged from where the pots are now, and the new shelf may not stand on them. That's safe
+// because this is a Plan and not a Load. packing.place_overlooked picks the posts again, and gives
+// back only what Load.of has passed.
+fn draft_with_shelf(load: Load, span: Span) -> Plan? {
+  taller = (changes.add_shelf(load, span) catch _ { return none }).plan
+  if harm.does_no_harm(load.plan, taller) { return taller }
+  Plan { ..taller, shelves: load.plan.shelves + taller.shelves.last_items(1) }
 }
