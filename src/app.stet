@@ -15,17 +15,21 @@ pub type Mode =
   | browsing
   | reading_help
   | reading_plan
-  | listing_glazes(chosen: Size)
-  | editing_glaze(GlazeForm)
+  | listing_glazes(Visit, chosen: Size)
+  | editing_glaze(Visit, GlazeForm)
   | editing_pot(PotForm)
   | editing_workshop(WorkshopForm)
   | holding(Hold)
-  | painting(cursor: Cell)
+  | painting(Visit, cursor: Cell)
   | choosing_spot(Suggestions)
   // The screen says so before the work starts, since a large load can take seconds.
   | placing_all
   // A's search is running beside the screen, in planner.stet.
   | planning
+
+// A stay on the zones or the glazes screen, from the main screen and back to it. Those screens
+// wouldn't show what an earlier change was, so `u` there goes back only to where the visit began.
+pub type Visit { changes_before: Size }
 
 // Each option is the whole load with the pot in it, and `at` is the one on the screen.
 pub data Suggestions { pot: Size, options: List<Frozen<Load>>, at: Size = 0 }
@@ -37,8 +41,6 @@ pub data App {
   // The state is copied for every key, so loads are shared.
   load: Frozen<Load>,
   past: List<Frozen<Load>> = [],
-  // How long `past` was when the potter last came to the zones or the glazes from the main screen.
-  past_on_arrival: Size = 0,
   // The chosen pot and shelf. Each is none only if there are none to choose.
   pot: Size? = none,
   shelf: Size? = none,
@@ -125,9 +127,10 @@ pub fn App.undo(edit self) {
   @tell("Undone.")
 }
 
-// For the zones and the glazes, whose screens wouldn't show what an earlier change was.
-pub fn App.undo_since_arrival(edit self) {
-  if @past.size <= @past_on_arrival { return @warn("There's nothing more to undo here.") }
+fn App.new_visit(self) -> Visit { Visit { changes_before: @past.size } }
+
+pub fn App.undo_within(edit self, visit: Visit) {
+  if @past.size <= visit.changes_before { return @warn("There's nothing more to undo here.") }
   @undo()
 }
 
@@ -262,10 +265,10 @@ fn App.report_on_waiting(edit self, text: Str) {
 }
 
 // The cursor starts in the chosen shelf's tier.
-pub fn App.start_painting(edit self) {
+pub fn App.visit_zones(edit self) {
   level = @shelf.map(shelf => @load.plan.shelves[shelf].top) else 0
-  @past_on_arrival = @past.size
-  @mode = :painting(Cell { tier: zones.tier_at(@load.plan.shop, level), row: 3, column: 3 })
+  cursor = Cell { tier: zones.tier_at(@load.plan.shop, level), row: 3, column: 3 }
+  @mode = :painting(@new_visit(), cursor)
 }
 
 pub fn App.change_zones(edit self, change: fn(edit Zones)) {
@@ -286,24 +289,21 @@ pub fn App.open_pot(edit self) {
   @mode = :editing_pot(PotForm.of(@load.plan.pots[index], index))
 }
 
-pub fn App.start_listing_glazes(edit self) {
-  @past_on_arrival = @past.size
-  @list_glazes(0)
+pub fn App.visit_glazes(edit self) { @mode = :listing_glazes(@new_visit(), 0) }
+
+// The list may have changed, so it chooses the glaze that's nearest to this position.
+pub fn App.return_to_glazes(edit self, visit: Visit, position: Size) {
+  @mode = :listing_glazes(visit, nearest_position(position, @load.plan.glazes.size) else 0)
 }
 
-// It chooses the glaze that's nearest to this position.
-pub fn App.list_glazes(edit self, position: Size) {
-  @mode = :listing_glazes(nearest_position(position, @load.plan.glazes.size) else 0)
-}
-
-pub fn App.open_glaze(edit self, index: Size) {
+pub fn App.open_glaze(edit self, visit: Visit, index: Size) {
   glaze = @load.plan.glazes.get(index) else return @warn(no_glaze)
-  @mode = :editing_glaze(GlazeForm.of(glaze, index))
+  @mode = :editing_glaze(visit, GlazeForm.of(glaze, index))
 }
 
-pub fn App.remove_glaze(edit self, index: Size) {
+pub fn App.remove_glaze(edit self, visit: Visit, index: Size) {
   if @load.plan.glazes.is_empty() { return @warn(no_glaze) }
-  if @attempt(load => changes.remove_glaze(load, index)) { @list_glazes(index) }
+  if @attempt(load => changes.remove_glaze(load, index)) { @return_to_glazes(visit, index) }
 }
 
 // A form that's refused stays open.
@@ -311,7 +311,7 @@ pub fn App.accept_form(edit self) {
   @notice = none
   is_accepted = match copy @mode {
     :editing_pot(form) => @accept_pot(form)
-    :editing_glaze(form) => @accept_glaze(form)
+    :editing_glaze(_, form) => @accept_glaze(form)
     :editing_workshop(form) => @accept_workshop(form)
     else => panic("no form is open")
   } catch Invalid(invalid) {
@@ -327,8 +327,8 @@ pub fn App.cancel_form(edit self) {
 }
 
 fn App.leave_form(edit self) {
-  if @mode is :editing_glaze(form) {
-    @list_glazes(form.index else @load.plan.glazes.size)
+  if @mode is :editing_glaze(visit, form) {
+    @return_to_glazes(visit, form.index else @load.plan.glazes.size)
   } else {
     @mode = :browsing
   }

@@ -12,7 +12,7 @@ type Answer = accepted | canceled
 pub fn show(edit app: App) {
   answer = match edit app.mode {
     :editing_pot(form) => pot_dialog(edit form, app.load.plan.glazes)
-    :editing_glaze(form) => glaze_dialog(edit form)
+    :editing_glaze(_, form) => glaze_dialog(edit form)
     :editing_workshop(form) => workshop_dialog(edit form)
     else => return
   }

@@ -1,7 +1,7 @@
 // What each key does, outside the forms.
 import extra/term_ui as ui
 import extra/tui { Key, Mods }
-import ./app { App, Mode, Suggestions }
+import ./app { App, Mode, Suggestions, Visit }
 import ./changes
 import ./forms { GlazeForm, WorkshopForm }
 import ./hold { Hold }
@@ -47,8 +47,8 @@ pub fn hints(mode: Mode) -> [Text; 2] {
       "f l r [ ] shelves  g glazes  z zones  w workshop  p plan  ? all keys  q quit",
     ]
     :reading_help | :reading_plan => ["↑↓ scroll  Esc back", ""]
-    :listing_glazes(_) => ["↑↓ glaze  a add  e edit  d delete  u undo  Esc back", ""]
-    :editing_glaze(_) | :editing_pot(_) | :editing_workshop(_) => [
+    :listing_glazes(_, _) => ["↑↓ glaze  a add  e edit  d delete  u undo  Esc back", ""]
+    :editing_glaze(_, _) | :editing_pot(_) | :editing_workshop(_) => [
       "↑↓ field  ←→ choose  Ctrl-U clear  Enter accept  Esc cancel",
       "",
     ]
@@ -57,7 +57,7 @@ pub fn hints(mode: Mode) -> [Text; 2] {
       "Suggestion {suggestions.at + 1} of {suggestions.options.size}",
       "s or ←→ another  Enter accept  Esc cancel",
     ]
-    :painting(_) => [
+    :painting(_, _) => [
       "h hot  c cool  e even  H C E the whole tier",
       "←↑↓→ square  [ ] tier  u undo  Esc back",
     ]
@@ -73,11 +73,11 @@ pub fn press(edit app: App, key: Key, mods: Mods) -> Bool {
   match copy app.mode {
     :browsing => browse(edit app, key)
     :reading_help | :reading_plan => close_page(edit app, key)
-    :listing_glazes(chosen) => choose_glaze(edit app, chosen, key)
-    :editing_glaze(_) | :editing_pot(_) | :editing_workshop(_) => false
+    :listing_glazes(visit, chosen) => choose_glaze(edit app, visit, chosen, key)
+    :editing_glaze(_, _) | :editing_pot(_) | :editing_workshop(_) => false
     :holding(hold) => move(edit app, hold, key, if mods.has_shift { 1 } else { 10 })
     :choosing_spot(suggestions) => choose_spot(edit app, suggestions, key)
-    :painting(cursor) => paint(edit app, cursor, key)
+    :painting(visit, cursor) => paint(edit app, visit, cursor, key)
     :placing_all => {
       // A key that's typed ahead waits its turn.
       app.place_all()
@@ -113,8 +113,8 @@ fn browse(edit app: App, key: Key) -> Bool {
     :char('+') => app.change_shelf(changes.raise_shelf)
     :char('-') => app.change_shelf((load, shelf) => changes.hold_shelf_at(load, shelf, 0))
     :char('w') => app.mode = :editing_workshop(WorkshopForm.of(app.load.plan.shop))
-    :char('g') => app.start_listing_glazes()
-    :char('z') => app.start_painting()
+    :char('g') => app.visit_glazes()
+    :char('z') => app.visit_zones()
     :char('u') => app.undo()
     :char('p') => app.mode = :reading_plan
     :char('?') => app.mode = :reading_help
@@ -153,14 +153,14 @@ fn choose_spot(edit app: App, suggestions: Suggestions, key: Key) -> Bool {
   true
 }
 
-fn choose_glaze(edit app: App, chosen: Size, key: Key) -> Bool {
+fn choose_glaze(edit app: App, visit: Visit, chosen: Size, key: Key) -> Bool {
   match key {
-    :char('a') => app.mode = :editing_glaze(GlazeForm { index: none })
-    :char('e') | :enter => app.open_glaze(chosen)
-    :char('d') => app.remove_glaze(chosen)
+    :char('a') => app.mode = :editing_glaze(visit, GlazeForm { index: none })
+    :char('e') | :enter => app.open_glaze(visit, chosen)
+    :char('d') => app.remove_glaze(visit, chosen)
     :char('u') => {
-      app.undo_since_arrival()
-      app.list_glazes(chosen)
+      app.undo_within(visit)
+      app.return_to_glazes(visit, chosen)
     }
     else => return close_page(edit app, key)
   }
@@ -168,21 +168,21 @@ fn choose_glaze(edit app: App, chosen: Size, key: Key) -> Bool {
   true
 }
 
-fn paint(edit app: App, cursor: Cell, key: Key) -> Bool {
+fn paint(edit app: App, visit: Visit, cursor: Cell, key: Key) -> Bool {
   match key {
-    :left => app.mode = :painting(cursor.moved(-1, 0) else cursor)
-    :right => app.mode = :painting(cursor.moved(1, 0) else cursor)
-    :up => app.mode = :painting(cursor.moved(0, -1) else cursor)
-    :down => app.mode = :painting(cursor.moved(0, 1) else cursor)
-    :char('[') | :page_down => app.mode = :painting(in_next_tier(cursor, -1))
-    :char(']') | :page_up | :tab => app.mode = :painting(in_next_tier(cursor, 1))
+    :left => app.mode = :painting(visit, cursor.moved(-1, 0) else cursor)
+    :right => app.mode = :painting(visit, cursor.moved(1, 0) else cursor)
+    :up => app.mode = :painting(visit, cursor.moved(0, -1) else cursor)
+    :down => app.mode = :painting(visit, cursor.moved(0, 1) else cursor)
+    :char('[') | :page_down => app.mode = :painting(visit, in_next_tier(cursor, -1))
+    :char(']') | :page_up | :tab => app.mode = :painting(visit, in_next_tier(cursor, 1))
     :char('h') => app.change_zones((edit zones) => zones.paint(cursor, :hot))
     :char('c') => app.change_zones((edit zones) => zones.paint(cursor, :cool))
     :char('e') => app.change_zones((edit zones) => zones.paint(cursor, :even))
     :char('H') => app.change_zones((edit zones) => zones.paint_tier(cursor.tier, :hot))
     :char('C') => app.change_zones((edit zones) => zones.paint_tier(cursor.tier, :cool))
     :char('E') => app.change_zones((edit zones) => zones.paint_tier(cursor.tier, :even))
-    :char('u') => app.undo_since_arrival()
+    :char('u') => app.undo_within(visit)
     else => return close_page(edit app, key)
   }
 

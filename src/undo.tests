@@ -74,8 +74,8 @@ test "one u too many on the zones screen leaves a planned firing in the file" wi
 fn keys_for_wandering(mode: Mode) -> List<Text> {
   match mode {
     :browsing => ["z", "z", "g", "g", "b", "f", "m", "d", "u", "Sz", "Sg"]
-    :painting(_) => ["h", "c", "E", "]", "u", "u", "u", escape, "q"]
-    :listing_glazes(_) => ["a", "e", "d", down, "u", "u", "u", escape, "q"]
+    :painting(_, _) => ["h", "c", "E", "]", "u", "u", "u", escape, "q"]
+    :listing_glazes(_, _) => ["a", "e", "d", down, "u", "u", "u", escape, "q"]
     else => ["!\r", "!\r", escape]
   }
 }

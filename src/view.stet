@@ -21,9 +21,10 @@ pub fn show(edit app: App) {
   match app.mode {
     :reading_help => page("Keys", keys.help.lines().map(line => "{line}"))
     :reading_plan => page("Plan", report.lines(app.load.value))
-    :painting(cursor) => tiers(app.load.plan, cursor)
-    :listing_glazes(chosen) => app.mode = :listing_glazes(glaze_list(app.load.plan, chosen))
-    :editing_glaze(form) => _ = glaze_list(app.load.plan, form.index else 0)
+    :painting(_, cursor) => tiers(app.load.plan, cursor)
+    :listing_glazes(visit, chosen) =>
+      app.mode = :listing_glazes(visit, glaze_list(app.load.plan, chosen))
+    :editing_glaze(_, form) => _ = glaze_list(app.load.plan, form.index else 0)
     else => kiln(edit app)
   }
 
