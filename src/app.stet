@@ -40,6 +40,7 @@ pub data Notice { text: Text, is_warning: Bool = false, left_out: List<Size> = [
 pub data App {
   // The state is copied for every key, so loads are shared.
   load: Frozen<Load>,
+  // The loads that undo goes back to. main.autosave notices a change by this list's length.
   past: List<Frozen<Load>> = [],
   // The chosen pot and shelf. Each is none only if there are none to choose.
   pot: Size? = none,

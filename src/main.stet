@@ -40,6 +40,9 @@ type State { app: App, store: Store }
 // Each change is saved before the next key, which may start a long search. A save that fails is
 // tried again, and the potter can go on meanwhile.
 fn autosave(path: Path, edit state: State) {
+  // This runs several times for each key, so it watches the undo history rather than the whole
+  // plan. Only App.commit and App.undo change the load. One adds to the history and the other takes
+  // from it, and no key undoes a change and then makes another. So a new load means a new length.
   has_changed = ui.has_changed("changes", "{state.app.past.size}")
   should_retry = state.app.save_error is not none and ui.every("retry", retry_interval)
   if not has_changed and not should_retry { return }

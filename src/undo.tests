@@ -104,5 +104,8 @@ test "u takes back the last change, but away from the main screen only one made 
     }
 
     if is_on_main_screen { changes_on_visit = 0 }
+
+    // main.autosave notices a change by this length.
+    expect potter.app.past.size == earlier.size
   }
 }
