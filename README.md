@@ -69,8 +69,8 @@ change is saved at once.
 - An empty shelf is searched to the millimetre, but a suggestion may miss a very tight spot beside
   other pots. You can still put the pot there by hand.
 - `A` tries many stacks but not all, so one of your own may now and then take more pots.
-- The search for posts always finishes if you have just a new file's posts, a kiln no taller than
-  its 680 mm and up to seven shelves in it, unless the stack needs wadding. Otherwise it gives up
+- The search for posts never gives up if you have just a new file's posts, a kiln no taller than
+  680 mm and up to seven shelves in it, unless the stack needs wadding. Otherwise it gives up
   after 50,000 tries, and as many again with wadding. So it can refuse a stack that would stand,
   even one of five shelves.
 - If the screen says "Not saved", don't close the terminal, or that work is lost. The program keeps
