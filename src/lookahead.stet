@@ -137,33 +137,44 @@ fn levels_over(shop: Workshop, bases: BitSet, legs: [Int], lowest: Int) -> BitSe
 
 // What `fewest_posts` has found for one stack, by the number of shelves chosen and the levels at
 // the two sides. The chosen shelves clear the pots under them, so nothing else about them matters.
-pub type FewestPosts = Map<(Size, Level, Level), Tally?>
+pub type FewestPosts = Map<(Size, Level, Level), Frozen<Tally>?>
 
 // Whether there are as many spare posts of each height as the shelves that remain must take. It
 // visits every pair of levels that the sides can come to, and leaves the stack as it was.
 pub fn may_have_enough_posts(edit stack: Stack, spare: Tally, edit known: FewestPosts) -> Bool {
-  spare.has_all(fewest_posts(edit stack, edit known) else return false)
+  fewest = fewest_posts(edit stack, edit known) else return false
+  spare.has_all(fewest.value)
 }
 
 // For each height, the fewest posts that any way to stand the remaining shelves takes. It's none if
 // there'd be no way with any number. Each height's fewest may come from a different way.
-fn fewest_posts(edit stack: Stack, edit known: FewestPosts) -> Tally? {
-  if stack.remaining().is_empty() { return Tally.empty() }
+fn fewest_posts(edit stack: Stack, edit known: FewestPosts) -> Frozen<Tally>? {
   stage = (stack.chosen.size, surface(stack.chosen, :left), surface(stack.chosen, :right))
   if known.get(stage) is some(found) { return found }
+
+  fewest = if may_fit_under_lid(stack) { count_fewest(edit stack, edit known) } else { none }
+  known[stage] = fewest
+  fewest
+}
+
+fn count_fewest(edit stack: Stack, edit known: FewestPosts) -> Frozen<Tally>? {
+  if stack.remaining().is_empty() { return Frozen.of(Tally.empty()) }
 
   var fewest: Tally? = none
   for shelf in stack.choices() {
     stack.chosen.push(shelf)
-    above = if may_fit_under_lid(stack) { fewest_posts(edit stack, edit known) } else { none }
+    above = fewest_posts(edit stack, edit known)
     _ = stack.chosen.pop()
 
-    var tally = above else continue
-    tally.add_posts_of(shelf)
-    if fewest is some(other) { tally.keep_lower(other) }
-    fewest = tally
+    rest = above else continue
+    if edit fewest is some(tally) {
+      tally.lower_to(rest.value, plus: shelf)
+    } else {
+      var tally = copy rest.value
+      tally.add_posts_of(shelf)
+      fewest = tally
+    }
   }
 
-  known[stage] = fewest
-  fewest
+  Frozen.of(try fewest)
 }

@@ -31,9 +31,13 @@ pub fn Tally.remove_posts_of(edit self, shelf: Shelf) {
   for_each_post(shelf, (height, count) => @by_height.get_or_insert(height, 0) -= count)
 }
 
-// For each height, it keeps the lower of the two counts.
-pub fn Tally.keep_lower(edit self, other: Tally) {
-  for height, edit count in @by_height { count = min(count, other.count(height)) }
+// Lowers each count that's above the other tally's with this shelf's posts added.
+pub fn Tally.lower_to(edit self, other: Tally, plus: Shelf) {
+  for height, edit count in @by_height {
+    if count > 0 {
+      count = min(count, other.count(height) + plus.post_count(height))
+    }
+  }
 }
 
 // Gives the height of each post in a leg, and how many such legs there are.

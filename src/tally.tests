@@ -17,9 +17,9 @@ test "a shelf's posts are counted over both sides, and can be put back" {
 }
 
 test "a height that a tally lacks counts as none" {
-  var used = Tally.empty(), other = Tally { by_height: Map.of_pairs([(50, 4), (75, 1)]) }
+  var used = Tally.empty(), other = Tally { by_height: Map.of_pairs([(50, 1), (75, 1)]) }
   used.add_posts_of(stacked)
   expect used.has_all(Tally.empty()) and not used.has_all(other)
-  used.keep_lower(other)
-  expect [25, 50, 75].map(height => used.count(height)) == [0, 4, 0] and other.has_all(used)
+  used.lower_to(other, plus: Shelf { span: :left_half, left: Leg { base: 0, lower: 50 } })
+  expect [25, 50, 75].map(height => used.count(height)) == [0, 4, 0]
 }
